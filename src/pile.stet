@@ -1,0 +1,71 @@
+// A pile is pieces that lie one on another. A *cut* is a position between two of its layers, as in
+// a pack of cards, and is the number of layers above it.
+import ./pieces { Face, Piece, Side }
+
+pub data Layer { piece: Piece, up: Side }
+
+pub fn Layer.upper(self) -> Face { Face { piece: @piece, side: @up } }
+
+pub fn Layer.lower(self) -> Face { Face { piece: @piece, side: @up.other() } }
+
+// The first layer is the uppermost.
+pub data Pile { layers: List<Layer> }
+
+pub fn Pile.of(piece: Piece) -> Pile { Pile { layers: [Layer { piece, up: :right }] } }
+
+pub fn Pile.has(self, piece: Piece) -> Bool { @layers.any(layer => layer.piece == piece) }
+
+pub fn Pile.depth_of(self, piece: Piece) -> Size {
+  @layers.find_where(layer => layer.piece == piece) else panic("the piece is in this pile")
+}
+
+pub fn Pile.above(self, cut: Size) -> Pile { Pile { layers: @layers[..cut] } }
+
+pub fn Pile.below(self, cut: Size) -> Pile { Pile { layers: @layers[cut..] } }
+
+pub fn Pile.laid_on(self, under: Pile) -> Pile { Pile { layers: @layers + under.layers } }
+
+pub fn Pile.flipped(self) -> Pile {
+  Pile { layers: @layers.reversed().map(layer => Layer { ..layer, up: layer.up.other() }) }
+}
+
+// Returns the pile, flipped if need be so that `face` looks up.
+pub fn Pile.facing_up(self, face: Face) -> Pile {
+  if @layers[@depth_of(face.piece)].up == face.side { self } else { @flipped() }
+}
+
+// Turning is like cutting a pack of cards. The two faces that met at the cut come to the outside,
+// and the two that were outside now meet in the middle.
+pub fn Pile.turned_at(self, cut: Size) -> Pile { @below(cut).laid_on(@above(cut)) }
+
+// Returns the cut that `face` looks into. That's past any trims, which stay with their piece.
+pub fn Pile.cut_beside(self, face: Face) -> Size {
+  depth = @depth_of(face.piece)
+  up = @layers[depth].up
+  var cut: Size = if up == face.side { depth } else { depth + 1 }
+  if face.side is :wrong { return cut }
+
+  if up is :right {
+    while cut > 0 and is_trim_facing(@layers[cut - 1], up) { cut -= 1 }
+  } else {
+    while cut < @layers.size and is_trim_facing(@layers[cut], up) { cut += 1 }
+  }
+
+  cut
+}
+
+// A trim faces the same way as the piece that it's sewn to.
+fn is_trim_facing(layer: Layer, up: Side) -> Bool { layer.piece.is_trim() and layer.up == up }
+
+pub fn Pile.is_outside(self, cut: Size) -> Bool { cut == 0 or cut == @layers.size }
+
+// Returns the pile with `trim` added on the right side of `host`.
+pub fn Pile.with_trim(self, trim: Piece, host: Piece) -> Pile {
+  var layers = copy @layers
+  layers.insert(@cut_beside(Face { piece: host, side: :right }), Layer {
+    piece: trim,
+    up: @layers[@depth_of(host)].up,
+  })
+
+  Pile { layers }
+}
