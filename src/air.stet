@@ -1,7 +1,7 @@
 // What can be reached from outside the work without unpicking anything. Think of air that flows
 // over each face of the cloth, round any edge that's free, and never through a seam. It decides
 // which raw edges show, and whether there's still a way in.
-import ./pieces { Face, Piece, Place }
+import ./pieces { Edge, Face, Place }
 import ./pile { Pile }
 import ./seam { Seam }
 
@@ -12,8 +12,6 @@ type Strip = body(Face) | allowance(Face, seam: Size)
 
 data Passage { from: Strip, to: Strip }
 
-pub data Edge { piece: Piece, place: Place }
-
 pub type Air { reached: Set<Strip>, pub readonly raw_edges: List<Edge> }
 
 pub fn Air.around(piles: [Pile], seams: [Seam]) -> Air {
@@ -21,7 +19,7 @@ pub fn Air.around(piles: [Pile], seams: [Seam]) -> Air {
   for pile in piles {
     outside.extend(outer_faces(pile))
     passages.extend(between_layers(pile))
-    edges.extend(edges_of(pile))
+    for layer in pile.layers { edges.extend(layer.piece.edges()) }
   }
 
   for at in 0..seams.size { passages.extend(along_seam(seams, at)) }
@@ -59,12 +57,6 @@ fn flow(starts: [Strip], passages: [Passage]) -> Set<Strip> {
 
 fn outer_faces(pile: Pile) -> List<Strip> {
   [:body(pile.layers[0].upper()), :body(pile.layers[pile.layers.size - 1].lower())]
-}
-
-fn edges_of(pile: Pile) -> List<Edge> {
-  pile.layers.flat_map(layer => {
-    layer.piece.shape.edges.map(place => Edge { piece: layer.piece, place })
-  })
 }
 
 // Faces that touch share their air, and a trim is too narrow to keep any out.

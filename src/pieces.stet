@@ -60,6 +60,10 @@ pub table Piece     | title: Str     | part: Part | shape: Shape {
 
 pub data Face { piece: Piece, side: Side }
 
+pub data Edge { piece: Piece, place: Place }
+
+pub fn Piece.edges(self) -> List<Edge> { @shape.edges.map(place => Edge { piece: self, place }) }
+
 pub fn Piece.is_trim(self) -> Bool { @shape.is_trim }
 
 pub fn Piece.has_edge(self, place: Place) -> Bool { @shape.edges.has(place) }

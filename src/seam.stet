@@ -34,3 +34,11 @@ pub fn Seam.links(self, one: Pile, other: Pile) -> Bool { @touches(one) and @tou
 
 // Whether this holds layers above the cut to layers below it.
 pub fn Seam.spans(self, pile: Pile, cut: Size) -> Bool { @links(pile.above(cut), pile.below(cut)) }
+
+// Whether this joins the pile to a piece that lies elsewhere.
+pub fn Seam.leaves(self, pile: Pile) -> Bool {
+  @touches(pile) and @layers.any(layer => not pile.has(layer.piece))
+}
+
+// Whether this passes through the middle of some piece, and not just along edges.
+pub fn Seam.is_mid_cloth(self) -> Bool { @layers.any(layer => not layer.piece.has_edge(@place)) }

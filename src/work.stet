@@ -1,5 +1,6 @@
 // The work on the table, and what hands and a needle can do to it.
-import ./pieces { Face, Piece, Place, Side }
+import ./air { Air }
+import ./pieces { Edge, Face, Piece, Place, Side }
 import ./pile { Pile }
 import ./seam { Finish, Seam }
 
@@ -7,7 +8,14 @@ import ./seam { Finish, Seam }
 pub type Cloth = single(Piece) | halves(front: Piece, back: Piece)
 
 // Why something can't be done to the work as it lies.
-pub type Snag = already_together(Piece, Piece) | covered(Face, by: Piece)
+pub type Snag =
+  | already_together(Piece, Piece)
+  | covered(Face, by: Piece)
+  | out_of_reach(Piece)
+  | single_layer(Piece)
+  | spread_out(Piece)
+  | no_opening
+  | pinned(Place)
 
 // The seams are in the order that they were sewn.
 pub type Work { pub readonly piles: List<Pile>, pub readonly seams: List<Seam> }
@@ -34,6 +42,46 @@ fn Work.position_of(self, piece: Piece) -> Size {
 
 pub fn Work.pile_of(self, piece: Piece) -> Pile { @piles[@position_of(piece)] }
 
+pub fn Work.air(self) -> Air { Air.around(@piles, @seams) }
+
+// The edges by which a hand can still get between two layers, anywhere in the work.
+pub fn Work.openings(self) -> List<Edge> {
+  air = @air()
+  var edges = List<Edge>()
+  for pile in @piles {
+    for cut in 1..pile.layers.size {
+      for edge in @openings_at(air, pile, cut) { edges.push_unique(edge) }
+    }
+  }
+
+  edges
+}
+
+fn Work.openings_at(self, air: Air, pile: Pile, cut: Size) -> List<Edge> {
+  upper = pile.above(cut).layers.last_where(layer => not layer.piece.is_trim()) else return []
+  lower = pile.below(cut).layers.first_where(layer => not layer.piece.is_trim()) else return []
+  if not air.reaches(upper.lower()) { return [] }
+  (upper.piece.edges() + lower.piece.edges()).filter(edge => {
+    not @is_shut(pile, cut, edge.place) and not @is_hinge(pile, edge)
+  })
+}
+
+fn Work.is_shut(self, pile: Pile, cut: Size, place: Place) -> Bool {
+  @seams.any(seam => seam.place == place and seam.spans(pile, cut))
+}
+
+// Whether this edge of `pile` is joined to another pile.
+fn Work.is_hinge(self, pile: Pile, edge: Edge) -> Bool {
+  @seams.any(seam => seam.place == edge.place and seam.has(edge.piece) and seam.leaves(pile))
+}
+
+// Slips a trim onto the right side of `host`, ready to be sewn.
+pub fn Work.add_trim(edit self, trim: Piece, host: Piece) {
+  if not @air().reaches(Face { piece: host, side: :right }) { fail Snag.out_of_reach(host) }
+  at = @position_of(host)
+  @piles[at] = @piles[at].with_trim(trim, host)
+}
+
 // Sews through `piece`, and whatever lies above or below it.
 pub fn Work.sew(edit self, piece: Piece, place: Place, finish: Finish) {
   @seams.push(Seam.through(@pile_of(piece), place, finish))
@@ -56,6 +104,45 @@ fn Work.with_face_on_top(self, face: Face) -> Pile {
   }
 
   pile
+}
+
+// Brings the right side of `piece` to the outside, or its wrong side if the right is there already.
+// Returns the openings that the work could be pulled through.
+pub fn Work.turn(edit self, piece: Piece) -> List<Edge> {
+  // It's turned only through an edge where no seam holds the two halves of the pile together.
+  claim if succeeds { not result.is_empty() }
+  claim if succeeds {
+    every edge in result { (old self).is_way_out(piece, edge) }
+  }
+
+  claim @seams == old @seams
+
+  pile = @pile_of(piece)
+  cut = @turning_cut(piece) else fail Snag.single_layer(piece)
+  if @seams.any(seam => seam.leaves(pile)) { fail Snag.spread_out(piece) }
+  openings = @openings_at(@air(), pile, cut)
+  if openings.is_empty() { fail Snag.no_opening }
+  if @seams.first_where(seam => seam.is_mid_cloth() and seam.spans(pile, cut)) is some(seam) {
+    fail Snag.pinned(seam.place)
+  }
+
+  at = @position_of(piece)
+  @piles[at] = pile.turned_at(cut)
+  openings
+}
+
+spec fn Work.is_way_out(self, piece: Piece, edge: Edge) -> Bool {
+  cut = @turning_cut(piece) else return false
+  edge.piece.has_edge(edge.place) and every seam in @seams {
+    seam.place != edge.place or not seam.spans(@pile_of(piece), cut)
+  }
+}
+
+fn Work.turning_cut(self, piece: Piece) -> Size? {
+  pile = @pile_of(piece)
+  Side.all
+    .map(side => pile.cut_beside(Face { piece, side }))
+    .first_where(cut => not pile.is_outside(cut))
 }
 
 // Puts `pile` in place of the two that hold these pieces.

@@ -61,3 +61,54 @@ test "a cloth can't be folded twice" {
   var work = folded_bag()
   expect work.lay(:bag_front, :bag_back, :right) fails :already_together(:bag_front, :bag_back)
 }
+
+// A sachet that's sewn all round, inside out, apart from its gap.
+fn sewn_sachet() -> Work {
+  var work = Work.new([:halves(:sachet_front, :sachet_back)])
+  work.lay(:sachet_front, :sachet_back, :right)
+  work.sew(:sachet_front, :sides, :plain)
+  work.sew(:sachet_front, :top, :plain)
+  work
+}
+
+test "the work is turned through its gap, and can be turned back" {
+  var work = sewn_sachet()
+  expect work.openings()
+    == [Edge { piece: :sachet_front, place: :gap }, Edge { piece: :sachet_back, place: :gap }]
+  expect work.turn(:sachet_front).all(edge => edge.place is :gap)
+  expect work.sketch() == "back↑, front↓"
+  _ = work.turn(:sachet_front)
+  expect work == sewn_sachet()
+}
+
+test "closing the last gap too early traps the work inside out" {
+  var work = sewn_sachet()
+  work.sew(:sachet_front, :gap, :turned_in)
+  expect work.openings().is_empty()
+  expect work.turn(:sachet_front) fails :no_opening
+  expect work.add_trim(:pocket, :sachet_front) fails :out_of_reach(:sachet_front)
+}
+
+test "a pocket that's sewn too late goes through both walls, and stops the turning" {
+  var work = folded_bag()
+  work.add_trim(:pocket, :bag_front)
+  work.sew(:bag_front, :patch, :turned_in)
+  expect work.last_joined() == [:bag_front, :pocket, :bag_back]
+  expect work.turn(:bag_front) fails :pinned(:patch)
+}
+
+test "a pocket that's sewn in time comes to the outside" {
+  var work = spread_bag()
+  work.add_trim(:pocket, :bag_front)
+  work.sew(:bag_front, :patch, :turned_in)
+  expect work.turn(:bag_front) fails :single_layer(:bag_front)
+  work.lay(:bag_front, :bag_back, :right)
+  _ = work.turn(:bag_front)
+  expect work.sketch() == "back↑, front↓, pocket↓"
+}
+
+test "half of a cloth can't be turned without the other half" {
+  var work = Work.new([:halves(:bag_front, :bag_back), :single(:flap)])
+  work.lay(:flap, :bag_back, :right)
+  expect work.turn(:bag_back) fails :spread_out(:bag_back)
+}
