@@ -1,7 +1,7 @@
 // The work on the table, and what hands and a needle can do to it.
 import ./air { Air }
 import ./pieces { Edge, Face, Piece, Place, Side }
-import ./pile { Pile }
+import ./pile { Layer, Pile }
 import ./seam { Finish, Seam }
 
 // A piece that's cut by itself, or two that are halves of one cloth, with a fold at the base.
@@ -16,6 +16,15 @@ pub type Snag =
   | spread_out(Piece)
   | no_opening
   | pinned(Place)
+  | no_mouth(Piece)
+
+// On the `flat` bed, the needle goes through a whole pile. The machine's free `arm` slides into the
+// open mouth of a bag and keeps the far wall clear. With no mouth to enter, it's just a flat bed.
+pub type Bed = flat | arm
+
+// A folded cloth that's open at the top, with all that lies in it or round it. Its front is above
+// the cut at `mouth`, and its back is below.
+data Bag { pile: Pile, mouth: Size }
 
 // The seams are in the order that they were sewn.
 pub type Work { pub readonly piles: List<Pile>, pub readonly seams: List<Seam> }
@@ -82,9 +91,30 @@ pub fn Work.add_trim(edit self, trim: Piece, host: Piece) {
   @piles[at] = @piles[at].with_trim(trim, host)
 }
 
-// Sews through `piece`, and whatever lies above or below it.
-pub fn Work.sew(edit self, piece: Piece, place: Place, finish: Finish) {
-  @seams.push(Seam.through(@pile_of(piece), place, finish))
+// Sews through `piece`, and whatever else is under the needle.
+pub fn Work.sew(edit self, piece: Piece, place: Place, finish: Finish, bed: Bed = :flat) -> Seam {
+  // One seam is added, no earlier one is disturbed, and no cloth moves.
+  claim @seams == old @seams + [result] and @piles == old @piles
+  claim result.place == place
+  claim every layer: Layer {
+    result.layers.has(layer)
+      == ((old self).on_bed(piece, bed).layers.has(layer) and layer.piece.covers(place))
+  }
+
+  seam = Seam.through(@on_bed(piece, bed), place, finish)
+  @seams.push(seam)
+  seam
+}
+
+// The layers that lie between the needle and the bed when `piece` is sewn.
+fn Work.on_bed(self, piece: Piece, bed: Bed) -> Pile {
+  claim if bed is :flat { result == @pile_of(piece) }
+
+  pile = @pile_of(piece)
+  if bed is :flat or @seams.any(seam => seam.leaves(pile)) { return pile }
+  bag = @bag_of(piece) else return pile
+  front = bag.pile.above(bag.mouth)
+  if front.has(piece) { front } else { bag.pile.below(bag.mouth) }
 }
 
 // Brings the pile that has `upper` down onto the one that has `lower`, so that the same `side` of
@@ -127,7 +157,14 @@ pub fn Work.turn(edit self, piece: Piece) -> List<Edge> {
   }
 
   at = @position_of(piece)
-  @piles[at] = pile.turned_at(cut)
+  turned = pile.turned_at(cut)
+  if @parting(turned, piece) is some(parting) {
+    @piles[at] = turned.above(parting)
+    @piles.insert(at + 1, turned.below(parting))
+  } else {
+    @piles[at] = turned
+  }
+
   openings
 }
 
@@ -143,6 +180,59 @@ fn Work.turning_cut(self, piece: Piece) -> Size? {
   Side.all
     .map(side => pile.cut_beside(Face { piece, side }))
     .first_where(cut => not pile.is_outside(cut))
+}
+
+// Turning a bag that's inside another draws it out. This returns the cut where the two come apart,
+// if the one that has `piece` is held to the other by nothing but their tops.
+fn Work.parting(self, pile: Pile, piece: Piece) -> Size? {
+  folds = @folds_in(pile)
+  if folds.size < 2 { return none }
+  (front, back) = try folds.first_where(((front, back)) => piece == front or piece == back)
+  (first, last) =
+    (min(pile.depth_of(front), pile.depth_of(back)), max(pile.depth_of(front), pile.depth_of(back)))
+  [pile.layers[first].upper(), pile.layers[last].lower()]
+    .map(face => pile.cut_beside(face))
+    .first_where(cut => {
+      not pile.is_outside(cut)
+        and @seams.all(seam => seam.place is :top or not seam.spans(pile, cut))
+    })
+}
+
+// The front and back of each cloth that's folded in this pile.
+fn Work.folds_in(self, pile: Pile) -> List<(Piece, Piece)> {
+  @seams
+    .filter(seam => seam.finish is :crease and seam.touches(pile) and not seam.leaves(pile))
+    .map(seam => (seam.layers[0].piece, seam.layers[1].piece))
+}
+
+// The mouth is that of the innermost fold.
+fn Work.bag_of(self, piece: Piece) -> Bag? {
+  found = @pile_of(piece)
+  (front, back) =
+    try @folds_in(found).min_by(((a, b)) => (found.depth_of(a) - found.depth_of(b)).abs())
+  pile = if found.depth_of(front) < found.depth_of(back) { found } else { found.flipped() }
+  mouth = pile.cut_beside(pile.layers[pile.depth_of(front)].lower())
+  if @is_shut(pile, mouth, :top) { none } else { Bag { pile, mouth } }
+}
+
+// Puts the bag that has `inner` into the one that has `outer`, front to front.
+pub fn Work.tuck(edit self, inner: Piece, outer: Piece) {
+  if @pile_of(inner).has(outer) { fail Snag.already_together(inner, outer) }
+  bag = @bag_of(outer) else fail Snag.no_mouth(outer)
+  inside = @bag_of(inner) else fail Snag.no_mouth(inner)
+
+  // If their mouths are joined, the inner one rolls through its own on the way in, like a sock.
+  filling = if @seams.any(seam => seam.links(bag.pile, inside.pile)) {
+    inside.pile.turned_at(inside.mouth).flipped()
+  } else {
+    inside.pile
+  }
+
+  @merge(
+    inner,
+    outer,
+    bag.pile.above(bag.mouth).laid_on(filling).laid_on(bag.pile.below(bag.mouth)),
+  )
 }
 
 // Puts `pile` in place of the two that hold these pieces.

@@ -32,8 +32,8 @@ test "a fold brings the chosen sides together" {
 
 test "the same seam joins one layer before the fold, and two after it" {
   var spread = spread_bag(), folded = folded_bag()
-  spread.sew(:bag_front, :sides, :plain)
-  folded.sew(:bag_front, :sides, :plain)
+  _ = spread.sew(:bag_front, :sides, :plain)
+  _ = folded.sew(:bag_front, :sides, :plain)
   expect spread.last_joined() == [:bag_front]
   expect folded.last_joined() == [:bag_front, :bag_back]
 }
@@ -42,9 +42,9 @@ test "a flap inside a fold is caught at the top, and missed at the sides" {
   var work = Work.new([:halves(:bag_front, :bag_back), :single(:flap)])
   work.lay(:flap, :bag_back, :right)
   work.lay(:bag_front, :bag_back, :right)
-  work.sew(:bag_front, :sides, :plain)
+  _ = work.sew(:bag_front, :sides, :plain)
   expect work.last_joined() == [:bag_front, :bag_back]
-  work.sew(:bag_front, :top, :plain)
+  _ = work.sew(:bag_front, :top, :plain)
   expect work.last_joined() == [:bag_front, :flap, :bag_back]
 }
 
@@ -66,8 +66,8 @@ test "a cloth can't be folded twice" {
 fn sewn_sachet() -> Work {
   var work = Work.new([:halves(:sachet_front, :sachet_back)])
   work.lay(:sachet_front, :sachet_back, :right)
-  work.sew(:sachet_front, :sides, :plain)
-  work.sew(:sachet_front, :top, :plain)
+  _ = work.sew(:sachet_front, :sides, :plain)
+  _ = work.sew(:sachet_front, :top, :plain)
   work
 }
 
@@ -83,7 +83,7 @@ test "the work is turned through its gap, and can be turned back" {
 
 test "closing the last gap too early traps the work inside out" {
   var work = sewn_sachet()
-  work.sew(:sachet_front, :gap, :turned_in)
+  _ = work.sew(:sachet_front, :gap, :turned_in)
   expect work.openings().is_empty()
   expect work.turn(:sachet_front) fails :no_opening
   expect work.add_trim(:pocket, :sachet_front) fails :out_of_reach(:sachet_front)
@@ -92,7 +92,7 @@ test "closing the last gap too early traps the work inside out" {
 test "a pocket that's sewn too late goes through both walls, and stops the turning" {
   var work = folded_bag()
   work.add_trim(:pocket, :bag_front)
-  work.sew(:bag_front, :patch, :turned_in)
+  _ = work.sew(:bag_front, :patch, :turned_in)
   expect work.last_joined() == [:bag_front, :pocket, :bag_back]
   expect work.turn(:bag_front) fails :pinned(:patch)
 }
@@ -100,7 +100,7 @@ test "a pocket that's sewn too late goes through both walls, and stops the turni
 test "a pocket that's sewn in time comes to the outside" {
   var work = spread_bag()
   work.add_trim(:pocket, :bag_front)
-  work.sew(:bag_front, :patch, :turned_in)
+  _ = work.sew(:bag_front, :patch, :turned_in)
   expect work.turn(:bag_front) fails :single_layer(:bag_front)
   work.lay(:bag_front, :bag_back, :right)
   _ = work.turn(:bag_front)
@@ -111,4 +111,51 @@ test "half of a cloth can't be turned without the other half" {
   var work = Work.new([:halves(:bag_front, :bag_back), :single(:flap)])
   work.lay(:flap, :bag_back, :right)
   expect work.turn(:bag_back) fails :spread_out(:bag_back)
+}
+
+// An outer that's right side out, in a lining that's inside out.
+fn nested_bags() -> Work {
+  var work = Work.new([:halves(:outer_front, :outer_back), :halves(:lining_front, :lining_back)])
+  work.lay(:outer_front, :outer_back, :right)
+  work.lay(:lining_front, :lining_back, :right)
+  _ = work.sew(:outer_front, :sides, :plain)
+  _ = work.sew(:lining_front, :sides, :plain)
+  _ = work.turn(:outer_front)
+  work.tuck(:outer_front, :lining_front)
+  work
+}
+
+test "one bag goes into another front to front, and a flat seam then joins all four walls" {
+  var work = nested_bags()
+  expect work.sketch() == "lining front↓, outer front↑, outer back↓, lining back↑"
+  expect work.sew(:outer_front, :top, :plain).layers.size == 4
+}
+
+test "the arm keeps the far wall clear, until the mouth is sewn shut" {
+  var work = nested_bags()
+  expect work.sew(:outer_front, :top, :plain, :arm).pieces() == [:lining_front, :outer_front]
+  expect work.sew(:outer_back, :top, :plain, :arm).pieces() == [:outer_back, :lining_back]
+  _ = work.sew(:outer_front, :top, :plain)
+  expect work.sew(:outer_front, :top, :plain, :arm).layers.size == 4
+}
+
+test "turning draws the lining out, and it rolls over as it's pushed back in" {
+  var work = nested_bags()
+  for wall in [Piece.outer_front, :outer_back] { _ = work.sew(wall, :top, :plain, :arm) }
+  expect work.turn(:lining_front).all(edge => edge.place is :gap)
+  expect work.sketch() == "outer front↑, outer back↓ | lining back↑, lining front↓"
+  expect work.sew(:lining_front, :gap, :turned_in).pieces() == [:lining_back, :lining_front]
+  work.tuck(:lining_front, :outer_front)
+  expect work.sketch() == "outer front↑, lining front↓, lining back↑, outer back↓"
+  expect work.air().raw_edges.is_empty()
+  expect work.openings().all(edge => edge.place is :top)
+}
+
+test "a bag needs a fold and an open mouth" {
+  var work = Work.new([:halves(:outer_front, :outer_back), :halves(:lining_front, :lining_back)])
+  work.lay(:outer_front, :outer_back, :right)
+  expect work.tuck(:outer_front, :lining_front) fails :no_mouth(:lining_front)
+  work.lay(:lining_front, :lining_back, :right)
+  _ = work.sew(:lining_front, :top, :plain)
+  expect work.tuck(:outer_front, :lining_front) fails :no_mouth(:lining_front)
 }
