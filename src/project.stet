@@ -1,0 +1,79 @@
+// A thing to make, and how the work is judged against its pattern.
+import ./instruction { Instruction }
+import ./pieces { Edge, Piece, Place }
+import ./seam { Seam }
+import ./work { Cloth, Work }
+
+// The pattern wants one seam at this place that goes through all of these pieces.
+pub data Join { place: Place, pieces: List<Piece> }
+
+pub data Project {
+  title: Text,
+  brief: Text,
+  cloths: List<Cloth>,
+  joins: List<Join>,
+  // Other orders may win too. Judging never looks at this one.
+  working_order: List<Instruction>,
+}
+
+pub data Faults { missing: List<Join>, stray: List<Seam>, raw_edges: List<Edge> }
+
+pub fn Faults.is_empty(self) -> Bool {
+  @missing.is_empty() and @stray.is_empty() and @raw_edges.is_empty()
+}
+
+pub fn Join.is_made(self, work: Work) -> Bool {
+  work.seams.any(seam => seam.place == @place and @pieces.all(piece => seam.has(piece)))
+}
+
+// Whether the seam holds pieces together where the pattern doesn't. Stitches in a single layer do
+// no harm, and nor does making part of a join early.
+pub fn Project.is_stray(self, seam: Seam) -> Bool {
+  seam.finish is not :crease and seam.layers.size > 1 and not @joins.any(join => {
+    join.place == seam.place and seam.layers.all(layer => join.pieces.has(layer.piece))
+  })
+}
+
+pub fn Project.faults(self, work: Work) -> Faults {
+  claim result.is_empty()
+    == (@has_every_join(work) and @has_no_other_join(work) and work.air().raw_edges.is_empty())
+
+  Faults {
+    missing: @joins.filter(join => not join.is_made(work)),
+    stray: work.seams.filter(seam => @is_stray(seam)),
+    raw_edges: work.air().raw_edges,
+  }
+}
+
+spec fn Project.has_every_join(self, work: Work) -> Bool {
+  every join in @joins {
+    any seam in work.seams {
+      seam.place == join.place and every piece in join.pieces {
+        any layer in seam.layers { layer.piece == piece }
+      }
+    }
+  }
+}
+
+spec fn Project.has_no_other_join(self, work: Work) -> Bool {
+  every seam in work.seams {
+    seam.finish is :crease or seam.layers.size <= 1 or any join in @joins {
+      join.place == seam.place and every layer in seam.layers { join.pieces.has(layer.piece) }
+    }
+  }
+}
+
+// Returns none if one of the instructions can't be followed.
+pub fn Project.work_after(self, order: [Instruction]) -> Work? {
+  var work = Work.new(@cloths)
+  for instruction in order {
+    :done(next, _) = instruction.follow(work) else return none
+    work = next
+  }
+
+  work
+}
+
+pub fn Project.is_won_by(self, order: [Instruction]) -> Bool {
+  @work_after(order) is some(work) and @faults(work).is_empty()
+}
