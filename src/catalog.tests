@@ -1,5 +1,4 @@
 import ./project { Faults }
-import ./work { Work }
 
 // The instructions at these positions of the working order.
 fn Project.picked(self, positions: [Int]) -> List<Instruction> {
@@ -71,4 +70,36 @@ test "a seam that's sewn after the turning leaves its raw edges out" {
 
 test "a seam that's sewn before the fold joins nothing" {
   expect sachet().faults_after([1, 0, 2, 3, 4]).missing.map(join => join.place) == [:sides]
+}
+
+test "French seams need a turning between the two rows of stitches" {
+  project = laundry_bag()
+  expect not project.faults_after([0, 1, 2, 4, 3, 5, 6]).raw_edges.is_empty()
+  expect project.is_won_by(project.picked([0, 6, 1, 2, 3, 4, 5]))
+}
+
+test "a waistcoat's curves can't be sewn once the back is on" {
+  project = waistcoat()
+  expect project.faults_after([0, 1, 3, 4, 5, 6, 7, 8, 9, 10, 2]).stray.map(seam => seam.place)
+    == [:curve]
+}
+
+test "a shoe bag's gap must be closed while the lining is out" {
+  project = shoe_bag()
+  expect project.faults_after([0, 1, 2, 3, 4, 5, 6, 7, 8, 10, 9]).stray
+      .map(seam => seam.layers.size)
+    == [4]
+  expect project.work_after(project.picked([0, 1, 2, 3, 4, 5, 6, 7, 9, 8, 10])) is none
+}
+
+test "a tote can also be made with the lining inside the outer, and ends up reversed" {
+  project = tote()
+  expect project.is_won_by(project.picked([0, 1, 2, 3, 4, 6, 7, 10, 11, 9, 5, 8, 12]))
+}
+
+test "a satchel's flap stays with the outer when the lining is drawn out" {
+  project = satchel()
+  work = project.work_after(project.picked([0, 2, 3, 4, 5, 1, 6, 9, 10, 15, 8]))
+    else panic("it can be followed")
+  expect work.pile_of(:outer_back).has(:flap) and not work.pile_of(:outer_back).has(:lining_back)
 }

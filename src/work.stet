@@ -71,8 +71,17 @@ fn Work.openings_at(self, air: Air, pile: Pile, cut: Size) -> List<Edge> {
   lower = pile.below(cut).layers.first_where(layer => not layer.piece.is_trim()) else return []
   if not air.reaches(upper.lower()) { return [] }
   (upper.piece.edges() + lower.piece.edges()).filter(edge => {
-    not @is_shut(pile, cut, edge.place) and not @is_hinge(pile, edge)
+    @is_loose(edge) or not (@is_shut(pile, cut, edge.place) or @is_hinge(pile, edge))
   })
+}
+
+// Whether this edge is sewn to nothing but trims.
+fn Work.is_loose(self, edge: Edge) -> Bool {
+  not @seams.any(
+    seam => seam.place == edge.place
+      and seam.has(edge.piece)
+      and seam.layers.any(layer => { layer.piece != edge.piece and not layer.piece.is_trim() })
+  )
 }
 
 fn Work.is_shut(self, pile: Pile, cut: Size, place: Place) -> Bool {
@@ -137,12 +146,13 @@ fn Work.with_face_on_top(self, face: Face) -> Pile {
 }
 
 // Brings the right side of `piece` to the outside, or its wrong side if the right is there already.
-// Returns the openings that the work could be pulled through.
+// Returns the openings that lead straight to that side. There may be none, if the way is by an
+// opening in another layer.
 pub fn Work.turn(edit self, piece: Piece) -> List<Edge> {
-  // It's turned only through an edge where no seam holds the two halves of the pile together.
-  claim if succeeds { not result.is_empty() }
+  // What's brought outside could already be reached from there, and no seam gives way.
   claim if succeeds {
-    every edge in result { (old self).is_way_out(piece, edge) }
+    (old self).turning_cut(piece) is some(cut)
+      and (old self).air().reaches((old self).pile_of(piece).layers[cut].upper())
   }
 
   claim @seams == old @seams
@@ -150,15 +160,16 @@ pub fn Work.turn(edit self, piece: Piece) -> List<Edge> {
   pile = @pile_of(piece)
   cut = @turning_cut(piece) else fail Snag.single_layer(piece)
   if @seams.any(seam => seam.leaves(pile)) { fail Snag.spread_out(piece) }
-  openings = @openings_at(@air(), pile, cut)
-  if openings.is_empty() { fail Snag.no_opening }
+  air = @air()
+  if not air.reaches(pile.layers[cut].upper()) { fail Snag.no_opening }
   if @seams.first_where(seam => seam.is_mid_cloth() and seam.spans(pile, cut)) is some(seam) {
     fail Snag.pinned(seam.place)
   }
 
+  openings = @openings_at(air, pile, cut)
   at = @position_of(piece)
   turned = pile.turned_at(cut)
-  if @parting(turned, piece) is some(parting) {
+  if @parting(turned) is some(parting) {
     @piles[at] = turned.above(parting)
     @piles.insert(at + 1, turned.below(parting))
   } else {
@@ -168,13 +179,6 @@ pub fn Work.turn(edit self, piece: Piece) -> List<Edge> {
   openings
 }
 
-spec fn Work.is_way_out(self, piece: Piece, edge: Edge) -> Bool {
-  cut = @turning_cut(piece) else return false
-  edge.piece.has_edge(edge.place) and every seam in @seams {
-    seam.place != edge.place or not seam.spans(@pile_of(piece), cut)
-  }
-}
-
 fn Work.turning_cut(self, piece: Piece) -> Size? {
   pile = @pile_of(piece)
   Side.all
@@ -182,20 +186,16 @@ fn Work.turning_cut(self, piece: Piece) -> Size? {
     .first_where(cut => not pile.is_outside(cut))
 }
 
-// Turning a bag that's inside another draws it out. This returns the cut where the two come apart,
-// if the one that has `piece` is held to the other by nothing but their tops.
-fn Work.parting(self, pile: Pile, piece: Piece) -> Size? {
-  folds = @folds_in(pile)
-  if folds.size < 2 { return none }
-  (front, back) = try folds.first_where(((front, back)) => piece == front or piece == back)
-  (first, last) =
-    (min(pile.depth_of(front), pile.depth_of(back)), max(pile.depth_of(front), pile.depth_of(back)))
-  [pile.layers[first].upper(), pile.layers[last].lower()]
-    .map(face => pile.cut_beside(face))
-    .first_where(cut => {
-      not pile.is_outside(cut)
-        and @seams.all(seam => seam.place is :top or not seam.spans(pile, cut))
-    })
+// Turning two bags that lie one inside the other draws the lining out. This returns the cut where
+// it comes clear, if nothing but its top holds it to the rest.
+fn Work.parting(self, pile: Pile) -> Size? {
+  (front, back) = try @folds_in(pile).first_where(((front, _)) => front.part is :lining)
+  first = min(pile.depth_of(front), pile.depth_of(back))
+  last = max(pile.depth_of(front), pile.depth_of(back))
+  cuts = [pile.cut_beside(pile.layers[first].upper()), pile.cut_beside(pile.layers[last].lower())]
+  cuts.first_where(cut => {
+    not pile.is_outside(cut) and @seams.all(seam => seam.place is :top or not seam.spans(pile, cut))
+  })
 }
 
 // The front and back of each cloth that's folded in this pile.

@@ -159,3 +159,13 @@ test "a bag needs a fold and an open mouth" {
   _ = work.sew(:lining_front, :top, :plain)
   expect work.tuck(:outer_front, :lining_front) fails :no_mouth(:lining_front)
 }
+
+test "a loose edge is an opening, even inside another seam" {
+  var work = Work.new([:halves(:outer_front, :outer_back), :halves(:lining_front, :lining_back)])
+  work.lay(:outer_front, :outer_back, :right)
+  work.lay(:lining_front, :lining_back, :right)
+  _ = work.sew(:lining_front, :sides, :plain)
+  work.tuck(:outer_front, :lining_front)
+  expect work.openings().has(Edge { piece: :outer_front, place: :sides })
+  expect not work.openings().has(Edge { piece: :lining_front, place: :sides })
+}

@@ -1,0 +1,195 @@
+// Tries orders by the thousand, and looks for work that couldn't be real or shouldn't have won.
+import random
+import ./catalog { projects }
+import ./instruction { Instruction }
+import ./pieces { Face, Piece, Place, Side }
+import ./pile { Layer, Pile }
+import ./project { Project }
+import ./seam { Seam }
+import ./work { Work }
+
+// A plain model of which spaces in a pile can be reached. It knows nothing of faces or strips. The
+// layers are a ring, in which space 0 is the outside. You can get from one space to another if, at
+// some place, the layers between them all end, and none of them is sewn there to any other layer.
+fn reachable_spaces(walls: [Layer], seams: [Seam]) -> List<Int> {
+  var spaces: List<Int> = [0]
+  for _ in walls {
+    for to in 0..walls.size {
+      if not spaces.has(to)
+          and spaces.any(from => can_pass(walls, seams, min(from, to), max(from, to))) {
+        spaces.push(to)
+      }
+    }
+  }
+
+  spaces
+}
+
+fn can_pass(walls: [Layer], seams: [Seam], low: Int, high: Int) -> Bool {
+  between = walls[low..high].map(layer => layer.piece)
+  others = (walls[high..] + walls[..low]).map(layer => layer.piece)
+  Place.all.any(place => {
+    is_held = seams.any(
+      seam => seam.place == place
+        and is_sewn_at_edge(seam, between)
+        and is_sewn_at_edge(seam, others)
+    )
+    not is_held
+      and extends_to(walls, low, place)
+      and extends_to(walls, high, place)
+      and (all_end_at(between, place) or all_end_at(others, place))
+  })
+}
+
+// A space between two small pieces doesn't go as far as the places where they have no cloth.
+fn extends_to(walls: [Layer], space: Int, place: Place) -> Bool {
+  space == 0 or walls[space - 1..space + 1].any(layer => layer.piece.shape.edges.has(place))
+}
+
+fn is_sewn_at_edge(seam: Seam, pieces: [Piece]) -> Bool {
+  seam.layers.any(layer => pieces.has(layer.piece) and layer.piece.shape.edges.has(seam.place))
+}
+
+fn all_end_at(pieces: [Piece], place: Place) -> Bool {
+  pieces.all(piece => not piece.shape.inner.has(place))
+}
+
+fn check_against_model(work: Work) {
+  air = work.air()
+  for pile in work.piles {
+    if work.seams.any(seam => seam.leaves(pile)) { continue }
+    walls = pile.layers.filter(layer => not layer.piece.shape.is_trim)
+    spaces = reachable_spaces(walls, work.seams)
+    for space, wall in walls {
+      expect (work, space, air.reaches(wall.upper())) == (work, space, spaces.has(space))
+    }
+  }
+}
+
+// A turning needs an opening that the player is shown, and is never refused for want of one while
+// both faces of the piece can be reached.
+fn check_turnings(work: Work) {
+  air = work.air()
+  for piece in pieces_in(work).filter(piece => not piece.is_trim()) {
+    var turned = copy work
+    _ = turned.turn(piece) catch snag {
+      expect snag is not :no_opening or Side.all.any(side => not air.reaches(Face { piece, side }))
+      continue
+    }
+
+    expect work.openings().any(edge => work.pile_of(piece).has(edge.piece))
+  }
+}
+
+fn pieces_in(work: Work) -> List<Piece> {
+  work.piles.flat_map(pile => pile.layers.map(layer => layer.piece)).sorted_by(piece => Int(piece))
+}
+
+fn check_step(before: Work, instruction: Instruction, after: Work) {
+  var pieces = pieces_in(before)
+  if instruction.action is :sew(stitching) and stitching.trim is some(trim) { pieces.push(trim) }
+  expect pieces_in(after) == pieces.sorted_by(piece => Int(piece))
+  expect after.seams[..before.seams.size] == before.seams
+
+  // Whatever a turning brings out could be reached beforehand, and nothing else unseals the work.
+  (was, is_now) = (before.air(), after.air())
+  for pile in before.piles {
+    for layer in pile.layers {
+      for face in [layer.upper(), layer.lower()] {
+        expect was.reaches(face) or not is_now.reaches(face)
+      }
+    }
+  }
+}
+
+// What a customer would send back, whatever the pattern says.
+fn check_winner(work: Work) {
+  for pile in work.piles {
+    expect pile.layers[0].up is :right and pile.layers[pile.layers.size - 1].up is :wrong
+    expect work.piles.size == 1 or work.seams.any(seam => seam.leaves(pile))
+  }
+
+  pieces = pieces_in(work)
+  if pieces.any(piece => piece.part is :lining) {
+    expect pieces.all(
+      piece => piece.is_trim() or not work.air().reaches(Face { piece, side: :wrong })
+    )
+  }
+
+  for seam in work.seams {
+    if seam.place is :patch { expect seam.layers.size == 2 }
+    if seam.place is :top {
+      expect not (seam.has(:outer_back) and seam.has(:outer_front))
+    }
+  }
+}
+
+data Reached { work: Work, used: List<Int> }
+
+// Returns every way that the work can end without a stray seam. Orders that lead to the same work
+// are merged as they go, which is what makes this quick enough.
+fn endings(project: Project) -> List<Work> {
+  var level: List<Reached> = [Reached { work: Work.new(project.cloths), used: [] }]
+  for _ in project.working_order {
+    var next = Map<(List<Int>, List<Pile>, List<Seam>), Reached>()
+    for reached in level {
+      for at, instruction in project.working_order {
+        if reached.used.has(at) { continue }
+        :done(work, _) = instruction.follow(reached.work) else continue
+        if work.seams.any(seam => project.is_stray(seam)) { continue }
+        used = (reached.used + [at]).sorted()
+        next[(used, work.piles, work.seams.sorted_by(seam => Int(seam.place)))] = Reached {
+          work,
+          used,
+        }
+      }
+    }
+
+    level = next.values()
+  }
+
+  level.map(reached => reached.work)
+}
+
+// The tote and the satchel have too many orders for this, and are left to the tests below.
+test "every winning order of the five smaller projects makes a sound thing" {
+  set_time_limit(240s)
+  project = projects[each(0..5)]
+  winners = endings(project).filter(work => project.faults(work).is_empty())
+  expect not winners.is_empty()
+  for work in winners { check_winner(work) }
+}
+
+test "in any order, the cloth behaves as the model says" {
+  set_time_limit(240s)
+  project = projects[each(0..projects.size)]
+  var rng = random.new(1)
+  for round in 0..150 {
+    // Orders that are nearly right get furthest, so the rounds go from those to plain shuffles.
+    var left = copy project.working_order, work = Work.new(project.cloths)
+    for _ in 0..round / 10 { left.swap(rng.below(left.size), rng.below(left.size)) }
+    while left.find_where(instruction => instruction.follow(work) is :done(_, _)) is some(at) {
+      instruction = left.remove(at)
+      :done(after, _) = instruction.follow(work) else panic("it could be followed a moment ago")
+      check_step(work, instruction, after)
+      check_against_model(after)
+      check_turnings(after)
+      work = after
+    }
+  }
+}
+
+test "an order that's reached by moving one step at a time, and still wins, makes a sound thing" {
+  set_time_limit(240s)
+  project = projects[each(0..projects.size)]
+  var rng = random.new(2), order = copy project.working_order
+  for _ in 0..2000 {
+    var changed = copy order
+    moved = changed.remove(rng.below(order.size))
+    changed.insert(rng.below(order.size), moved)
+    if project.work_after(changed) is some(work) and project.faults(work).is_empty() {
+      check_winner(work)
+      order = changed
+    }
+  }
+}
