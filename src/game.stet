@@ -1,0 +1,119 @@
+// One attempt at a project: the player's order, and how far along it the work has got.
+import random
+import ./instruction { Effect, Instruction }
+import ./project { Project }
+import ./work { Snag, Work }
+
+// An instruction that has been followed.
+pub type Stage {
+  instruction: Instruction,
+  before: Work,
+  pub readonly after: Work,
+  pub readonly effect: Effect,
+}
+  claim @instruction.follow(@before) == :done(@after, @effect)
+
+pub type Game {
+  pub readonly project: Project,
+  pub readonly order: List<Instruction>,
+  start: Work,
+  pub readonly stages: List<Stage> = [],
+}
+  // No instruction is lost or doubled.
+  claim is_permutation(@order, @project.working_order)
+  claim @stages.size <= @order.size
+  // The work is always just what comes of following the order as it now stands.
+  claim @start == Work.new(@project.cloths)
+  claim every at, stage in @stages {
+    stage.instruction == @order[at]
+      and stage.before == if at == 0 { @start } else { @stages[at - 1].after }
+  }
+
+// Shuffles the instructions until they no longer win.
+pub fn Game.deal(take project: Project, edit rng: random.Rng) -> Game {
+  claim result.project == project and result.stages.is_empty()
+  claim not project.is_won_by(result.order)
+
+  var order = copy project.working_order
+  loop {
+    rng.shuffle(edit order)
+    if not project.is_won_by(order) {
+      return Game { project, order, start: Work.new(project.cloths) }
+    }
+  }
+}
+
+pub fn Game.done(self) -> Size { @stages.size }
+
+pub fn Game.work(self) -> Work {
+  if @stages.last() is some(stage) { stage.after } else { @start }
+}
+
+pub fn Game.is_finished(self) -> Bool { @done() == @order.size }
+
+pub fn Game.is_won(self) -> Bool { @is_finished() and @project.faults(@work()).is_empty() }
+
+// Follows the next instruction, or returns what stops it.
+pub fn Game.step(edit self) -> Snag? {
+  require not @is_finished()
+
+  claim @order == old @order
+  claim @stages.size == (old @stages).size + if result is none { 1 } else { 0 }
+  claim @stages[..(old @stages).size] == old @stages
+
+  instruction = @order[@done()]
+  before = @work()
+  match instruction.follow(before) {
+    :stuck(snag) => return snag
+    :done(after, effect) => @stages.push(Stage { instruction, before, after, effect })
+  }
+
+  none
+}
+
+// Unpicks the work until no more than `count` instructions are done.
+pub fn Game.rewind(edit self, count: Size) {
+  claim @order == old @order
+  claim @stages == (old @stages)[..min(count, (old @stages).size)]
+
+  @stages.truncate(count)
+}
+
+// Moves an instruction, after unpicking whatever was done from the earlier position on.
+pub fn Game.move(edit self, from: Size, to: Size) {
+  require from < @order.size and to < @order.size
+
+  claim @order[to] == (old @order)[from]
+
+  if from == to { return }
+  @rewind(min(from, to))
+  instruction = @order.remove(from)
+  @order.insert(to, instruction)
+}
+
+// The first `kept` instructions can stay as they are, and the one at `next` can follow them.
+pub data Hint { kept: Size, next: Size }
+
+// Keeps as much of what's done as can be finished by taking the rest in the project's working
+// order. Returns none if the work is already won.
+pub fn Game.hint(self) -> Hint? {
+  if @is_won() { return none }
+  for kept in reverse 0..min(@done() + 1, @order.size) {
+    rest = @working_order_after(kept)
+    if @project.is_won_by(@order[..kept] + rest) {
+      offset = @order[kept..].find(rest[0]) else panic("the rest are those that aren't kept")
+      return Hint { kept, next: kept + offset }
+    }
+  }
+
+  panic("the working order wins")
+}
+
+fn Game.working_order_after(self, kept: Size) -> List<Instruction> {
+  var rest = copy @project.working_order
+  for instruction in @order[..kept] {
+    _ = rest.remove(rest.find(instruction) else panic("no instruction is doubled"))
+  }
+
+  rest
+}

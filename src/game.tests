@@ -1,0 +1,75 @@
+import ./catalog { projects }
+
+fn dealt(project: Project, seed: u64) -> Game {
+  var rng = random.new(seed)
+  Game.deal(project, edit rng)
+}
+
+// The sachet's instructions, at these positions of its working order.
+fn sachet_in(positions: [Int]) -> Game {
+  project = projects[0]
+  Game {
+    project,
+    order: positions.map(at => project.working_order[at]),
+    start: Work.new(project.cloths),
+  }
+}
+
+fn Game.step_to_end(edit self) -> Snag? {
+  while not @is_finished() {
+    if @step() is some(snag) { return snag }
+  }
+
+  none
+}
+
+test "the game is won only once the last instruction is followed" {
+  var game = sachet_in([0, 2, 1, 3, 4])
+  for _ in 0..5 { expect not game.is_won() and game.step() is none }
+  expect game.is_won() and game.hint() is none
+}
+
+test "a trapped sachet stops at the turning, and rewinding frees it" {
+  var game = sachet_in([0, 1, 2, 4, 3])
+  expect game.step_to_end() == :no_opening and game.done() == 4
+  game.move(4, 3)
+  expect game.done() == 3 and not game.work().openings().is_empty()
+  expect game.step_to_end() is none and game.is_won()
+}
+
+test "a hint keeps a good start, even one that isn't the working order's" {
+  var game = sachet_in([0, 2, 4, 3, 1])
+  _ = game.step_to_end()
+  expect game.hint() == Hint { kept: 2, next: 4 }
+}
+
+type Move = step | rewind(u8) | move(u8, u8)
+
+test "after any moves, the work is what a fresh start gives, and hints lead to a win" (
+  which: u8,
+  seed: u64,
+  moves: List<Move>,
+) {
+  project = projects[Int(which) % projects.size]
+  count = project.working_order.size
+  var game = dealt(project, seed)
+  expect not project.is_won_by(game.order)
+  for move in moves {
+    match move {
+      :step => if not game.is_finished() { _ = game.step() }
+      :rewind(to) => game.rewind(Int(to) % count)
+      :move(from, to) => game.move(Int(from) % count, Int(to) % count)
+    }
+
+    expect project.work_after(game.order[..game.done()]) == game.work()
+  }
+
+  for _ in 0..count {
+    hint = game.hint() else break
+    game.rewind(hint.kept)
+    game.move(hint.next, hint.kept)
+    expect game.step() is none
+  }
+
+  expect game.is_won()
+}
