@@ -1,6 +1,7 @@
 // One attempt at a project: the player's order, and how far along it the work has got.
 import random
 import ./instruction { Effect, Instruction }
+import ./pile { Pile }
 import ./project { Project }
 import ./work { Snag, Work }
 
@@ -47,6 +48,12 @@ pub fn Game.done(self) -> Size { @stages.size }
 
 pub fn Game.work(self) -> Work {
   if @stages.last() is some(stage) { stage.after } else { @start }
+}
+
+// The pile that the last instruction dealt with, or the first on the table.
+pub fn Game.pile_in_hand(self) -> Pile {
+  stage = @stages.last() else return @start.piles[0]
+  stage.after.pile_of(stage.instruction.action.piece())
 }
 
 pub fn Game.is_finished(self) -> Bool { @done() == @order.size }

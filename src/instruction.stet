@@ -11,13 +11,21 @@ pub data Stitching {
   finish: Finish = :plain,
   bed: Bed = :flat,
   trim: Piece? = none,
-}
+} where not through.is_empty()
 
 pub type Action =
   | sew(Stitching)
   | lay(Piece, on: Piece, together: Side)
   | turn(Piece)
   | tuck(Piece, into: Piece)
+
+// The piece that's taken in hand.
+pub fn Action.piece(self) -> Piece {
+  match self {
+    :sew(stitching) => stitching.through[0]
+    :lay(piece, _, _) | :turn(piece) | :tuck(piece, _) => piece
+  }
+}
 
 pub data Instruction { title: Text, action: Action }
 

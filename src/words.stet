@@ -1,0 +1,113 @@
+// What the game says about instructions, seams and mistakes.
+import ./game { Game }
+import ./instruction { Action, Effect, Stitching }
+import ./pieces { Edge, Piece, Place }
+import ./project { Faults, Join, Project }
+import ./seam { Seam }
+import ./work { Snag }
+
+pub type Tone = plain | good | bad
+
+pub data Remark { text: Text, tone: Tone = :plain }
+
+// Says what an instruction does, in more detail than its title.
+pub fn describe(action: Action) -> Text {
+  match action {
+    :sew(stitching) => describe_stitching(stitching)
+    :lay(upper, lower, side) =>
+      "Fold: the {upper.title} onto the {lower.title}, {side.name} sides together."
+    :turn(piece) => "Turning: brings out the hidden side of the {piece.title}."
+    :tuck(inner, outer) =>
+      "Fold: the {inner.part.name} goes in by the mouth of the {outer.part.name}."
+  }
+}
+
+fn describe_stitching(stitching: Stitching) -> Text {
+  trim = if stitching.trim is some(piece) { "the {piece.title} onto " } else { "" }
+  finish = if stitching.finish is :turned_in { ", edges turned in" } else { "" }
+  bed = if stitching.bed is :arm { ", on the free arm" } else { "" }
+  "Seam: {trim}the {pieces(stitching.through)}, at the {places(stitching.places)}{finish}{bed}."
+}
+
+// Says how things stand after the last instruction that was followed.
+pub fn progress(game: Game) -> Remark {
+  if game.is_finished() { return verdict(game.project.faults(game.work())) }
+  stage = game.stages.last() else return Remark { text: game.project.brief }
+  match stage.effect {
+    :sewn(seams) => about_seams(game.project, seams)
+    :turned(through) if through.is_empty() => Remark { text: "Turned, by a roundabout way." }
+    :turned(through) => Remark { text: "Turned through the opening at the {places_of(through)}." }
+    :moved => Remark { text: "That makes a pile of {game.pile_in_hand().layers.size} layers." }
+  }
+}
+
+fn about_seams(project: Project, seams: [Seam]) -> Remark {
+  if seams.first_where(seam => project.is_stray(seam)) is some(seam) {
+    return Remark { text: "Oh no! {stray(seam)} Press ← to unpick.", tone: :bad }
+  }
+
+  var runs = List<Text>()
+  for seam in seams {
+    runs.push_unique(
+      "the {pieces(seam.pieces())}{if seam.layers.size == 1 { " alone" } else { "" }}"
+    )
+  }
+
+  Remark { text: "The needle went through {runs.join(", then ")}." }
+}
+
+fn verdict(faults: Faults) -> Remark {
+  if faults.is_empty() {
+    return Remark { text: "Well sewn! Every join is made, and no raw edge shows.", tone: :good }
+  }
+
+  // The first stray seam usually explains the other faults.
+  var sentences = List<Text>()
+  if faults.stray.first() is some(seam) {
+    sentences.push(stray(seam))
+  } else {
+    if not faults.missing.is_empty() {
+      sentences.push("A join is missing at the {places(faults.missing.map(join => join.place))}.")
+    }
+
+    if not faults.raw_edges.is_empty() {
+      sentences.push("Raw edges show at the {places_of(faults.raw_edges)}.")
+    }
+  }
+
+  Remark { text: "It won't pass. {sentences.join(" ")} Press ← to unpick.", tone: :bad }
+}
+
+fn stray(seam: Seam) -> Text {
+  "The {seam.place.name} seam joined the {pieces(seam.pieces())}."
+}
+
+pub fn explain(snag: Snag) -> Text {
+  match snag {
+    :already_together(one, other) =>
+      "The {one.title} and the {other.title} are already in one pile."
+    :covered(face, cover) =>
+      "The {face.side.name} side of the {face.piece.title} is under the {cover.title}."
+    :out_of_reach(piece) =>
+      "The right side of the {piece.title} is sewn in, out of the needle's reach."
+    :single_layer(piece) => "The {piece.title} is lying flat, so there's nothing to turn."
+    :spread_out(piece) => "The {piece.title} can't be turned while it's joined to another pile."
+    :no_opening => "Sewn into a corner! No opening is left to turn it through."
+    :pinned(place) => "The stitches at the {place.name} hold both walls together, so it won't turn."
+    :no_mouth(piece) => "The {piece.part.name} isn't a folded bag with an open mouth."
+  }
+}
+
+pub fn pieces(items: [Piece]) -> Text { listed(items.map(piece => piece.title)) }
+
+// Names each place once.
+pub fn places(items: [Place]) -> Text {
+  listed(Place.all.filter(place => items.has(place)).map(place => place.name))
+}
+
+fn places_of(edges: [Edge]) -> Text { places(edges.map(edge => edge.place)) }
+
+fn listed(names: [Str]) -> Text {
+  if names.size < 2 { return names.join("") }
+  "{names[..names.size - 1].join(", ")} and {names[names.size - 1]}"
+}
