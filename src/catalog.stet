@@ -132,7 +132,7 @@ fn tote() -> Project {
       lay("Fold the lining", :tote_lining_front, :tote_lining_back),
       sew("Sew the lining's sides", :tote_lining_front, [:sides]),
       tuck("Put the outer in the lining", :tote_front, :tote_lining_front),
-      round_mouth("Sew the mouth, leaving a gap", :tote_front, :outer_back),
+      round_mouth("Sew mouth, leaving a gap", :tote_front, :outer_back),
       turn("Turn the lining", :tote_lining_front),
       tuck("Put the lining in the outer", :tote_lining_front, :tote_front),
       close_gap(:tote_front, :arm),
@@ -158,7 +158,7 @@ fn satchel() -> Project {
       + joined([:outer_back, :strap, :flap, :flap_lining, :lining_back], [:top]),
     working_order: [
       patch("Sew a pocket on the lining", :pocket, :lining_back),
-      edge_trim("Stitch the strap on the back", :strap, :outer_back, :top),
+      edge_trim("Stitch strap on the back", :strap, :outer_back, :top),
       lay("Lay lining on the flap", :flap_lining, :flap),
       sew("Sew the flap's curve", :flap, [:curve]),
       turn("Turn the flap", :flap),

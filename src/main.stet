@@ -6,6 +6,7 @@ import io
 import screen_io { ScreenIo }
 import terminal
 import extra/term_ui as ui
+import ./app { App }
 import ./view
 
 // A puzzle about ordering the seams of lined bags and garments. The keys are shown on the screen.
@@ -15,7 +16,7 @@ data Options is cli.Cli {}
 const time_to_stop = 5s
 
 // Takes over the terminal, runs the view until it ends, and then puts the terminal back.
-fn run_on_screen(edit app: Size) -> ui.Ending {
+fn run_on_screen(edit app: App) -> ui.Ending {
   (ending, received) = terminal.full_screen(time_to_stop, screen => with ScreenIo = screen.io() {
     ui.run(edit app, (edit draft, edit provider) => with ui.View = edit provider {
       view.show(edit draft)
@@ -29,7 +30,7 @@ fn run_on_screen(edit app: Size) -> ui.Ending {
 
 fn main() -> u8 {
   _ = cli.read<Options>("sewn") catch e { return cli.report(e) }
-  var app: Size = 0
+  var app = App.new(u64(Random.below(1 << 62)))
   ending = run_on_screen(edit app) catch e {
     return io.report(1, "sewn: can't use the terminal: {e}")
   }

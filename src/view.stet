@@ -1,12 +1,137 @@
 // What the screen shows, and what each key does.
 import extra/term_ui as ui
-import ./pieces { Piece }
+import extra/tui { Key, Run, Style }
+import ./app { App }
+import ./words { Tone }
 
-pub fn show(edit selected: Size) {
-  ui.panel("Sewn Into a Corner", () => {
-    selected = ui.list("pieces", Piece.all.size, selected, at => ui.label(Piece.all[at].title))
+const title = "Sewn Into a Corner"
+const instructions_width = 34
+
+const bold = Style { bold: true }
+const dim = Style { dim: true }
+
+// This runs again after every key, so the state changes only inside a handler.
+pub fn show(edit app: App) {
+  if app.is_at_table { work_table(edit app) } else { workshop(edit app) }
+  if ui.is_pressed(:char('q')) { ui.quit() }
+}
+
+fn workshop(edit app: App) {
+  ui.column(height: :fill, gap: 1, padding: (3, 1), () => {
+    ui.label("╌╌╌ {title} ╌╌╌", style: Style { color: :yellow, bold: true })
+    ui.text(
+      "You're the workshop's new apprentice, and somebody has shuffled the instructions. A seam joins every layer under the needle, and the work turns only through an opening. Find an order that makes each join and hides every raw edge."
+    )
+    chosen = ui.list(
+      "projects",
+      app.games.size,
+      app.current,
+      height: :fixed(app.games.size),
+      at => {
+        project = app.games[at].project
+        mark = if app.made.has(at) { "✓" } else { " " }
+        ui.label(
+          " {mark} {project.title.pad_end(28)}{"{project.working_order.size}".pad_start(2)} steps"
+        )
+      },
+    )
+    app.choose(chosen)
+    ui.text(app.game().project.brief, style: dim)
   })
 
-  if ui.is_pressed(:char('q'), help: "quit") { ui.quit() }
-  ui.key_help()
+  key_line([("↑↓", "choose"), ("Enter", "start"), ("q", "quit")])
+  if ui.is_pressed(:enter) { app.sit_down() }
+}
+
+fn work_table(edit app: App) {
+  heading(app)
+  ui.row(height: :fill, () => instructions(edit app))
+  ui.label(" {words.describe(app.game().order[app.cursor].action)}", style: dim)
+  remark = app.remark()
+  ui.column(
+    height: :fixed(2),
+    padding: (1, 0),
+    () => ui.text(remark.text, style: tone_style(remark.tone)),
+  )
+  table_keys(edit app)
+}
+
+table tone_style(tone: Tone) -> Style {
+  :plain => Style {}
+  :good  => Style { color: :green, bold: true }
+  :bad   => Style { color: :red, bold: true }
+}
+
+fn heading(app: App) {
+  game = app.game()
+  faults = game.project.faults(game.work())
+  joins = game.project.joins.size
+  raw = if faults.raw_edges.is_empty() { "hidden" } else { "showing" }
+  ui.row(padding: (1, 0), () => {
+    ui.label(game.project.title, style: Style { color: :yellow, bold: true })
+    ui.spacer()
+    if not faults.stray.is_empty() {
+      ui.label("{faults.stray.size} stray · ", style: tone_style(:bad))
+    }
+
+    ui.label("joins {joins - faults.missing.size}/{joins} · raw edges {raw}")
+  })
+}
+
+fn instructions(edit app: App) {
+  game = copy app.game()
+  ui.panel("Instructions", width: :fixed(instructions_width), () => {
+    row = ui.list("order", game.order.size, app.cursor, at => {
+      is_done = at < game.done()
+      mark = if app.is_carrying and at == app.cursor {
+        "↕"
+      } else if is_done {
+        "✓"
+      } else if at == game.done() {
+        "▸"
+      } else {
+        " "
+      }
+
+      ui.label("{"{at + 1}".pad_start(2)}{mark} {game.order[at].title}", style: Style {
+        dim: is_done,
+      })
+    })
+
+    app.select(row)
+  })
+}
+
+fn table_keys(edit app: App) {
+  if app.is_carrying {
+    key_line([("↑↓", "move it"), ("Space", "put it down")])
+  } else if app.has_next_project() {
+    key_line([("n", "next project"), ("←", "unpick"), ("Esc", "all projects"), ("q", "quit")])
+  } else {
+    key_line([
+      ("Space", "pick up"),
+      ("→", "step"),
+      ("←", "unpick"),
+      ("Enter", "do this next"),
+      ("h", "hint"),
+    ])
+  }
+
+  if ui.is_pressed(:char(' ')) { app.toggle_carrying() }
+  if ui.is_pressed(:right) { app.step() }
+  if ui.is_pressed(:left) { app.unpick() }
+  if ui.is_pressed(:enter) { app.do_selected() }
+  if ui.is_pressed(:char('a')) { app.run() }
+  if ui.is_pressed(:char('r')) { app.rewind(0) }
+  if ui.is_pressed(:char('h')) { app.hint() }
+  if app.has_next_project() and ui.is_pressed(:char('n')) { app.next_project() }
+  if ui.is_pressed(:escape) { app.get_up() }
+}
+
+fn key_line(keys: [(Str, Str)]) {
+  runs = keys.flat_map(((key, action)) => [
+    Run { text: " {key} ", style: bold },
+    Run { text: "{action} ", style: dim },
+  ])
+  ui.styled_text(runs, wraps: false)
 }

@@ -1,0 +1,116 @@
+// The state of the interface, and what the player can do to it.
+import random
+import ./catalog { projects }
+import ./game { Game }
+import ./words { Remark }
+
+pub type App {
+  // Each project keeps its own attempt, so the player can leave one and come back.
+  pub readonly games: List<Game>,
+  pub readonly current: Size = 0,
+  // The projects that have been won, even if they've been unpicked since.
+  pub readonly made: Set<Size> = Set(),
+  pub readonly is_at_table: Bool = false,
+  // The selected instruction. While it's carried, it moves with the cursor.
+  pub readonly cursor: Size = 0,
+  pub readonly is_carrying: Bool = false,
+  // A snag or a hint, which lasts until the order or the work changes.
+  notice: Remark? = none,
+}
+
+pub fn App.new(seed: u64) -> App {
+  var rng = random.new(seed)
+  App { games: projects.map(project => Game.deal(project, edit rng)) }
+}
+
+pub fn App.game(self) -> read Game { @games[@current] }
+
+pub fn App.remark(self) -> Remark { @notice else words.progress(@game()) }
+
+pub fn App.choose(edit self, project: Size) {
+  require project < @games.size
+
+  @current = project
+}
+
+pub fn App.sit_down(edit self) {
+  @is_at_table = true
+  @settle()
+}
+
+pub fn App.get_up(edit self) { @is_at_table = false }
+
+pub fn App.has_next_project(self) -> Bool { @game().is_won() and @current + 1 < @games.size }
+
+pub fn App.next_project(edit self) {
+  @choose(@current + 1)
+  @sit_down()
+}
+
+// Puts down what's carried, and selects the instruction that's next.
+fn App.settle(edit self) {
+  @notice = none
+  @is_carrying = false
+  @cursor = min(@game().done(), @game().order.size - 1)
+}
+
+pub fn App.toggle_carrying(edit self) { @is_carrying = not @is_carrying }
+
+pub fn App.select(edit self, row: Size) {
+  require row < @game().order.size
+
+  if @is_carrying and row != @cursor {
+    @games[@current].move(@cursor, row)
+    @notice = none
+  }
+
+  @cursor = row
+}
+
+pub fn App.step(edit self) {
+  if @game().is_finished() { return }
+  snag = @games[@current].step()
+  @settle()
+  if snag is some(reason) { @notice = Remark { text: words.explain(reason), tone: :bad } }
+  if @game().is_won() { @made.add(@current) }
+}
+
+// Steps on until the end, or until something goes wrong.
+pub fn App.run(edit self) {
+  while not @game().is_finished() {
+    @step()
+    if @remark().tone is :bad { return }
+  }
+}
+
+// Follows the selected instruction next. If it's done already, this unpicks it instead.
+pub fn App.do_selected(edit self) {
+  done = @game().done()
+  if @cursor < done { return @rewind(@cursor) }
+  @games[@current].move(@cursor, done)
+  @step()
+}
+
+pub fn App.unpick(edit self) {
+  if @game().done() > 0 { @rewind(@game().done() - 1) }
+}
+
+pub fn App.rewind(edit self, count: Size) {
+  @games[@current].rewind(count)
+  @settle()
+}
+
+// A hint only selects an instruction. It leaves the order and the work to the player.
+pub fn App.hint(edit self) {
+  hint = @game().hint() else return
+  title = @game().order[hint.next].title
+  text = if hint.kept == @game().done() {
+    "The master nods. \"{title}\" could come next."
+  } else {
+    "The master frowns. \"I'd unpick step {hint.kept + 1}, and try '{title}' there.\""
+  }
+
+  @is_carrying = false
+  @cursor = hint.next
+  @notice = Remark { text }
+}

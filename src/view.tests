@@ -1,0 +1,124 @@
+// A Session runs the view with no terminal.
+import ./catalog { projects }
+
+const up = "\x1b[A"
+const down = "\x1b[B"
+const right = "\x1b[C"
+const left = "\x1b[D"
+const escape = "\x1b"
+
+type Player { app: App, session: ui.Session }
+
+fn Player.new(size: (Int, Int) = (80, 24)) -> Player {
+  Player { app: App.new(1), session: ui.Session.new(size) }
+}
+
+fn Player.at_project(project: Int, size: (Int, Int) = (80, 24)) -> Player {
+  var player = Player.new(size)
+  player.press("{down.repeat(project)}\r")
+  player
+}
+
+fn Player.screen(edit self) -> Text {
+  @session.render((edit provider) => with ui.View = edit provider { show(edit @app) }).text()
+}
+
+fn Player.press(edit self, keys: Str) {
+  @session.send_keys(keys)
+  _ = @screen()
+}
+
+// Selects and follows the instructions at these positions of the working order.
+fn Player.follow(edit self, positions: [Int]) {
+  for at in positions {
+    game = copy @app.game()
+    offset =
+      game.order[game.done()..].find(game.project.working_order[at]) else panic("it's still to do")
+    @press("{down.repeat(offset)}\r")
+  }
+}
+
+test "the workshop lists every project" {
+  var player = Player.new()
+  for project in projects { expect player.screen().contains(project.title) }
+}
+
+test "every project can be won from the keyboard, with nothing cut off on the way" {
+  which = each(0..projects.size)
+  var player = Player.at_project(which)
+  for at in 0..projects[which].working_order.size {
+    expect not player.screen().contains("…")
+    player.follow([at])
+  }
+
+  expect player.screen().contains("Well sewn!") and player.screen().contains("raw edges hidden")
+  player.press(escape)
+  expect player.screen().contains("✓ {projects[which].title}")
+}
+
+test "Space picks an instruction up, and the arrows carry it" {
+  var player = Player.at_project(0)
+  before = copy player.app.game().order
+  player.press(" {down}{down} {down}")
+  expect player.app.game().order == [before[1], before[2], before[0], before[3], before[4]]
+  expect player.app.cursor == 3
+}
+
+test "carrying an instruction into what's done unpicks that far" {
+  var player = Player.at_project(0)
+  player.follow([0, 1, 2])
+  player.press(" {up}{up}")
+  expect player.app.game().done() == 1
+}
+
+test "a snag is explained, and unpicking restores the screen" {
+  var player = Player.at_project(0)
+  player.follow([0, 1, 2, 4])
+  player.press(left)
+  before = player.screen()
+  player.press("{right}{right}")
+  expect player.screen().contains("Sewn into a corner!") and player.app.game().done() == 4
+  player.press(left)
+  expect player.screen() == before
+}
+
+test "r rewinds to the start, and a runs on until something goes wrong" {
+  var player = Player.at_project(2)
+  player.follow([1, 0, 2])
+  player.press("r")
+  expect player.app.game().done() == 0
+  player.press("a")
+  expect player.app.game().done() == 2 and player.screen().contains("Oh no!")
+}
+
+test "hints lead to a win, and n goes on only after one" {
+  var player = Player.at_project(0)
+  player.press("n")
+  expect player.app.current == 0
+  player.press("h\r".repeat(5))
+  player.press("n")
+  expect player.app.current == 1 and player.app.made.has(0)
+}
+
+test "a hint says which step to unpick, and unpicks nothing itself" {
+  var player = Player.at_project(0)
+  player.follow([0, 1, 2, 4])
+  player.press("h")
+  expect player.screen().contains("unpick step 4") and player.app.game().done() == 4
+}
+
+test "no keys or clicks break a screen of any size" (
+  which: u8,
+  columns: u8,
+  rows: u8,
+  choices: List<u8>,
+) {
+  var player = Player.at_project(Int(which) % projects.size, (Int(columns), Int(rows) / 4))
+  for choice in choices.first_items(60) {
+    events = player.session.active_events()
+    player.session.send_event(events[choice % events.size])
+    _ = player.screen()
+    game = player.app.game()
+    expect game.project.work_after(game.order[..game.done()]) == game.work()
+  }
+}
