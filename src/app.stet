@@ -2,6 +2,7 @@
 import random
 import ./catalog { projects }
 import ./game { Game }
+import ./instruction { Instruction }
 import ./words { Remark }
 
 pub type App {
@@ -24,6 +25,8 @@ pub fn App.new(seed: u64) -> App {
 }
 
 pub fn App.game(self) -> read Game { @games[@current] }
+
+pub fn App.selected(self) -> read Instruction { @game().order[@cursor] }
 
 pub fn App.remark(self) -> Remark { @notice else words.progress(@game()) }
 

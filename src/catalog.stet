@@ -44,9 +44,9 @@ fn apron() -> Project {
       patch("Sew on the pocket", :pocket, :apron),
       edge_trim("Stitch on the neck strap", :strap, :apron, :top),
       edge_trim("Stitch on the ties", :ties, :apron, :sides),
-      lay("Lay the lining on the apron", :apron_lining, :apron),
+      lay("Lay lining on the apron", :apron_lining, :apron),
       sew("Sew the top and sides", :apron, [:top, :sides]),
-      sew("Sew the base, leaving a gap", :apron, [:base]),
+      sew("Sew base, leaving a gap", :apron, [:base]),
       turn("Turn the apron", :apron),
       close_gap(:apron),
     ],
@@ -131,10 +131,10 @@ fn tote() -> Project {
       turn("Turn the outer", :tote_front),
       lay("Fold the lining", :tote_lining_front, :tote_lining_back),
       sew("Sew the lining's sides", :tote_lining_front, [:sides]),
-      tuck("Put the outer in the lining", :tote_front, :tote_lining_front),
+      tuck("Put outer inside lining", :tote_front, :tote_lining_front),
       round_mouth("Sew mouth, leaving a gap", :tote_front, :outer_back),
       turn("Turn the lining", :tote_lining_front),
-      tuck("Put the lining in the outer", :tote_lining_front, :tote_front),
+      tuck("Put lining inside outer", :tote_lining_front, :tote_front),
       close_gap(:tote_front, :arm),
     ],
   }
@@ -175,11 +175,11 @@ fn lined_bag() -> List<Instruction> {
     turn("Turn the outer", :outer_front),
     lay("Fold the lining", :lining_front, :lining_back),
     sew("Sew lining, leaving a gap", :lining_front, [:sides]),
-    tuck("Put the outer in the lining", :outer_front, :lining_front),
+    tuck("Put outer inside lining", :outer_front, :lining_front),
     round_mouth("Sew round the mouth", :outer_front, :outer_back),
     turn("Turn the lining", :lining_front),
     close_gap(:lining_front),
-    tuck("Put the lining in the outer", :lining_front, :outer_front),
+    tuck("Put lining inside outer", :lining_front, :outer_front),
   ]
 }
 

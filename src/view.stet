@@ -2,13 +2,13 @@
 import extra/term_ui as ui
 import extra/tui { Key, Run, Style }
 import ./app { App }
+import ./layers_pane
+import ./palette { accent, bad, bold, dim, good }
+import ./pieces { Place }
 import ./words { Tone }
 
 const title = "Sewn Into a Corner"
-const instructions_width = 34
-
-const bold = Style { bold: true }
-const dim = Style { dim: true }
+const instructions_width = 33
 
 // This runs again after every key, so the state changes only inside a handler.
 pub fn show(edit app: App) {
@@ -18,7 +18,7 @@ pub fn show(edit app: App) {
 
 fn workshop(edit app: App) {
   ui.column(height: :fill, gap: 1, padding: (3, 1), () => {
-    ui.label("╌╌╌ {title} ╌╌╌", style: Style { color: :yellow, bold: true })
+    ui.label("╌╌╌ {title} ╌╌╌", style: accent)
     ui.text(
       "You're the workshop's new apprentice, and somebody has shuffled the instructions. A seam joins every layer under the needle, and the work turns only through an opening. Find an order that makes each join and hides every raw edge."
     )
@@ -45,8 +45,12 @@ fn workshop(edit app: App) {
 
 fn work_table(edit app: App) {
   heading(app)
-  ui.row(height: :fill, () => instructions(edit app))
-  ui.label(" {words.describe(app.game().order[app.cursor].action)}", style: dim)
+  ui.row(height: :fill, () => {
+    instructions(edit app)
+    ui.column(width: :fill, () => layers(app))
+  })
+
+  ui.label(" {words.describe(app.selected().action)}", style: dim)
   remark = app.remark()
   ui.column(
     height: :fixed(2),
@@ -58,8 +62,8 @@ fn work_table(edit app: App) {
 
 table tone_style(tone: Tone) -> Style {
   :plain => Style {}
-  :good  => Style { color: :green, bold: true }
-  :bad   => Style { color: :red, bold: true }
+  :good  => good
+  :bad   => bad
 }
 
 fn heading(app: App) {
@@ -68,11 +72,9 @@ fn heading(app: App) {
   joins = game.project.joins.size
   raw = if faults.raw_edges.is_empty() { "hidden" } else { "showing" }
   ui.row(padding: (1, 0), () => {
-    ui.label(game.project.title, style: Style { color: :yellow, bold: true })
+    ui.label(game.project.title, style: accent)
     ui.spacer()
-    if not faults.stray.is_empty() {
-      ui.label("{faults.stray.size} stray · ", style: tone_style(:bad))
-    }
+    if not faults.stray.is_empty() { ui.label("{faults.stray.size} stray · ", style: bad) }
 
     ui.label("joins {joins - faults.missing.size}/{joins} · raw edges {raw}")
   })
@@ -99,6 +101,18 @@ fn instructions(edit app: App) {
     })
 
     app.select(row)
+  })
+}
+
+fn layers(app: App) {
+  aimed_at: List<Place> = if app.selected().action is :sew(stitching) {
+    stitching.places
+  } else {
+    []
+  }
+
+  ui.panel("Layers: ▲▼ right side, ╋ sewn, ≈ raw", height: :fill, () => {
+    ui.canvas((edit frame) => layers_pane.draw(edit frame, app.game(), aimed_at))
   })
 }
 

@@ -48,6 +48,7 @@ test "every project can be won from the keyboard, with nothing cut off on the wa
   var player = Player.at_project(which)
   for at in 0..projects[which].working_order.size {
     expect not player.screen().contains("…")
+    expect player.screen().contains("patch") == (which > 0)
     player.follow([at])
   }
 
@@ -121,4 +122,25 @@ test "no keys or clicks break a screen of any size" (
     game = player.app.game()
     expect game.project.work_after(game.order[..game.done()]) == game.work()
   }
+}
+
+test "the layers pane shows which layers each seam caught" {
+  var player = Player.at_project(4)
+  player.follow([0, 1, 2, 3, 4, 5, 6, 7])
+  for line in [
+    "              top  sides  base  gap  patch",
+    "┌lining front▼≈┳━━━≈━┳━━━━━━╮━━━≈━━━━━━━━━━━",
+    "│outer front ▲≈┻━━━≈┳│━━━━━╮│━━━━━━━━━━━━━━━",
+    "│outer back  ▼≈┳━━━≈┻│━━━━━╯│━━━━━━━━━━━━━━━",
+    "│pocket      ▲ │     │      │        ━┳━━━━━",
+    "└lining back ▲≈┻━━━≈━┻━━━━━━╯━━━≈━━━━━┻━━━━━",
+  ] {
+    expect player.screen().contains(line)
+  }
+}
+
+test "a stray seam is marked in the layers pane" {
+  var player = Player.at_project(2)
+  player.follow([1, 0])
+  expect player.screen().count("╳") == 3 and player.screen().contains("1 stray")
 }
