@@ -77,7 +77,9 @@ fn between_layers(pile: Pile) -> List<Passage> {
 // from one layer to the other, on the same side of the stitches.
 fn along_seam(seams: [Seam], at: Size) -> List<Passage> {
   place = seams[at].place
-  layers = seams[at].layers.filter(layer => layer.piece.has_edge(place))
+
+  // A wall that has no gap is already closed there, so it plays no part in a seam at the gap.
+  layers = seams[at].layers.filter(layer => place is not :gap or layer.piece.has_edge(place))
   var passages = List<Passage>()
   for depth, layer in layers {
     if depth == 0 { passages.push(across(seams, at, layer.upper())) }
@@ -96,7 +98,11 @@ fn along_seam(seams: [Seam], at: Size) -> List<Passage> {
 
 // From the strip of `face` that's just inside this seam to the one just beyond it.
 fn across(seams: [Seam], at: Size, face: Face) -> Passage {
-  Passage { from: strip_from(seams, at + 1, face, seams[at].place), to: :allowance(face, seam: at) }
+  place = seams[at].place
+
+  // Stitches in the middle of a piece don't divide it.
+  if not face.piece.has_edge(place) { return Passage { from: :body(face), to: :body(face) } }
+  Passage { from: strip_from(seams, at + 1, face, place), to: :allowance(face, seam: at) }
 }
 
 // The cut edge itself, where the two faces of a piece meet.

@@ -1,3 +1,4 @@
+import ./pieces { Piece }
 import ./pile { Layer }
 
 const front = Layer { piece: :sachet_front, up: :wrong }
@@ -47,4 +48,12 @@ test "a second seam shuts in the first only from the other side" {
 
 test "an edge that's already in a seam can't be turned in" {
   expect raw_places(inside_out, [crease, top, Seam.through(inside_out, :top, :turned_in)]).has(:top)
+}
+
+test "a large piece that's caught between two small ones still shows its own raw edges" {
+  layers =
+    [Piece.coat_fronts, :coat_back, :coat_front_lining].map(piece => Layer { piece, up: :right })
+  pile = Pile { layers }
+  seams = [Place.top, :sides, :curve].map(place => Seam.through(pile, place, :plain))
+  expect raw_places(pile, seams).has(:base)
 }

@@ -66,18 +66,20 @@ fn check_against_model(work: Work) {
   }
 }
 
-// A turning needs an opening that the player is shown, and is never refused for want of one while
-// both faces of the piece can be reached.
+// A turning needs an opening that the player is shown. It's never refused for want of one if there
+// is one, and both faces of the piece can be reached.
 fn check_turnings(work: Work) {
-  air = work.air()
+  (air, openings) = (work.air(), work.openings())
   for piece in pieces_in(work).filter(piece => not piece.is_trim()) {
+    has_opening = openings.any(edge => work.pile_of(piece).has(edge.piece))
+    is_reached = Side.all.all(side => air.reaches(Face { piece, side }))
     var turned = copy work
     _ = turned.turn(piece) catch snag {
-      expect snag is not :no_opening or Side.all.any(side => not air.reaches(Face { piece, side }))
+      expect snag is not :no_opening or not (has_opening and is_reached)
       continue
     }
 
-    expect work.openings().any(edge => work.pile_of(piece).has(edge.piece))
+    expect has_opening
   }
 }
 
@@ -164,10 +166,10 @@ test "in any order, the cloth behaves as the model says" {
   set_time_limit(240s)
   project = projects[each(0..projects.size)]
   var rng = random.new(1)
-  for round in 0..150 {
-    // Orders that are nearly right get furthest, so the rounds go from those to plain shuffles.
+  for round in 0..300 {
+    // Orders that are nearly right get furthest, so the number of swaps varies.
     var left = copy project.working_order, work = Work.new(project.cloths)
-    for _ in 0..round / 10 { left.swap(rng.below(left.size), rng.below(left.size)) }
+    for _ in 0..round % 15 { left.swap(rng.below(left.size), rng.below(left.size)) }
     while left.find_where(instruction => instruction.follow(work) is :done(_, _)) is some(at) {
       instruction = left.remove(at)
       :done(after, _) = instruction.follow(work) else panic("it could be followed a moment ago")

@@ -15,6 +15,9 @@ pub fn Pile.of(piece: Piece) -> Pile { Pile { layers: [Layer { piece, up: :right
 
 pub fn Pile.has(self, piece: Piece) -> Bool { @layers.any(layer => layer.piece == piece) }
 
+// Whether some piece runs the whole length of the work, as a flap or a trim doesn't.
+pub fn Pile.has_full_piece(self) -> Bool { @layers.any(layer => layer.piece.has_edge(:base)) }
+
 pub fn Pile.depth_of(self, piece: Piece) -> Size {
   @layers.find_where(layer => layer.piece == piece) else panic("the piece is in this pile")
 }

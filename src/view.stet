@@ -2,6 +2,7 @@
 import extra/term_ui as ui
 import extra/tui { Key, Run, Style }
 import ./app { App }
+import ./facing_pane
 import ./layers_pane
 import ./palette { accent, bad, bold, dim, good }
 import ./pieces { Place }
@@ -9,6 +10,9 @@ import ./words { Tone }
 
 const title = "Sewn Into a Corner"
 const instructions_width = 33
+
+// The rows that the panes get on a terminal of 80 by 24.
+const min_pane_rows = 19
 
 // This runs again after every key, so the state changes only inside a handler.
 pub fn show(edit app: App) {
@@ -47,7 +51,7 @@ fn work_table(edit app: App) {
   heading(app)
   ui.row(height: :fill, () => {
     instructions(edit app)
-    ui.column(width: :fill, () => layers(app))
+    ui.with_size((_, rows) => panes(app, rows))
   })
 
   ui.label(" {words.describe(app.selected().action)}", style: dim)
@@ -101,6 +105,23 @@ fn instructions(edit app: App) {
     })
 
     app.select(row)
+  })
+}
+
+fn panes(app: App, rows: Size) {
+  // The pictures get their captions only if that leaves room for every layer.
+  captions = if rows > min_pane_rows { 1 } else { 0 }
+  layers(app)
+  ui.row(height: :fixed(facing_pane.picture_height + captions + 2), () => {
+    work = app.game().work()
+    pile = app.game().pile_in_hand()
+    ui.panel("Openings", width: :percent(40), () => {
+      for line in words.openings(work) { ui.text(line) }
+    })
+
+    ui.panel("Facing out: {facing_pane.summary(pile)}", width: :fill, () => {
+      ui.canvas((edit frame) => facing_pane.draw(edit frame, work, pile))
+    })
   })
 }
 

@@ -144,3 +144,21 @@ test "a stray seam is marked in the layers pane" {
   player.follow([1, 0])
   expect player.screen().count("╳") == 3 and player.screen().contains("1 stray")
 }
+
+test "the panes follow the openings, and which side faces out" {
+  var player = Player.at_project(0)
+  expect player.screen().contains("It all lies") and player.screen().contains("out: one of each")
+  player.follow([0, 1, 2])
+  expect player.screen().contains("│gap   ") and player.screen().contains("out: wrong side")
+  expect player.screen().contains("╌╌╌╌≈≈≈╌╌╌╌")
+  player.follow([3])
+  expect player.screen().contains("out: right side") and player.screen().contains("████≈≈≈████")
+  player.follow([4])
+  expect player.screen().contains("None left") and player.screen().contains("████╌╌╌████")
+}
+
+test "a finished satchel's only opening is its mouth" {
+  var player = Player.at_project(6)
+  player.follow(List.filled_by(16, at => at))
+  expect words.openings(player.app.game().work()) == ["top (lining)"]
+}

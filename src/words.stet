@@ -1,10 +1,10 @@
 // What the game says about instructions, seams and mistakes.
 import ./game { Game }
 import ./instruction { Action, Effect, Stitching }
-import ./pieces { Edge, Piece, Place }
+import ./pieces { Edge, Part, Piece, Place }
 import ./project { Faults, Join, Project }
 import ./seam { Seam }
-import ./work { Snag }
+import ./work { Snag, Work }
 
 pub type Tone = plain | good | bad
 
@@ -35,10 +35,15 @@ pub fn progress(game: Game) -> Remark {
   stage = game.stages.last() else return Remark { text: game.project.brief }
   match stage.effect {
     :sewn(seams) => about_seams(game.project, seams)
-    :turned(through) if through.is_empty() => Remark { text: "Turned, by a roundabout way." }
-    :turned(through) => Remark { text: "Turned through the opening at the {places_of(through)}." }
+    :turned(through) => Remark { text: about_turning(stage.after, through) }
     :moved => Remark { text: "That makes a pile of {game.pile_in_hand().layers.size} layers." }
   }
+}
+
+fn about_turning(work: Work, openings: [Edge]) -> Text {
+  if openings.is_empty() { return "Turned." }
+  loose = openings.filter(edge => work.is_loose(edge))
+  "Turned through the opening at the {places_of(if loose.is_empty() { openings } else { loose })}."
 }
 
 fn about_seams(project: Project, seams: [Seam]) -> Remark {
@@ -90,12 +95,36 @@ pub fn explain(snag: Snag) -> Text {
       "The {face.side.name} side of the {face.piece.title} is under the {cover.title}."
     :out_of_reach(piece) =>
       "The right side of the {piece.title} is sewn in, out of the needle's reach."
-    :single_layer(piece) => "The {piece.title} is lying flat, so there's nothing to turn."
+    :lies_flat(piece) => "The {piece.title} is lying flat, so there's nothing to turn."
     :spread_out(piece) => "The {piece.title} can't be turned while it's joined to another pile."
     :no_opening => "Sewn into a corner! No opening is left to turn it through."
     :pinned(place) => "The stitches at the {place.name} hold both walls together, so it won't turn."
     :no_mouth(piece) => "The {piece.part.name} isn't a folded bag with an open mouth."
   }
+}
+
+// One line for each place that's open. It names the part, if that tells the player something.
+pub fn openings(work: Work) -> List<Text> {
+  walls = work.piles
+    .flat_map(pile => pile.layers.map(layer => layer.piece))
+    .filter(piece => not piece.is_trim())
+  edges = work.openings()
+  if edges.is_empty() {
+    return [
+      if walls.size == work.piles.size {
+        "It all lies flat."
+      } else {
+        "None left. It's sewn shut."
+      },
+    ]
+  }
+
+  Place.all.filter_map(place => {
+    here = edges.filter(edge => edge.place == place)
+    part = (try here.first()).piece.part
+    is_telling = here.all(edge => edge.piece.part == part) and walls.any(wall => wall.part != part)
+    if is_telling { "{place.name} ({part.name})" } else { "{place.name}" }
+  })
 }
 
 pub fn pieces(items: [Piece]) -> Text { listed(items.map(piece => piece.title)) }

@@ -12,7 +12,7 @@ pub type Snag =
   | already_together(Piece, Piece)
   | covered(Face, by: Piece)
   | out_of_reach(Piece)
-  | single_layer(Piece)
+  | lies_flat(Piece)
   | spread_out(Piece)
   | no_opening
   | pinned(Place)
@@ -70,13 +70,23 @@ fn Work.openings_at(self, air: Air, pile: Pile, cut: Size) -> List<Edge> {
   upper = pile.above(cut).layers.last_where(layer => not layer.piece.is_trim()) else return []
   lower = pile.below(cut).layers.first_where(layer => not layer.piece.is_trim()) else return []
   if not air.reaches(upper.lower()) { return [] }
+
+  // A finished edge is an opening only if it's the mouth of a tube, as a bag's top is. The edge of
+  // a flap that just lies on the bag isn't one.
+  is_tube =
+    @seams.any(seam => seam.place is :sides and seam.has(upper.piece) and seam.has(lower.piece))
+  is_mouth_open = not @is_shut(pile, cut, :top)
   (upper.piece.edges() + lower.piece.edges()).filter(edge => {
-    @is_loose(edge) or not (@is_shut(pile, cut, edge.place) or @is_hinge(pile, edge))
+    if @is_loose(edge) { return true }
+
+    // A gap that's been closed along an open mouth is just part of that mouth.
+    if edge.place is :gap and is_mouth_open { return false }
+    is_tube and not @is_shut(pile, cut, edge.place) and not @is_hinge(pile, edge)
   })
 }
 
 // Whether this edge is sewn to nothing but trims.
-fn Work.is_loose(self, edge: Edge) -> Bool {
+pub fn Work.is_loose(self, edge: Edge) -> Bool {
   not @seams.any(
     seam => seam.place == edge.place
       and seam.has(edge.piece)
@@ -155,13 +165,19 @@ pub fn Work.turn(edit self, piece: Piece) -> List<Edge> {
       and (old self).air().reaches((old self).pile_of(piece).layers[cut].upper())
   }
 
+  // The pile had an opening, of those that the player is shown.
+  claim if succeeds {
+    any edge in (old self).openings() { (old self).pile_of(piece).has(edge.piece) }
+  }
+
   claim @seams == old @seams
 
   pile = @pile_of(piece)
-  cut = @turning_cut(piece) else fail Snag.single_layer(piece)
+  cut = @turning_cut(piece) else fail Snag.lies_flat(piece)
   if @seams.any(seam => seam.leaves(pile)) { fail Snag.spread_out(piece) }
   air = @air()
-  if not air.reaches(pile.layers[cut].upper()) { fail Snag.no_opening }
+  has_opening = @openings().any(edge => pile.has(edge.piece))
+  if not (has_opening and air.reaches(pile.layers[cut].upper())) { fail Snag.no_opening }
   if @seams.first_where(seam => seam.is_mid_cloth() and seam.spans(pile, cut)) is some(seam) {
     fail Snag.pinned(seam.place)
   }
@@ -181,9 +197,11 @@ pub fn Work.turn(edit self, piece: Piece) -> List<Edge> {
 
 fn Work.turning_cut(self, piece: Piece) -> Size? {
   pile = @pile_of(piece)
-  Side.all
-    .map(side => pile.cut_beside(Face { piece, side }))
-    .first_where(cut => not pile.is_outside(cut))
+  Side.all.map(side => pile.cut_beside(Face { piece, side })).first_where(cut => {
+    // To swing a flap over from one side of a bag to the other wouldn't turn anything.
+    not pile.is_outside(cut)
+      and pile.above(cut).has_full_piece() == pile.below(cut).has_full_piece()
+  })
 }
 
 // Turning two bags that lie one inside the other draws the lining out. This returns the cut where

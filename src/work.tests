@@ -101,16 +101,16 @@ test "a pocket that's sewn in time comes to the outside" {
   var work = spread_bag()
   work.add_trim(:pocket, :bag_front)
   _ = work.sew(:bag_front, :patch, :turned_in)
-  expect work.turn(:bag_front) fails :single_layer(:bag_front)
+  expect work.turn(:bag_front) fails :lies_flat(:bag_front)
   work.lay(:bag_front, :bag_back, :right)
   _ = work.turn(:bag_front)
   expect work.sketch() == "back↑, front↓, pocket↓"
 }
 
-test "half of a cloth can't be turned without the other half" {
+test "a piece with only a flap on it has nothing to turn" {
   var work = Work.new([:halves(:bag_front, :bag_back), :single(:flap)])
   work.lay(:flap, :bag_back, :right)
-  expect work.turn(:bag_back) fails :spread_out(:bag_back)
+  expect work.turn(:bag_back) fails :lies_flat(:bag_back)
 }
 
 // An outer that's right side out, in a lining that's inside out.
@@ -168,4 +168,11 @@ test "a loose edge is an opening, even inside another seam" {
   work.tuck(:outer_front, :lining_front)
   expect work.openings().has(Edge { piece: :outer_front, place: :sides })
   expect not work.openings().has(Edge { piece: :lining_front, place: :sides })
+}
+
+test "bags that are joined mouth to mouth can't be turned one at a time" {
+  var work = nested_bags()
+  for wall in [Piece.outer_front, :outer_back] { _ = work.sew(wall, :top, :plain, :arm) }
+  _ = work.turn(:lining_front)
+  expect work.turn(:outer_front) fails :spread_out(:outer_front)
 }
