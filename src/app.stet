@@ -5,6 +5,9 @@ import ./game { Game }
 import ./instruction { Instruction }
 import ./words { Remark }
 
+// A sheet of paper that's held up over the table.
+pub type Sheet = pattern | help
+
 pub type App {
   // Each project keeps its own attempt, so the player can leave one and come back.
   pub readonly games: List<Game>,
@@ -15,6 +18,9 @@ pub type App {
   // The selected instruction. While it's carried, it moves with the cursor.
   pub readonly cursor: Size = 0,
   pub readonly is_carrying: Bool = false,
+  pub sheet: Sheet? = none,
+  // The projects whose pattern has been shown.
+  begun: Set<Size> = Set(),
   // A snag or a hint, which lasts until the order or the work changes.
   notice: Remark? = none,
 }
@@ -38,6 +44,8 @@ pub fn App.choose(edit self, project: Size) {
 
 pub fn App.sit_down(edit self) {
   @is_at_table = true
+  if not @begun.has(@current) { @sheet = :pattern }
+  @begun.add(@current)
   @settle()
 }
 

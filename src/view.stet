@@ -6,6 +6,7 @@ import ./facing_pane
 import ./layers_pane
 import ./palette { accent, bad, bold, dim, good }
 import ./pieces { Place }
+import ./sheets
 import ./words { Tone }
 
 const title = "Sewn Into a Corner"
@@ -62,6 +63,7 @@ fn work_table(edit app: App) {
     () => ui.text(remark.text, style: tone_style(remark.tone)),
   )
   table_keys(edit app)
+  if app.sheet is some(sheet) and sheets.show(sheet, app.game()) { app.sheet = none }
 }
 
 table tone_style(tone: Tone) -> Style {
@@ -144,11 +146,13 @@ fn table_keys(edit app: App) {
     key_line([("n", "next project"), ("←", "unpick"), ("Esc", "all projects"), ("q", "quit")])
   } else {
     key_line([
-      ("Space", "pick up"),
+      ("Space", "move"),
       ("→", "step"),
       ("←", "unpick"),
-      ("Enter", "do this next"),
-      ("h", "hint"),
+      ("Enter", "do it next"),
+      ("p", "pattern"),
+      ("?", "help"),
+      ("q", "quit"),
     ])
   }
 
@@ -160,6 +164,8 @@ fn table_keys(edit app: App) {
   if ui.is_pressed(:char('r')) { app.rewind(0) }
   if ui.is_pressed(:char('h')) { app.hint() }
   if app.has_next_project() and ui.is_pressed(:char('n')) { app.next_project() }
+  if ui.is_pressed(:char('p')) { app.sheet = :pattern }
+  if ui.is_pressed(:char('?')) { app.sheet = :help }
   if ui.is_pressed(:escape) { app.get_up() }
 }
 

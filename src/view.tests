@@ -15,7 +15,7 @@ fn Player.new(size: (Int, Int) = (80, 24)) -> Player {
 
 fn Player.at_project(project: Int, size: (Int, Int) = (80, 24)) -> Player {
   var player = Player.new(size)
-  player.press("{down.repeat(project)}\r")
+  player.press("{down.repeat(project)}\r\r")  // The second Enter puts the pattern away.
   player
 }
 
@@ -161,4 +161,33 @@ test "a finished satchel's only opening is its mouth" {
   var player = Player.at_project(6)
   player.follow(List.filled_by(16, at => at))
   expect words.openings(player.app.game().work()) == ["top (lining)"]
+}
+
+test "a project's pattern is shown in full when it's first opened" {
+  which = each(0..projects.size)
+  var player = Player.new()
+  player.press("{down.repeat(which)}\r")
+  screen = player.screen()
+  for join in projects[which].joins { expect screen.contains(words.pieces(join.pieces)) }
+  expect screen.contains("Press Enter")
+
+  for key in ["\r", escape, "\r"] { player.press(key) }
+  expect player.app.is_at_table and player.app.sheet is none
+}
+
+test "the pattern ticks the joins that are made, and shows a stray one" {
+  var player = Player.at_project(2)
+  player.follow([1, 2, 0])
+  player.press("p")
+  expect player.screen().contains("✓ sides  front and back")
+  expect player.screen().contains("╳ patch  pocket, front and back")
+}
+
+test "the help fits the screen, and keeps keys from the work" {
+  var player = Player.at_project(0)
+  before = copy player.app.game()
+  player.press("?{right}a")
+  expect player.screen().contains("Press Enter") and player.app.game() == before
+  player.press("q")
+  expect player.session.has_quit()
 }
