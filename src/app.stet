@@ -82,7 +82,10 @@ pub fn App.step(edit self) {
   if @game().is_finished() { return }
   snag = @games[@current].step()
   @settle()
-  if snag is some(reason) { @notice = Remark { text: words.explain(reason), tone: :bad } }
+  if snag is some(reason) {
+    @notice = Remark { text: "Stuck. {words.explain(reason)}", tone: :bad }
+  }
+
   if @game().is_won() { @made.add(@current) }
 }
 
@@ -118,7 +121,7 @@ pub fn App.hint(edit self) {
   text = if hint.kept == @game().done() {
     "The master nods. \"{title}\" could come next."
   } else {
-    "The master frowns. \"I'd unpick step {hint.kept + 1}, and try '{title}' there.\""
+    "The master ponders. \"I'd unpick step {hint.kept + 1}, and try '{title}' there.\""
   }
 
   @is_carrying = false

@@ -50,6 +50,10 @@ fn pattern(game: Game) {
   ui.text(game.project.brief)
   ui.label("")
   ui.label("Make these joins and no others, and hide every raw edge:", style: bold)
+  joins(game)
+}
+
+pub fn joins(game: Game) {
   work = game.work()
   for join in game.project.joins {
     mark = if join.is_made(work) { Run { text: " ✓ ", style: good } } else { Run { text: " · " } }

@@ -15,6 +15,9 @@ const instructions_width = 33
 // The rows that the panes get on a terminal of 80 by 24.
 const min_pane_rows = 19
 
+// With this many, the pattern's joins can stay on the screen too.
+const rows_with_pattern = 31
+
 // This runs again after every key, so the state changes only inside a handler.
 pub fn show(edit app: App) {
   if app.is_at_table { work_table(edit app) } else { workshop(edit app) }
@@ -114,6 +117,10 @@ fn panes(app: App, rows: Size) {
   // The pictures get their captions only if that leaves room for every layer.
   captions = if rows > min_pane_rows { 1 } else { 0 }
   layers(app)
+  if rows >= rows_with_pattern {
+    ui.panel("Pattern", height: :fit, () => sheets.joins(app.game()))
+  }
+
   ui.row(height: :fixed(facing_pane.picture_height + captions + 2), () => {
     work = app.game().work()
     pile = app.game().pile_in_hand()

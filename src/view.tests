@@ -1,4 +1,5 @@
 // A Session runs the view with no terminal.
+import random
 import ./catalog { projects }
 
 const up = "\x1b[A"
@@ -78,7 +79,7 @@ test "a snag is explained, and unpicking restores the screen" {
   player.press(left)
   before = player.screen()
   player.press("{right}{right}")
-  expect player.screen().contains("Sewn into a corner!") and player.app.game().done() == 4
+  expect player.screen().contains("Stuck. No opening is left") and player.app.game().done() == 4
   player.press(left)
   expect player.screen() == before
 }
@@ -190,4 +191,28 @@ test "the help fits the screen, and keeps keys from the work" {
   expect player.screen().contains("Press Enter") and player.app.game() == before
   player.press("q")
   expect player.session.has_quit()
+}
+
+test "a tall terminal keeps the pattern on the screen" {
+  var player = Player.at_project(0, (80, 36))
+  expect player.screen().contains("· gap    front and back")
+}
+
+test "nothing is cut off at 80 by 24, however badly the work goes" {
+  set_time_limit(120s)
+  var rng = random.new(3)
+  for which in 0..projects.size {
+    var player = Player.at_project(which)
+    for _ in 0..200 {
+      left_to_do = player.app.game().order.size - player.app.game().done()
+      player.press(
+        if left_to_do == 0 or rng.below(40) == 0 {
+          "r"
+        } else {
+          "{down.repeat(rng.below(left_to_do))}\r"
+        }
+      )
+      expect not player.screen().contains("…")
+    }
+  }
 }

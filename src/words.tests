@@ -27,7 +27,7 @@ test "a seam is reported by the layers that it caught" {
 
 test "a turning is reported by its opening" {
   expect said_after(0, [0, 1, 2, 3]).text == "Turned through the opening at the gap."
-  expect said_after(0, [0, 1, 2, 4, 3]).text.starts_with("Sewn into a corner!")
+  expect said_after(0, [0, 1, 2, 4, 3]).text.starts_with("No opening is left")
 }
 
 test "a late pocket is reported at once" {
