@@ -13,3 +13,20 @@
 4. Every project can be won, and none is dealt already solved.
 5. Rewinding puts the work back exactly as it was, and what I see always follows from my order.
 6. No instruction and no piece of cloth is ever lost or doubled.
+
+## Other rules
+- Every instruction has to be followed before the work is judged.
+- A step that can't be done, such as a turning with no opening, stops the work there. A seam that
+  joins the wrong layers is sewn and marked, and the player can carry on.
+- Stitches in a single layer do no harm. A required join counts only if one seam goes through all of
+  its pieces, whichever instruction sewed it.
+- The stitches that hold a strap or ties run along the whole edge.
+- Stitches through the middle of both walls stop a turning, even if there's an opening.
+- Turning two bags that lie one inside the other draws the lining out. While they're joined like
+  that, they can't be turned again.
+- A bag can win with its lining outermost, or still drawn out, since the spec asks only for the
+  joins and hidden edges.
+- Moving an instruction into or out of what's done unpicks the work back to that point.
+- A hint keeps as many of the finished steps as the project's own working order can complete. It may
+  suggest unpicking a start that some other order would have won from.
+- A project keeps its shuffle and its progress until the program ends.

@@ -1,6 +1,6 @@
 // Types into the built program, PROGRAM, on a terminal of its own, and checks what it draws.
 //
-// Keep this to starting, a key or two and quitting. Test whole screens with a ui.Session.
+// It makes the first project and the largest, by following the hints, whatever the shuffle was.
 import exec
 import net
 import settings
@@ -13,6 +13,21 @@ fn wait_for(terminal: net.Conn, edit screen: tui.Pane, text: Str) {
     output = tasks.limit_waits(10s, () => terminal.next()) catch _ { none }
     _ = screen.push(output else panic("it didn't show {text}, but {screen.frame(0).text()}"))
   }
+}
+
+// Opens the selected project, and wins it.
+fn make(terminal: net.Conn, edit screen: tui.Pane, title: Str, steps: Int) {
+  terminal.add("\r".bytes)
+  wait_for(terminal, edit screen, "Pattern: {title}")
+  terminal.add("\r".bytes)
+  for step in 1..=steps {
+    terminal.add("h\r".bytes)
+    wait_for(terminal, edit screen, "{step}✓")
+  }
+
+  wait_for(terminal, edit screen, "Well sewn!")
+  terminal.add("\x1b".bytes)
+  wait_for(terminal, edit screen, "✓ {title}")
 }
 
 fn main() {
@@ -29,6 +44,9 @@ fn main() {
   terminal = Exec.stream(child, :input) else panic("it has no terminal")
   var screen = tui.Pane.new(80, 24, 0)
   wait_for(terminal, edit screen, "Sewn Into a Corner")
+  make(terminal, edit screen, "Lavender sachet", 5)
+  terminal.add("\x1b[B".repeat(6).bytes)
+  make(terminal, edit screen, "Satchel with a flap", 16)
   terminal.add("q".bytes)
 
   // Read to the end, since it can't end while the terminal's buffer is full.
