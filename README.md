@@ -40,10 +40,11 @@ and `╯` are a fold, and `≈` is a raw edge that can still be reached.
 
 ## What's proved
 - A seam on the flat bed joins every layer of its pile that has cloth at that place, and no other.
-  The same goes for the layers on the free arm, but which layers those are is only tested.
-- The work is turned only if its pile has an opening and the side that's brought out can be reached
-  from outside. Finding the openings and the passages between layers is only tested. The search
-  along those passages is proved to miss nothing, and never to get into a sealed space.
+  The same goes for the layers on the free arm. Which layers those are, and which seams an
+  instruction calls for, are only tested.
+- A turning is refused unless its pile has an opening, and the side to be brought out can be reached
+  from outside. Finding that side, the openings and the passages between layers is only tested. The
+  search along those passages is proved to miss nothing, and never to get into a sealed space.
 - The work has no faults just when every required join is made, no seam joins anything else and no
   raw edge is found. Finding the raw edges is only tested.
 - No instruction is lost or doubled by a shuffle or a move. The work is always what comes of

@@ -47,6 +47,9 @@ pub fn Game.deal(take project: Project, edit rng: random.Rng) -> Game {
 pub fn Game.done(self) -> Size { @stages.size }
 
 pub fn Game.work(self) -> Work {
+  claim result
+    == if @stages.is_empty() { Work.new(@project.cloths) } else { @stages[@stages.size - 1].after }
+
   if @stages.last() is some(stage) { stage.after } else { @start }
 }
 

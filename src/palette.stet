@@ -1,5 +1,4 @@
-// The styles that the panes share. Every one of them goes with a glyph of its own, so nothing is
-// lost on a terminal that has no color.
+// The styles that the panes share. Whatever matters to the puzzle has a glyph as well as a color.
 import extra/tui { Color, Style }
 import ./pieces { Part }
 

@@ -90,27 +90,24 @@ fn heading(app: App) {
 }
 
 fn instructions(edit app: App) {
-  game = copy app.game()
   ui.panel("Instructions", width: :fixed(instructions_width), () => {
-    row = ui.list("order", game.order.size, app.cursor, at => {
-      is_done = at < game.done()
-      mark = if app.is_carrying and at == app.cursor {
-        "↕"
-      } else if is_done {
-        "✓"
-      } else if at == game.done() {
-        "▸"
-      } else {
-        " "
-      }
-
-      ui.label("{"{at + 1}".pad_start(2)}{mark} {game.order[at].title}", style: Style {
-        dim: is_done,
-      })
-    })
-
+    row = ui.list("order", app.game().order.size, app.cursor, at => instruction_row(app, at))
     app.select(row)
   })
+}
+
+fn instruction_row(app: App, at: Size) {
+  game = app.game()
+  number = "{at + 1}".pad_start(2)
+  mark = row_mark(app.is_carrying and at == app.cursor, at < game.done(), at == game.done())
+  ui.label("{number}{mark} {game.order[at].title}", style: Style { dim: at < game.done() })
+}
+
+table row_mark(is_carried: Bool, is_done: Bool, is_next: Bool) -> Str {
+  true | _    | _    => "↕"
+  _    | true | _    => "✓"
+  _    | _    | true => "▸"
+  _    | _    | _    => " "
 }
 
 fn panes(app: App, rows: Size) {
