@@ -1,10 +1,7 @@
 # Notes
 
 ## Open questions about the spec
-- Does an order win if it makes the required joins and others too? Here it doesn't, since the spec
-  counts a pocket that's stitched through both walls as a mistake.
-- Is a raw edge hidden if it's inside an open bag? Here it isn't. It's hidden only when no opening
-  leads to it, which is why bags are lined or have French seams.
+None.
 
 ## Rules that must always hold
 1. A seam joins every layer that's under the needle at that step, and no other.
@@ -16,6 +13,8 @@
 
 ## Other rules
 - Every instruction has to be followed before the work is judged.
+- An extra join loses, even if every required join is made too.
+- A raw edge is hidden only when no opening leads to it, so one that's inside an open bag isn't.
 - A step that can't be done, such as a turning with no opening, stops the work there. A seam that
   joins the wrong layers is sewn and marked, and the player can carry on.
 - Stitches in a single layer do no harm. A required join counts only if one seam goes through all of
@@ -24,8 +23,7 @@
 - Stitches through the middle of both walls stop a turning, even if there's an opening.
 - Turning two bags that lie one inside the other draws the lining out. While they're joined like
   that, they can't be turned again.
-- A bag can win with its lining outermost, or still drawn out, since the spec asks only for the
-  joins and hidden edges.
+- A bag can win with its lining outermost, or still drawn out.
 - Moving an instruction into or out of what's done unpicks the work back to that point.
 - A hint keeps as many of the finished steps as the project's own working order can complete. It may
   suggest unpicking a start that some other order would have won from.
