@@ -126,12 +126,13 @@ fn check_winner(work: Work) {
   }
 }
 
-data Reached { work: Work, used: List<Int> }
+// `orders` is how many orders of the `used` instructions lead to this work.
+data Reached { work: Work, used: List<Int>, orders: Int }
 
 // Returns every way that the work can end without a stray seam. Orders that lead to the same work
 // are merged as they go, which is what makes this quick enough.
-fn endings(project: Project) -> List<Work> {
-  var level: List<Reached> = [Reached { work: Work.new(project.cloths), used: [] }]
+fn endings(project: Project) -> List<Reached> {
+  var level: List<Reached> = [Reached { work: Work.new(project.cloths), used: [], orders: 1 }]
   for _ in project.working_order {
     var next = Map<(List<Int>, List<Pile>, List<Seam>), Reached>()
     for reached in level {
@@ -140,26 +141,28 @@ fn endings(project: Project) -> List<Work> {
         :done(work, _) = instruction.follow(reached.work) else continue
         if work.seams.any(seam => project.is_stray(seam)) { continue }
         used = (reached.used + [at]).sorted()
-        next[(used, work.piles, work.seams.sorted_by(seam => Int(seam.place)))] = Reached {
-          work,
-          used,
-        }
+        key = (used, work.piles, work.seams.sorted_by(seam => Int(seam.place)))
+        next[key] = Reached { work, used, orders: reached.orders + (next.get(key)?.orders else 0) }
       }
     }
 
     level = next.values()
   }
 
-  level.map(reached => reached.work)
+  level
 }
+
+// A turning needs an opening, so a change to what counts as one could change which orders win.
+const winning_orders: List<Int> = [2, 84, 56, 12, 65]
 
 // The tote and the satchel have too many orders for this, and are left to the tests below.
 test "every winning order of the five smaller projects makes a sound thing" {
   set_time_limit(240s)
-  project = projects[each(0..5)]
-  winners = endings(project).filter(work => project.faults(work).is_empty())
-  expect not winners.is_empty()
-  for work in winners { check_winner(work) }
+  which = each(0..5)
+  project = projects[which]
+  winners = endings(project).filter(ending => project.faults(ending.work).is_empty())
+  expect winners.sum(winner => winner.orders) == winning_orders[which]
+  for winner in winners { check_winner(winner.work) }
 }
 
 test "in any order, the cloth behaves as the model says" {
