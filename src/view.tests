@@ -39,6 +39,24 @@ fn Player.follow(edit self, positions: [Int]) {
   }
 }
 
+// The same, for instructions that are given by their titles.
+fn Player.follow_titles(edit self, titles: [Str]) {
+  for wanted in titles {
+    at = @app.game().project.working_order.find_where(instruction => instruction.title == wanted)
+    @follow([at else panic("the project has no instruction {wanted}")])
+  }
+}
+
+// The lines that are written in the Openings pane.
+fn Player.openings(edit self) -> List<Text> {
+  screen = @screen()
+  rows = screen.lines()
+  heading = rows.find_where(row => row.contains("Openings")) else panic("the pane is shown")
+  rows[heading + 1..][..facing_pane.picture_height]
+    .map(row => copy row.split_text("│").list()[3].trim())
+    .filter(line => not line.is_empty())
+}
+
 test "the workshop lists every project" {
   var player = Player.new()
   for project in projects { expect player.screen().contains(project.title) }
@@ -162,6 +180,40 @@ test "a finished satchel's only opening is its mouth" {
   var player = Player.at_project(6)
   player.follow(List.filled_by(16, at => at))
   expect words.openings(player.app.game().work()) == ["top (lining)"]
+}
+
+// A waistcoat that's inside out, with only its hem left to sew.
+fn unhemmed_waistcoat() -> Player {
+  var player = Player.at_project(3)
+  player.follow_titles([
+    "Sew on the pockets",
+    "Lay lining on the fronts",
+    "Sew the fronts' curves",
+    "Turn the fronts",
+    "Lay the fronts on the back",
+    "Lay the linings together",
+    "Sew the shoulders",
+    "Sew the sides",
+  ])
+  player
+}
+
+test "a closed gap is just part of the waistcoat's hem, until it's unpicked" {
+  var player = unhemmed_waistcoat()
+  player.follow_titles(["Sew the hem, leaving a gap", "Turn the back"])
+  expect player.openings() == ["base (lining)", "gap", "curve (lining)"]
+  player.follow_titles(["Close the gap"])
+  expect player.app.game().is_won()
+  expect player.openings() == ["base (lining)", "curve (lining)"]
+  player.press(left)
+  expect player.openings() == ["base (lining)", "gap", "curve (lining)"]
+}
+
+test "a closed gap is just part of the tote's mouth, even with the handles inside" {
+  var player = Player.at_project(5)
+  player.follow([0, 1, 2, 3, 4, 6, 7, 10, 11, 9, 5, 8, 12])
+  expect player.app.game().is_won()
+  expect player.openings() == ["top (outer)"]
 }
 
 test "a project's pattern is shown in full when it's first opened" {
