@@ -83,6 +83,16 @@ fn check_turnings(work: Work) {
   }
 }
 
+// The pane never contradicts the pattern by listing a gap that's ticked. A stray seam is let off,
+// since one that shuts a whole edge but for its gap leaves a real way in, between other layers.
+fn check_closed_gap(project: Project, work: Work) {
+  if work.seams.any(seam => project.is_stray(seam)) { return }
+  if project.joins.any(join => join.place is :gap and join.is_made(work)) {
+    expect (project.title, work.openings().filter(edge => edge.place is :gap))
+      == (project.title, [])
+  }
+}
+
 fn pieces_in(work: Work) -> List<Piece> {
   work.piles.flat_map(pile => pile.layers.map(layer => layer.piece)).sorted_by(piece => Int(piece))
 }
@@ -179,6 +189,7 @@ test "in any order, the cloth behaves as the model says" {
       check_step(work, instruction, after)
       check_against_model(after)
       check_turnings(after)
+      check_closed_gap(project, after)
       work = after
     }
   }
@@ -194,6 +205,7 @@ test "an order that's reached by moving one step at a time, and still wins, make
     changed.insert(rng.below(order.size), moved)
     if project.work_after(changed) is some(work) and project.faults(work).is_empty() {
       check_winner(work)
+      check_closed_gap(project, work)
       order = changed
     }
   }
