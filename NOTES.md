@@ -10,6 +10,7 @@ None.
 4. Every project can be won, and none is dealt already solved.
 5. Rewinding puts the work back exactly as it was, and what I see always follows from my order.
 6. No instruction and no piece of cloth is ever lost or doubled.
+7. What the Openings pane lists is really open.
 
 ## Other rules
 - Every instruction has to be followed before the work is judged.
@@ -20,6 +21,9 @@ None.
 - Stitches in a single layer do no harm. A required join counts only if one seam goes through all of
   its pieces, whichever instruction sewed it.
 - The stitches that hold a strap or ties run along the whole edge.
+- A closed gap along an open hem or mouth is just part of it, and isn't listed as an opening. A
+  bag's closed gap is listed only if its mouth is shut, and there's a way in at the gap between
+  other layers.
 - Stitches through the middle of both walls stop a turning, even if there's an opening.
 - Turning two bags that lie one inside the other draws the lining out. While they're joined like
   that, they can't be turned again.

@@ -13,18 +13,18 @@ pub fn Side.other(self) -> Side {
 
 // A piece is cut along its `edges`. At its `inner` places, a needle meets the middle of the cloth.
 // A trim is a narrow piece that's sewn onto another's right side, and its other edges are finished.
-pub table Shape | edges: List<Place>          | inner: List<Place>     | is_trim: Bool {
-  wall          | [:top, :sides, :base]       | [:gap, :curve, :patch] | false
-  top_gap_wall  | [:top, :sides, :base, :gap] | [:curve, :patch]       | false
-  side_gap_wall | [:top, :sides, :base, :gap] | [:curve, :patch]       | false
-  apron         | [:top, :sides, :base, :gap] | [:curve, :patch]       | false
-  coat_back     | [:top, :sides, :base, :gap] | [:curve, :patch]       | false
-  coat_fronts   | [:top, :sides, :curve]      | [:patch]               | false
-  flap          | [:top, :curve]              | []                     | false
-  pocket        | []                          | [:patch]               | true
-  coat_pockets  | []                          | [:patch]               | true
-  strap         | [:top]                      | []                     | true
-  ties          | [:sides]                    | []                     | true
+pub table Shape | edges: List<Place>          | inner: List<Place>     | gap_along: Place? | is_trim: Bool {
+  wall          | [:top, :sides, :base]       | [:gap, :curve, :patch] | none              | false
+  top_gap_wall  | [:top, :sides, :base, :gap] | [:curve, :patch]       | :top              | false
+  side_gap_wall | [:top, :sides, :base, :gap] | [:curve, :patch]       | :sides            | false
+  apron         | [:top, :sides, :base, :gap] | [:curve, :patch]       | :base             | false
+  coat_back     | [:top, :sides, :base, :gap] | [:curve, :patch]       | :base             | false
+  coat_fronts   | [:top, :sides, :curve]      | [:patch]               | none              | false
+  flap          | [:top, :curve]              | []                     | none              | false
+  pocket        | []                          | [:patch]               | none              | true
+  coat_pockets  | []                          | [:patch]               | none              | true
+  strap         | [:top]                      | []                     | none              | true
+  ties          | [:sides]                    | []                     | none              | true
 }
 
 // What a sewer calls a group of pieces, as in "the gap in the lining".

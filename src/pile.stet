@@ -26,6 +26,10 @@ pub fn Pile.above(self, cut: Size) -> Pile { Pile { layers: @layers[..cut] } }
 
 pub fn Pile.below(self, cut: Size) -> Pile { Pile { layers: @layers[cut..] } }
 
+pub fn Pile.without_trims(self) -> Pile {
+  Pile { layers: @layers.filter(layer => not layer.piece.is_trim()) }
+}
+
 pub fn Pile.laid_on(self, under: Pile) -> Pile { Pile { layers: @layers + under.layers } }
 
 pub fn Pile.flipped(self) -> Pile {

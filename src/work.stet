@@ -75,12 +75,12 @@ fn Work.openings_at(self, air: Air, pile: Pile, cut: Size) -> List<Edge> {
   // a flap that just lies on the bag isn't one.
   is_tube =
     @seams.any(seam => seam.place is :sides and seam.has(upper.piece) and seam.has(lower.piece))
-  is_mouth_open = not @is_shut(pile, cut, :top)
   (upper.piece.edges() + lower.piece.edges()).filter(edge => {
     if @is_loose(edge) { return true }
 
-    // A gap that's been closed along an open mouth is just part of that mouth.
-    if edge.place is :gap and is_mouth_open { return false }
+    // A gap that's been closed is just part of a garment's open hem, or of a bag's open mouth.
+    rim: Place = if edge.piece.shape.gap_along is some(:base) { :base } else { :top }
+    if edge.place is :gap and not @is_shut(pile, cut, rim) { return false }
     is_tube and not @is_shut(pile, cut, edge.place) and not @is_hinge(pile, edge)
   })
 }
@@ -94,8 +94,10 @@ pub fn Work.is_loose(self, edge: Edge) -> Bool {
   )
 }
 
+// The stitches that hold a trim to its own piece don't shut anything.
 fn Work.is_shut(self, pile: Pile, cut: Size, place: Place) -> Bool {
-  @seams.any(seam => seam.place == place and seam.spans(pile, cut))
+  (above, below) = (pile.above(cut).without_trims(), pile.below(cut).without_trims())
+  @seams.any(seam => seam.place == place and seam.links(above, below))
 }
 
 // Whether this edge of `pile` is joined to another pile.
