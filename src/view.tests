@@ -40,7 +40,7 @@ fn Player.follow(edit self, positions: [Int]) {
 }
 
 // The same, for instructions that are given by their titles.
-fn Player.follow_titles(edit self, titles: [Str]) {
+fn Player.follow_titles(edit self, titles: [Text]) {
   for wanted in titles {
     at = @app.game().project.working_order.find_where(instruction => instruction.title == wanted)
     @follow([at else panic("the project has no instruction {wanted}")])
@@ -182,20 +182,36 @@ test "a finished satchel's only opening is its mouth" {
   expect words.openings(player.app.game().work()) == ["top (lining)"]
 }
 
-// A waistcoat that's inside out, with only its hem left to sew.
+// These leave the waistcoat inside out, with only its hem to sew.
+const waistcoat_start: List<Text> = [
+  "Sew on the pockets",
+  "Lay lining on the fronts",
+  "Sew the fronts' curves",
+  "Turn the fronts",
+  "Lay the fronts on the back",
+  "Lay the linings together",
+  "Sew the shoulders",
+  "Sew the sides",
+]
+
 fn unhemmed_waistcoat() -> Player {
   var player = Player.at_project(3)
-  player.follow_titles([
-    "Sew on the pockets",
-    "Lay lining on the fronts",
-    "Sew the fronts' curves",
-    "Turn the fronts",
-    "Lay the fronts on the back",
-    "Lay the linings together",
-    "Sew the shoulders",
-    "Sew the sides",
-  ])
+  player.follow_titles(waistcoat_start)
   player
+}
+
+test "the waistcoat's sewn curves aren't an opening while they're buried in it" {
+  var player = unhemmed_waistcoat()
+  expect player.openings() == ["base", "gap"]
+  player.follow_titles(["Sew the hem, leaving a gap"])
+  expect player.openings() == ["gap"]
+}
+
+test "loose curves are listed, though they're buried" {
+  var player = Player.at_project(3)
+  player.follow_titles(waistcoat_start.filter(step => step != "Sew the fronts' curves"))
+  player.follow_titles(["Sew the hem, leaving a gap"])
+  expect player.openings() == ["gap", "curve"]
 }
 
 test "a closed gap is just part of the waistcoat's hem, until it's unpicked" {
