@@ -2,7 +2,7 @@
 import random
 import ./catalog { projects }
 import ./instruction { Instruction }
-import ./pieces { Face, Piece, Place, Side }
+import ./pieces { Edge, Face, Piece, Place, Side }
 import ./pile { Layer, Pile }
 import ./project { Project }
 import ./seam { Seam }
@@ -26,19 +26,19 @@ fn reachable_spaces(walls: [Layer], seams: [Seam]) -> List<Int> {
 }
 
 fn can_pass(walls: [Layer], seams: [Seam], low: Int, high: Int) -> Bool {
+  Place.all.any(place => can_pass_at(place, walls, seams, low, high))
+}
+
+fn can_pass_at(place: Place, walls: [Layer], seams: [Seam], low: Int, high: Int) -> Bool {
   between = walls[low..high].map(layer => layer.piece)
   others = (walls[high..] + walls[..low]).map(layer => layer.piece)
-  Place.all.any(place => {
-    is_held = seams.any(
-      seam => seam.place == place
-        and is_sewn_at_edge(seam, between)
-        and is_sewn_at_edge(seam, others)
-    )
-    not is_held
-      and extends_to(walls, low, place)
-      and extends_to(walls, high, place)
-      and (all_end_at(between, place) or all_end_at(others, place))
-  })
+  is_held = seams.any(
+    seam => seam.place == place and is_sewn_at_edge(seam, between) and is_sewn_at_edge(seam, others)
+  )
+  not is_held
+    and extends_to(walls, low, place)
+    and extends_to(walls, high, place)
+    and (all_end_at(between, place) or all_end_at(others, place))
 }
 
 // A space between two small pieces doesn't go as far as the places where they have no cloth.
@@ -55,7 +55,7 @@ fn all_end_at(pieces: [Piece], place: Place) -> Bool {
 }
 
 fn check_against_model(work: Work) {
-  air = work.air()
+  (air, openings) = (work.air(), work.openings())
   for pile in work.piles {
     if work.seams.any(seam => seam.leaves(pile)) { continue }
     walls = pile.layers.filter(layer => not layer.piece.shape.is_trim)
@@ -63,7 +63,22 @@ fn check_against_model(work: Work) {
     for space, wall in walls {
       expect (work, space, air.reaches(wall.upper())) == (work, space, spaces.has(space))
     }
+
+    listed = openings.filter(edge => pile.has(edge.piece))
+    expect (work, listed.filter(edge => not is_really_open(edge, work, walls, spaces)))
+      == (work, [])
   }
+}
+
+// A loose edge has to border one of the `spaces` that can be reached. At a sewn one, a hand has to
+// be able to go straight into that space from outside.
+fn is_really_open(edge: Edge, work: Work, walls: [Layer], spaces: [Int]) -> Bool {
+  depth = Pile { layers: walls }.depth_of(edge.piece)
+  [depth, depth + 1].any(space => {
+    space > 0
+      and spaces.has(space)
+      and (work.is_loose(edge) or can_pass_at(edge.place, walls, work.seams, 0, space))
+  })
 }
 
 // A turning needs an opening that the player is shown. It's never refused for want of one if there
