@@ -24,6 +24,9 @@ None.
 - A closed gap along an open hem or mouth is just part of it, and isn't listed as an opening. A
   bag's closed gap is listed only if its mouth is shut, and there's a way in at the gap between
   other layers.
+- A sewn edge isn't an opening while other cloth lies both over it and under it, and is one again
+  once it's brought outside. A piece that stops short of the edge, or whose own edge is sewn to it,
+  isn't other cloth. A loose edge is listed wherever it lies, if it can be reached.
 - Stitches through the middle of both walls stop a turning, even if there's an opening.
 - Turning two bags that lie one inside the other draws the lining out. While they're joined like
   that, they can't be turned again.

@@ -207,6 +207,12 @@ test "the waistcoat's sewn curves aren't an opening while they're buried in it" 
   expect player.openings() == ["gap"]
 }
 
+test "curves that are sewn down to the back are still buried by it" {
+  var player = Player.at_project(3)
+  player.follow([0, 1, 3, 4, 2, 5, 6, 7])
+  expect player.openings() == ["base", "gap"]
+}
+
 test "loose curves are listed, though they're buried" {
   var player = Player.at_project(3)
   player.follow_titles(waistcoat_start.filter(step => step != "Sew the fronts' curves"))

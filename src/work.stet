@@ -81,7 +81,10 @@ fn Work.openings_at(self, air: Air, pile: Pile, cut: Size) -> List<Edge> {
     // A gap that's been closed is just part of a garment's open hem, or of a bag's open mouth.
     rim: Place = if edge.piece.shape.gap_along is some(:base) { :base } else { :top }
     if edge.place is :gap and not @is_shut(pile, cut, rim) { return false }
-    is_tube and not @is_shut(pile, cut, edge.place) and not @is_hinge(pile, edge)
+    is_tube
+      and not @is_shut(pile, cut, edge.place)
+      and not @is_hinge(pile, edge)
+      and not @is_buried(pile, edge)
   })
 }
 
@@ -103,6 +106,16 @@ fn Work.is_shut(self, pile: Pile, cut: Size, place: Place) -> Bool {
 // Whether this edge of `pile` is joined to another pile.
 fn Work.is_hinge(self, pile: Pile, edge: Edge) -> Bool {
   @seams.any(seam => seam.place == edge.place and seam.has(edge.piece) and seam.leaves(pile))
+}
+
+// Whether other cloth lies both over and under this sewn edge. A piece that stops short of the
+// place doesn't count, and nor does one whose own edge is sewn to this.
+fn Work.is_buried(self, pile: Pile, edge: Edge) -> Bool {
+  seams = @seams.filter(seam => seam.place == edge.place and seam.has(edge.piece))
+  here = pile.layers.map(layer => layer.piece).filter(piece => piece.covers(edge.place))
+  [here[0], here[here.size - 1]].all(outermost => {
+    not (outermost.has_edge(edge.place) and seams.any(seam => seam.has(outermost)))
+  })
 }
 
 // Slips a trim onto the right side of `host`, ready to be sewn.
