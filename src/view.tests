@@ -238,6 +238,66 @@ test "a closed gap is just part of the tote's mouth, even with the handles insid
   expect player.openings() == ["top (outer)"]
 }
 
+// The two rows under the panes that say how the last step went, as one line.
+fn Player.message(edit self) -> Text {
+  screen = @screen()
+  rows = screen.lines()
+  rows[rows.size - 3..][..2].map(row => row.trim()).join(" ").trim()
+}
+
+test "a waistcoat that's sewn shut has no opening left" {
+  var player = unhemmed_waistcoat()
+  player.follow_titles(["Sew the hem, leaving a gap", "Close the gap", "Turn the back"])
+  expect player.openings().join(" ") == "None left. It's sewn shut."
+  expect player.message()
+    == "Stuck. No opening is left to turn it through. You've sewn yourself into a corner!"
+}
+
+const shoe_bag_closed_early: List<Text> = [
+  "Sew a pocket on the lining",
+  "Fold the outer",
+  "Sew the outer's sides",
+  "Turn the outer",
+  "Fold the lining",
+  "Sew lining, leaving a gap",
+  "Close the gap",
+  "Put outer inside lining",
+  "Sew round the mouth",
+  "Turn the lining",
+]
+
+const tote_closed_early: List<Text> = [
+  "Sew a pocket on the outer",
+  "Stitch on the front handle",
+  "Stitch on the back handle",
+  "Fold the outer",
+  "Sew the outer's sides",
+  "Turn the outer",
+  "Fold the lining",
+  "Sew the lining's sides",
+  "Put outer inside lining",
+  "Sew mouth, leaving a gap",
+  "Close the gap",
+  "Turn the lining",
+]
+
+test "a bag whose gap is closed too early is told why its open mouth won't do" {
+  (project, steps) = each((4, shoe_bag_closed_early), (5, tote_closed_early))
+  var player = Player.at_project(project)
+  player.follow_titles(steps)
+  expect player.app.game().done() == steps.size - 1
+  expect player.openings() == ["top (outer)"]
+  expect player.message()
+    == "Stuck. No opening leads to the hidden side of the lining front. You've sewn yourself into a corner!"
+}
+
+test "a shoe bag's loose gap is listed while the lining is inside" {
+  var player = Player.at_project(4)
+  player.follow_titles(shoe_bag_closed_early.filter(step => step != "Close the gap"))
+  player.follow_titles(["Put lining inside outer"])
+  expect player.openings() == ["top (lining)", "gap (lining)"]
+}
+
 test "a project's pattern is shown in full when it's first opened" {
   which = each(0..projects.size)
   var player = Player.new()
