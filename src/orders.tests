@@ -6,6 +6,7 @@ import ./pieces { Edge, Face, Piece, Place, Side }
 import ./pile { Layer, Pile }
 import ./project { Project }
 import ./seam { Seam }
+import ./words
 import ./work { Work }
 
 // A plain model of which spaces in a pile can be reached. It knows nothing of faces or strips. The
@@ -82,7 +83,7 @@ fn is_really_open(edge: Edge, work: Work, walls: [Layer], spaces: [Int]) -> Bool
 }
 
 // A turning needs an opening that the player is shown. It's never refused for want of one if there
-// is one, and both faces of the piece can be reached.
+// is one, and both faces of the piece can be reached. No refusal contradicts the pane.
 fn check_turnings(work: Work) {
   (air, openings) = (work.air(), work.openings())
   for piece in pieces_in(work).filter(piece => not piece.is_trim()) {
@@ -91,6 +92,7 @@ fn check_turnings(work: Work) {
     var turned = copy work
     _ = turned.turn(piece) catch snag {
       expect snag is not :no_opening or not (has_opening and is_reached)
+      expect openings.is_empty() or not words.explain(snag).contains("No opening is left")
       continue
     }
 

@@ -185,6 +185,9 @@ pub fn Work.turn(edit self, piece: Piece) -> List<Edge> {
     any edge in (old self).openings() { (old self).pile_of(piece).has(edge.piece) }
   }
 
+  // It never says that no opening is left while the player is shown one.
+  claim if fails Snag.no_opening { (old self).openings().is_empty() }
+
   claim @seams == old @seams
 
   pile = @pile_of(piece)
