@@ -11,6 +11,7 @@ None.
 5. Rewinding puts the work back exactly as it was, and what I see always follows from my order.
 6. No instruction and no piece of cloth is ever lost or doubled.
 7. What the Openings pane lists is really open.
+8. No message says that no opening is left while the pane lists one.
 
 ## Other rules
 - Every instruction has to be followed before the work is judged.
@@ -27,6 +28,8 @@ None.
 - A sewn edge isn't an opening while other cloth lies both over it and under it, and is one again
   once it's brought outside. A piece that stops short of the edge, or whose own edge is sewn to it,
   isn't other cloth. A loose edge is listed wherever it lies, if it can be reached.
+- If a turning is refused for want of an opening while the pane lists any, even in another pile,
+  the message says that none leads to the hidden side of the piece that's being turned.
 - Stitches through the middle of both walls stop a turning, even if there's an opening.
 - Turning two bags that lie one inside the other draws the lining out. While they're joined like
   that, they can't be turned again.

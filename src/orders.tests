@@ -91,7 +91,11 @@ fn check_turnings(work: Work) {
     is_reached = Side.all.all(side => air.reaches(Face { piece, side }))
     var turned = copy work
     _ = turned.turn(piece) catch snag {
-      expect snag is not :no_opening or not (has_opening and is_reached)
+      if snag is :no_opening | :no_way_in(_) {
+        expect not (has_opening and is_reached)
+        expect snag == if openings.is_empty() { :no_opening } else { :no_way_in(piece) }
+      }
+
       expect openings.is_empty() or not words.explain(snag).contains("No opening is left")
       continue
     }

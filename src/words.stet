@@ -98,6 +98,7 @@ pub fn explain(snag: Snag) -> Text {
     :lies_flat(piece) => "The {piece.title} is lying flat, so there's nothing to turn."
     :spread_out(piece) => "The {piece.title} can't be turned while it's joined to another pile."
     :no_opening => "No opening is left to turn it through. You've sewn yourself into a corner!"
+    :no_way_in(piece) => "No opening leads to the hidden side of the {piece.title}. You've sewn yourself into a corner!"
     :pinned(place) => "The stitches at the {place.name} hold both walls together, so it won't turn."
     :no_mouth(piece) => "The {piece.part.name} isn't a folded bag with an open mouth."
   }

@@ -15,6 +15,7 @@ pub type Snag =
   | lies_flat(Piece)
   | spread_out(Piece)
   | no_opening
+  | no_way_in(Piece)
   | pinned(Place)
   | no_mouth(Piece)
 
@@ -194,8 +195,10 @@ pub fn Work.turn(edit self, piece: Piece) -> List<Edge> {
   cut = @turning_cut(piece) else fail Snag.lies_flat(piece)
   if @seams.any(seam => seam.leaves(pile)) { fail Snag.spread_out(piece) }
   air = @air()
-  has_opening = @openings().any(edge => pile.has(edge.piece))
-  if not (has_opening and air.reaches(pile.layers[cut].upper())) { fail Snag.no_opening }
+  listed = @openings()
+  if listed.is_empty() { fail Snag.no_opening }
+  has_opening = listed.any(edge => pile.has(edge.piece))
+  if not (has_opening and air.reaches(pile.layers[cut].upper())) { fail Snag.no_way_in(piece) }
   if @seams.first_where(seam => seam.is_mid_cloth() and seam.spans(pile, cut)) is some(seam) {
     fail Snag.pinned(seam.place)
   }
