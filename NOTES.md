@@ -5,7 +5,7 @@ None.
 
 ## Rules that must always hold
 1. A seam joins every layer that's under the needle at that step, and no other.
-2. The work is turned only through an opening that's still there.
+2. The work is turned only through an opening that's still there, which the pane listed just before.
 3. Any order that makes just the required joins, with every raw edge hidden, wins. No other does.
 4. Every project can be won, and none is dealt already solved.
 5. Rewinding puts the work back exactly as it was, and what I see always follows from my order.

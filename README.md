@@ -45,6 +45,9 @@ and `╯` are a fold, and `≈` is a raw edge that can still be reached.
 - A turning is refused unless its pile has an opening, and the side to be brought out can be reached
   from outside. Finding that side, the openings and the passages between layers is only tested. The
   search along those passages is proved to miss nothing, and never to get into a sealed space.
+- Each opening that a turning reports going through was on the list of openings just before it. A
+  turning is refused as having no opening left only if that list is empty. Putting the list and the
+  refusal into words is only tested.
 - The work has no faults just when every required join is made, no seam joins anything else and no
   raw edge is found. Finding the raw edges is only tested.
 - No instruction is lost or doubled by a shuffle or a move. The work is always what comes of
@@ -56,7 +59,9 @@ Each shuffle is checked as it's dealt, so that it doesn't already win.
 - Every project's working order wins, and following the hints wins.
 - Folding, turning and nesting lose no piece, and what can be reached agrees with a separate, plain
   model, over thousands of orders.
+- Over the same orders, that model finds a way in at each opening that's listed, in every pile that
+  isn't sewn to another. A gap that the pattern ticks is never listed, unless there's a stray seam.
 - Every order of the sachet and the apron wins just when a sewer would expect it to. Every winning
   order of the first five projects, and a sample for the other two, ends right side out with its
-  pockets usable.
+  pockets usable. Those five have a known number of winning orders.
 - The screens, the messages and the keys.

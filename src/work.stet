@@ -56,15 +56,29 @@ pub fn Work.air(self) -> Air { Air.around(@piles, @seams) }
 
 // The edges by which a hand can still get between two layers, anywhere in the work.
 pub fn Work.openings(self) -> List<Edge> {
+  claim every pile in @piles { @has_openings_of(result, pile, pile.layers.size) }
+
   air = @air()
   var edges = List<Edge>()
-  for pile in @piles {
+  for at, pile in @piles {
+    invariant every done in @piles[..at] { @has_openings_of(edges, done, done.layers.size) }
+
     for cut in 1..pile.layers.size {
-      for edge in @openings_at(air, pile, cut) { edges.push_unique(edge) }
+      invariant every done in @piles[..at] { @has_openings_of(edges, done, done.layers.size) }
+      invariant @has_openings_of(edges, pile, cut)
+
+      edges.extend(@openings_at(air, pile, cut).filter(edge => not edges.has(edge)))
     }
   }
 
   edges
+}
+
+// Whether `edges` has the openings at each cut of the pile that's before `end`.
+spec fn Work.has_openings_of(self, edges: [Edge], pile: Pile, end: Int) -> Bool {
+  every cut in 1..end {
+    every edge in @openings_at(@air(), pile, cut) { edges.has(edge) }
+  }
 }
 
 fn Work.openings_at(self, air: Air, pile: Pile, cut: Size) -> List<Edge> {
@@ -184,6 +198,11 @@ pub fn Work.turn(edit self, piece: Piece) -> List<Edge> {
   // The pile had an opening, of those that the player is shown.
   claim if succeeds {
     any edge in (old self).openings() { (old self).pile_of(piece).has(edge.piece) }
+  }
+
+  // Each opening that it's said to go through was shown too.
+  claim if succeeds {
+    every edge in result { (old self).openings().has(edge) }
   }
 
   // It never says that no opening is left while the player is shown one.
