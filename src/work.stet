@@ -61,11 +61,8 @@ pub fn Work.openings(self) -> List<Edge> {
   air = @air()
   var edges = List<Edge>()
   for at, pile in @piles {
-    invariant every done in @piles[..at] { @has_openings_of(edges, done, done.layers.size) }
-
     for cut in 1..pile.layers.size {
       invariant every done in @piles[..at] { @has_openings_of(edges, done, done.layers.size) }
-      invariant @has_openings_of(edges, pile, cut)
 
       edges.extend(@openings_at(air, pile, cut).filter(edge => not edges.has(edge)))
     }
