@@ -8,6 +8,7 @@ import ./project { Project }
 import ./seam { Seam }
 import ./words
 import ./work { Work }
+import /test/search { pieces_in }
 
 // A plain model of which spaces in a pile can be reached. It knows nothing of faces or strips. The
 // layers are a ring, in which space 0 is the outside. You can get from one space to another if, at
@@ -114,10 +115,6 @@ fn check_closed_gap(project: Project, work: Work) {
   }
 }
 
-fn pieces_in(work: Work) -> List<Piece> {
-  work.piles.flat_map(pile => pile.layers.map(layer => layer.piece)).sorted_by(piece => Int(piece))
-}
-
 fn check_step(before: Work, instruction: Instruction, after: Work) {
   var pieces = pieces_in(before)
   if instruction.action is :sew(stitching) and stitching.trim is some(trim) { pieces.push(trim) }
@@ -135,65 +132,14 @@ fn check_step(before: Work, instruction: Instruction, after: Work) {
   }
 }
 
-// What a customer would send back, whatever the pattern says.
-fn check_winner(work: Work) {
-  for pile in work.piles {
-    expect pile.layers[0].up is :right and pile.layers[pile.layers.size - 1].up is :wrong
-    expect work.piles.size == 1 or work.seams.any(seam => seam.leaves(pile))
-  }
-
-  pieces = pieces_in(work)
-  if pieces.any(piece => piece.part is :lining) {
-    expect pieces.all(
-      piece => piece.is_trim() or not work.air().reaches(Face { piece, side: :wrong })
-    )
-  }
-
-  for seam in work.seams {
-    if seam.place is :patch { expect seam.layers.size == 2 }
-    if seam.place is :top {
-      expect not (seam.has(:outer_back) and seam.has(:outer_front))
-    }
-  }
-}
-
-// `orders` is how many orders of the `used` instructions lead to this work.
-data Reached { work: Work, used: List<Int>, orders: Int }
-
-// Returns every way that the work can end without a stray seam. Orders that lead to the same work
-// are merged as they go, which is what makes this quick enough.
-fn endings(project: Project) -> List<Reached> {
-  var level: List<Reached> = [Reached { work: Work.new(project.cloths), used: [], orders: 1 }]
-  for _ in project.working_order {
-    var next = Map<(List<Int>, List<Pile>, List<Seam>), Reached>()
-    for reached in level {
-      for at, instruction in project.working_order {
-        if reached.used.has(at) { continue }
-        :done(work, _) = instruction.follow(reached.work) else continue
-        if work.seams.any(seam => project.is_stray(seam)) { continue }
-        used = (reached.used + [at]).sorted()
-        key = (used, work.piles, work.seams.sorted_by(seam => Int(seam.place)))
-        next[key] = Reached { work, used, orders: reached.orders + (next.get(key)?.orders else 0) }
-      }
-    }
-
-    level = next.values()
-  }
-
-  level
-}
-
-// A turning needs an opening, so a change to what counts as one could change which orders win.
-const winning_orders: List<Int> = [2, 84, 56, 12, 65]
-
-// The tote and the satchel have too many orders for this, and are left to the tests below.
+// This gives up on fewer orders than test/winning_orders.stet, which does all seven projects.
 test "every winning order of the five smaller projects makes a sound thing" {
   set_time_limit(240s)
   which = each(0..5)
   project = projects[which]
-  winners = endings(project).filter(ending => project.faults(ending.work).is_empty())
-  expect winners.sum(winner => winner.orders) == winning_orders[which]
-  for winner in winners { check_winner(winner.work) }
+  winners = search.winners(project, :stray_seam)
+  expect winners.sum(winner => winner.orders) == search.winning_orders[which]
+  for winner in winners { expect search.complaint(winner.work) is none }
 }
 
 test "in any order, the cloth behaves as the model says" {
@@ -225,7 +171,7 @@ test "an order that's reached by moving one step at a time, and still wins, make
     moved = changed.remove(rng.below(order.size))
     changed.insert(rng.below(order.size), moved)
     if project.work_after(changed) is some(work) and project.faults(work).is_empty() {
-      check_winner(work)
+      expect search.complaint(work) is none
       check_closed_gap(project, work)
       order = changed
     }
