@@ -3,85 +3,11 @@ import random
 import ./catalog { projects }
 import ./instruction { Instruction }
 import ./pieces { Edge, Face, Piece, Place, Side }
-import ./pile { Layer, Pile }
 import ./project { Project }
-import ./seam { Seam }
 import ./words
 import ./work { Work }
+import /test/model
 import /test/search { pieces_in }
-
-// A plain model of which spaces in a pile can be reached. It knows nothing of faces or strips. The
-// layers are a ring, in which space 0 is the outside. You can get from one space to another if, at
-// some place, the layers between them all end, and none of them is sewn there to any other layer.
-fn reachable_spaces(walls: [Layer], seams: [Seam]) -> List<Int> {
-  var spaces: List<Int> = [0]
-  for _ in walls {
-    for to in 0..walls.size {
-      if not spaces.has(to)
-          and spaces.any(from => can_pass(walls, seams, min(from, to), max(from, to))) {
-        spaces.push(to)
-      }
-    }
-  }
-
-  spaces
-}
-
-fn can_pass(walls: [Layer], seams: [Seam], low: Int, high: Int) -> Bool {
-  Place.all.any(place => can_pass_at(place, walls, seams, low, high))
-}
-
-fn can_pass_at(place: Place, walls: [Layer], seams: [Seam], low: Int, high: Int) -> Bool {
-  between = walls[low..high].map(layer => layer.piece)
-  others = (walls[high..] + walls[..low]).map(layer => layer.piece)
-  is_held = seams.any(
-    seam => seam.place == place and is_sewn_at_edge(seam, between) and is_sewn_at_edge(seam, others)
-  )
-  not is_held
-    and extends_to(walls, low, place)
-    and extends_to(walls, high, place)
-    and (all_end_at(between, place) or all_end_at(others, place))
-}
-
-// A space between two small pieces doesn't go as far as the places where they have no cloth.
-fn extends_to(walls: [Layer], space: Int, place: Place) -> Bool {
-  space == 0 or walls[space - 1..space + 1].any(layer => layer.piece.shape.edges.has(place))
-}
-
-fn is_sewn_at_edge(seam: Seam, pieces: [Piece]) -> Bool {
-  seam.layers.any(layer => pieces.has(layer.piece) and layer.piece.shape.edges.has(seam.place))
-}
-
-fn all_end_at(pieces: [Piece], place: Place) -> Bool {
-  pieces.all(piece => not piece.shape.inner.has(place))
-}
-
-fn check_against_model(work: Work) {
-  (air, openings) = (work.air(), work.openings())
-  for pile in work.piles {
-    if work.seams.any(seam => seam.leaves(pile)) { continue }
-    walls = pile.layers.filter(layer => not layer.piece.shape.is_trim)
-    spaces = reachable_spaces(walls, work.seams)
-    for space, wall in walls {
-      expect (work, space, air.reaches(wall.upper())) == (work, space, spaces.has(space))
-    }
-
-    listed = openings.filter(edge => pile.has(edge.piece))
-    expect (work, listed.filter(edge => not is_really_open(edge, work, walls, spaces)))
-      == (work, [])
-  }
-}
-
-// A loose edge has to border one of the `spaces` that can be reached. At a sewn one, a hand has to
-// be able to go straight into that space from outside.
-fn is_really_open(edge: Edge, work: Work, walls: [Layer], spaces: [Int]) -> Bool {
-  depth = Pile { layers: walls }.depth_of(edge.piece)
-  [depth, depth + 1].any(space => {
-    space > 0
-      and spaces.has(space)
-      and (work.is_loose(edge) or can_pass_at(edge.place, walls, work.seams, 0, space))
-  })
-}
 
 // A turning needs an opening that the player is shown. It's never refused for want of one if there
 // is one, and both faces of the piece can be reached. No refusal contradicts the pane.
@@ -154,7 +80,7 @@ test "in any order, the cloth behaves as the model says" {
       instruction = left.remove(at)
       :done(after, _) = instruction.follow(work) else panic("it could be followed a moment ago")
       check_step(work, instruction, after)
-      check_against_model(after)
+      expect (after, model.disagreement(after)) == (after, none)
       check_turnings(after)
       check_closed_gap(project, after)
       work = after

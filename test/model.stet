@@ -1,0 +1,143 @@
+// A plain model of the cloth, for the tests and the scripts to compare the game with. It knows
+// nothing of faces or strips, and reads only the layers, the seams and the table of shapes.
+//
+// The layers of a pile are a ring, in which space 0 is the outside. You can get from one space to
+// another if, at some place, the layers between them all end, and none of them is sewn there to any
+// other layer.
+import /src/pieces { Edge, Piece, Place }
+import /src/pile { Layer, Pile }
+import /src/seam { Seam }
+import /src/work { Work }
+
+// Space n is just above wall n. Two piles that are sewn together make one ring, as if one were
+// folded onto the other, so the space between them is `outside` too.
+data Ring { walls: List<Layer>, outside: List<Int>, seams: List<Seam> }
+
+fn rings(work: Work) -> List<Ring> {
+  var found = List<Ring>(), piles = work.piles.map(pile => walls_of(pile.layers))
+  while piles.pop() is some(walls) {
+    var ring = Ring { walls, outside: [0], seams: work.seams }
+    if piles.find_where(other => hinge(work.seams, walls, other) is not none) is some(at) {
+      other = piles.remove(at)
+      (here, there) = hinge(work.seams, walls, other) else panic("it was just found")
+
+      // Along the hinge, the two have to lie as they did when it was sewn.
+      ring.outside.push(walls.size)
+      ring.walls.extend(if walls.has(here) == other.has(there) { other } else { flipped(other) })
+    }
+
+    found.push(ring)
+  }
+
+  found
+}
+
+fn walls_of(layers: [Layer]) -> List<Layer> {
+  layers.filter(layer => not layer.piece.shape.is_trim)
+}
+
+fn flipped(walls: [Layer]) -> List<Layer> {
+  walls.reversed()
+    .map(wall => Layer { ..wall, up: if wall.up is :right { :wrong } else { :right } })
+}
+
+// A layer from each pile, as they lay in a seam that holds both.
+fn hinge(seams: [Seam], one: [Layer], other: [Layer]) -> (Layer, Layer)? {
+  for seam in seams {
+    here =
+      seam.layers.first_where(layer => one.any(wall => wall.piece == layer.piece)) else continue
+    there =
+      seam.layers.first_where(layer => other.any(wall => wall.piece == layer.piece)) else continue
+    return (here, there)
+  }
+
+  none
+}
+
+fn Ring.reachable_spaces(self) -> List<Int> {
+  var spaces = copy @outside
+  for _ in @walls {
+    for to in 0..@walls.size {
+      if not spaces.has(to)
+          and spaces.any(from => Place.all.any(place => @can_pass_at(place, from, to))) {
+        spaces.push(to)
+      }
+    }
+  }
+
+  spaces
+}
+
+fn Ring.can_pass_at(self, place: Place, from: Int, to: Int) -> Bool {
+  (low, high) = (min(from, to), max(from, to))
+  between = @walls[low..high].map(layer => layer.piece)
+  others = (@walls[high..] + @walls[..low]).map(layer => layer.piece)
+  not @is_held(place, between, others)
+    and @extends_to(low, place)
+    and @extends_to(high, place)
+    and (all_end_at(between, place) or all_end_at(others, place))
+}
+
+fn Ring.is_held(self, place: Place, one: [Piece], other: [Piece]) -> Bool {
+  @seams.any(
+    seam => seam.place == place and is_sewn_at_edge(seam, one) and is_sewn_at_edge(seam, other)
+  )
+}
+
+// A space between two small pieces doesn't go as far as the places where they have no cloth.
+fn Ring.extends_to(self, space: Int, place: Place) -> Bool {
+  @outside.has(space) or @beside(space).any(piece => piece.shape.edges.has(place))
+}
+
+// The two walls of a space that isn't outside.
+fn Ring.beside(self, space: Int) -> List<Piece> {
+  @walls[space - 1..space + 1].map(wall => wall.piece)
+}
+
+fn is_sewn_at_edge(seam: Seam, pieces: [Piece]) -> Bool {
+  seam.layers.any(layer => pieces.has(layer.piece) and layer.piece.shape.edges.has(seam.place))
+}
+
+fn all_end_at(pieces: [Piece], place: Place) -> Bool {
+  pieces.all(piece => not piece.shape.inner.has(place))
+}
+
+fn Ring.is_loose(self, edge: Edge) -> Bool {
+  @seams.all(seam => {
+    walls = walls_of(seam.layers)
+    seam.place != edge.place or walls.all(wall => wall.piece != edge.piece) or walls.size == 1
+  })
+}
+
+// Whether a hand can go straight into the space from outside.
+fn Ring.has_way_in(self, space: Int, place: Place) -> Bool {
+  @outside.any(from => @can_pass_at(place, from, space))
+}
+
+// A loose edge has to border one of the inner `spaces` that can be reached. At a sewn one, a hand
+// has to be able to go straight into that space.
+fn Ring.is_really_open(self, edge: Edge, spaces: [Int]) -> Bool {
+  spaces.any(space => {
+    @beside(space).has(edge.piece) and (@is_loose(edge) or @has_way_in(space, edge.place))
+  })
+}
+
+// Says where the game and the model differ about this work, if they do.
+pub fn disagreement(work: Work) -> Text? {
+  (air, listed) = (work.air(), work.openings())
+  for ring in rings(work) {
+    spaces = ring.reachable_spaces()
+    inner = spaces.filter(space => not ring.outside.has(space))
+    for space, wall in ring.walls {
+      if air.reaches(wall.upper()) != spaces.has(space) {
+        return "only one of them reaches the {wall.up} side of {wall.piece}"
+      }
+
+      for edge in listed.filter(edge => edge.piece == wall.piece) {
+        if not ring.is_really_open(edge, inner) { return "{edge} is listed, but isn't open" }
+      }
+    }
+  }
+
+  none
+}
