@@ -10,7 +10,7 @@ None.
 4. Every project can be won, and none is dealt already solved.
 5. Rewinding puts the work back exactly as it was, and what I see always follows from my order.
 6. No instruction and no piece of cloth is ever lost or doubled.
-7. What the Openings pane lists is really open.
+7. What the Openings pane lists is really open, and it lists every real opening.
 8. No message says that no opening is left while the pane lists one.
 
 ## Other rules
@@ -22,6 +22,9 @@ None.
 - Stitches in a single layer do no harm. A required join counts only if one seam goes through all of
   its pieces, whichever instruction sewed it.
 - The stitches that hold a strap or ties run along the whole edge.
+- A sewn edge is an opening only at the mouth of a tube, which is where cloth over it is sewn at the
+  sides to cloth under it. It makes no difference what lies in the tube, such as a flap or a lining
+  whose own sides are loose.
 - A closed gap along an open hem or mouth is just part of it, and isn't listed as an opening. A
   bag's closed gap is listed only if its mouth is shut, and there's a way in at the gap between
   other layers.

@@ -182,6 +182,18 @@ test "a finished satchel's only opening is its mouth" {
   expect words.openings(player.app.game().work()) == ["top (lining)"]
 }
 
+test "a satchel whose flap lies in its sewn mouth isn't said to be sewn shut" {
+  var player = Player.at_project(6)
+  player.follow([0, 2, 3, 4, 5, 6, 9, 13, 14, 7, 10, 11, 12])
+  expect player.openings() == ["top"]
+}
+
+test "a sewn mouth is listed though only the outermost bag has its sides sewn" {
+  var player = Player.at_project(4)
+  player.follow([4, 5, 1, 6, 7])
+  expect player.openings() == ["top (outer)", "sides (outer)", "gap (lining)"]
+}
+
 // These leave the waistcoat inside out, with only its hem to sew.
 const waistcoat_start: List<Text> = [
   "Sew on the pockets",

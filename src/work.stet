@@ -83,10 +83,9 @@ fn Work.openings_at(self, air: Air, pile: Pile, cut: Size) -> List<Edge> {
   lower = pile.below(cut).layers.first_where(layer => not layer.piece.is_trim()) else return []
   if not air.reaches(upper.lower()) { return [] }
 
-  // A finished edge is an opening only if it's the mouth of a tube, as a bag's top is. The edge of
-  // a flap that just lies on the bag isn't one.
-  is_tube =
-    @seams.any(seam => seam.place is :sides and seam.has(upper.piece) and seam.has(lower.piece))
+  // A finished edge is an opening only if it's the mouth of a tube, as a bag's top is, whatever
+  // lies in that tube. The edge of a flap that just lies on the bag isn't one.
+  is_tube = @is_shut(pile, cut, :sides)
   (upper.piece.edges() + lower.piece.edges()).filter(edge => {
     if @is_loose(edge) { return true }
 

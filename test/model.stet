@@ -109,16 +109,37 @@ fn Ring.is_loose(self, edge: Edge) -> Bool {
   })
 }
 
-// Whether a hand can go straight into the space from outside.
-fn Ring.has_way_in(self, space: Int, place: Place) -> Bool {
-  @outside.any(from => @can_pass_at(place, from, space))
+// Whether some seam at this place holds a wall above the space to one below it.
+fn Ring.is_sewn_across(self, space: Int, place: Place) -> Bool {
+  @seams.any(seam => {
+    seam.place == place and [@walls[..space], @walls[space..]].all(walls => {
+      walls.any(wall => seam.layers.any(layer => layer.piece == wall.piece))
+    })
+  })
 }
 
-// A loose edge has to border one of the inner `spaces` that can be reached. At a sewn one, a hand
-// has to be able to go straight into that space.
-fn Ring.is_really_open(self, edge: Edge, spaces: [Int]) -> Bool {
+// Whether the space is the inside of a tube, which a hand can go straight into at this place.
+fn Ring.is_mouth(self, space: Int, place: Place) -> Bool {
+  @is_sewn_across(space, :sides)
+    and not @is_sewn_across(space, place)
+    and @outside.any(from => @can_pass_at(place, from, space))
+}
+
+// An edge is open if it borders one of the inner `spaces`, and is loose or at that space's mouth.
+fn Ring.is_open(self, edge: Edge, spaces: [Int]) -> Bool {
   spaces.any(space => {
-    @beside(space).has(edge.piece) and (@is_loose(edge) or @has_way_in(space, edge.place))
+    @beside(space).has(edge.piece) and (@is_loose(edge) or @is_mouth(space, edge.place))
+  })
+}
+
+// Whether an edge that's open is accounted for. A loose one has to be listed itself. A mouth can be
+// listed by the edge of any wall, and a closed gap by the garment's hem or the bag's mouth.
+fn Ring.is_shown(self, edge: Edge, listed: [Edge]) -> Bool {
+  if @is_loose(edge) { return listed.has(edge) }
+  rim: Place = if edge.piece.shape.gap_along is some(:base) { :base } else { :top }
+  listed.any(other => {
+    (other.place == edge.place or edge.place is :gap and other.place == rim)
+      and @walls.any(wall => wall.piece == other.piece)
   })
 }
 
@@ -133,11 +154,14 @@ pub fn disagreement(work: Work) -> Text? {
         return "only one of them reaches the {wall.up} side of {wall.piece}"
       }
 
-      for edge in listed.filter(edge => edge.piece == wall.piece) {
-        if not ring.is_really_open(edge, inner) { return "{edge} is listed, but isn't open" }
+      for place in Place.all {
+        edge = Edge { piece: wall.piece, place }
+        is_open = wall.piece.shape.edges.has(place) and ring.is_open(edge, inner)
+        if listed.has(edge) and not is_open { return "{edge} is listed, but isn't open" }
+        if is_open and not ring.is_shown(edge, listed) { return "{edge} is open, but isn't listed" }
       }
     }
   }
 
-  none
+  if listed.any(edge => edge.piece.shape.is_trim) { "a trim is listed" } else { none }
 }
