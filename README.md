@@ -65,3 +65,7 @@ Each shuffle is checked as it's dealt, so that it doesn't already win.
   order of the first five projects, and a sample for the other two, ends right side out with its
   pockets usable. Those five have a known number of winning orders.
 - The screens, the messages and the keys.
+
+A longer comparison with the model takes a few minutes, and isn't part of `stet test`:
+
+    stet build slow/every_work.stet -o tmp/every_work && tmp/every_work

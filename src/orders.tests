@@ -41,6 +41,18 @@ fn check_closed_gap(project: Project, work: Work) {
   }
 }
 
+// The pane has one line for each place that's open, and says that there's none only if so.
+fn check_pane(work: Work) {
+  (edges, lines) = (work.openings(), words.openings(work))
+  if edges.is_empty() {
+    is_flat = work.piles.all(pile => pile.layers.count(layer => not layer.piece.is_trim()) == 1)
+    expect lines == [if is_flat { "It all lies flat." } else { "None left. It's sewn shut." }]
+  } else {
+    open = Place.all.filter(place => edges.any(edge => edge.place == place))
+    expect lines.map(line => line.cut(' ').0) == open.map(place => place.name)
+  }
+}
+
 fn check_step(before: Work, instruction: Instruction, after: Work) {
   var pieces = pieces_in(before)
   if instruction.action is :sew(stitching) and stitching.trim is some(trim) { pieces.push(trim) }
@@ -81,6 +93,7 @@ test "in any order, the cloth behaves as the model says" {
       :done(after, _) = instruction.follow(work) else panic("it could be followed a moment ago")
       check_step(work, instruction, after)
       expect (after, model.disagreement(after)) == (after, none)
+      check_pane(after)
       check_turnings(after)
       check_closed_gap(project, after)
       work = after

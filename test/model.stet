@@ -68,13 +68,18 @@ fn Ring.reachable_spaces(self) -> List<Int> {
   spaces
 }
 
-fn Ring.can_pass_at(self, place: Place, from: Int, to: Int) -> Bool {
+// The pieces on each of the two ways round the ring from one space to another.
+fn Ring.split(self, from: Int, to: Int) -> (List<Piece>, List<Piece>) {
   (low, high) = (min(from, to), max(from, to))
-  between = @walls[low..high].map(layer => layer.piece)
-  others = (@walls[high..] + @walls[..low]).map(layer => layer.piece)
+  pieces = @walls.map(wall => wall.piece)
+  (pieces[low..high], pieces[high..] + pieces[..low])
+}
+
+fn Ring.can_pass_at(self, place: Place, from: Int, to: Int) -> Bool {
+  (between, others) = @split(from, to)
   not @is_held(place, between, others)
-    and @extends_to(low, place)
-    and @extends_to(high, place)
+    and @extends_to(from, place)
+    and @extends_to(to, place)
     and (all_end_at(between, place) or all_end_at(others, place))
 }
 
@@ -109,20 +114,23 @@ fn Ring.is_loose(self, edge: Edge) -> Bool {
   })
 }
 
-// Whether some seam at this place holds a wall above the space to one below it.
-fn Ring.is_sewn_across(self, space: Int, place: Place) -> Bool {
+// Unlike `is_held`, this counts stitches in the middle of a piece too.
+fn Ring.is_sewn(self, place: Place, one: [Piece], other: [Piece]) -> Bool {
   @seams.any(seam => {
-    seam.place == place and [@walls[..space], @walls[space..]].all(walls => {
-      walls.any(wall => seam.layers.any(layer => layer.piece == wall.piece))
-    })
+    seam.place == place
+      and seam.layers.any(layer => one.has(layer.piece))
+      and seam.layers.any(layer => other.has(layer.piece))
   })
 }
 
 // Whether the space is the inside of a tube, which a hand can go straight into at this place.
 fn Ring.is_mouth(self, space: Int, place: Place) -> Bool {
-  @is_sewn_across(space, :sides)
-    and not @is_sewn_across(space, place)
-    and @outside.any(from => @can_pass_at(place, from, space))
+  @outside.any(from => {
+    (between, others) = @split(from, space)
+    @is_sewn(:sides, between, others)
+      and not @is_sewn(place, between, others)
+      and @can_pass_at(place, from, space)
+  })
 }
 
 // An edge is open if it borders one of the inner `spaces`, and is loose or at that space's mouth.

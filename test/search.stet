@@ -14,7 +14,7 @@ pub data Reached { work: Work, used: List<Int>, orders: Int }
 
 // Where the search gives up on an order. No seam is ever taken out, so one that's stray has lost.
 // So has an order that lacks a join, and has no instruction left that sews at that place.
-pub type Cutoff = stray_seam | stray_seam_or_lost_join
+pub type Cutoff = nowhere | stray_seam | stray_seam_or_lost_join
 
 // Returns every way that the work can end and win.
 pub fn winners(project: Project, cutoff: Cutoff) -> List<Reached> {
@@ -23,12 +23,12 @@ pub fn winners(project: Project, cutoff: Cutoff) -> List<Reached> {
   level.filter(ending => project.faults(ending.work).is_empty())
 }
 
-fn start(project: Project) -> List<Reached> {
+pub fn start(project: Project) -> List<Reached> {
   [Reached { work: Work.new(project.cloths), used: [], orders: 1 }]
 }
 
 // Orders that lead to the same work are merged as they go, which is what makes this quick enough.
-fn next_level(project: Project, level: [Reached], cutoff: Cutoff) -> List<Reached> {
+pub fn next_level(project: Project, level: [Reached], cutoff: Cutoff) -> List<Reached> {
   var merged = Map<(List<Int>, List<Pile>, List<Seam>), Reached>()
   for batch in level.chunks(10_000) {
     for steps in parallel.map(batch, reached => steps_from(project, reached, cutoff)) {
@@ -57,6 +57,7 @@ fn steps_from(project: Project, reached: Reached, cutoff: Cutoff) -> List<Reache
 fn is_cut_off(project: Project, reached: Reached, cutoff: Cutoff) -> Bool {
   has_stray = reached.work.seams.any(seam => project.is_stray(seam))
   match cutoff {
+    :nowhere => false
     :stray_seam => has_stray
     :stray_seam_or_lost_join => has_stray or has_lost_join(project, reached)
   }
