@@ -31,6 +31,29 @@ test "every project's working order wins" {
   expect project.is_won_by(project.working_order)
 }
 
+// The proofs keep each piece as many times as its project calls for, so that has to be once.
+test "every project calls for each of its pieces just once" {
+  project = projects[each(0..projects.size)]
+  var called_for = List<Piece>()
+  for cloth in project.cloths {
+    match cloth {
+      :single(piece) => called_for.push(piece)
+      :halves(front, back) => called_for.extend([front, back])
+    }
+  }
+
+  for instruction in project.working_order {
+    if instruction.action is :sew(stitching) and stitching.trim is some(trim) {
+      called_for.push(trim)
+    }
+  }
+
+  for piece in Piece.all {
+    is_in_pattern = project.joins.any(join => join.pieces.has(piece))
+    expect (piece, called_for.count(other => other == piece)) == (piece, Int(is_in_pattern))
+  }
+}
+
 // The game has no rules about what comes before what. These two tests state such rules, as a sewer
 // would, and check that they're just what falls out of the layers and seams.
 test "a sachet is folded, sewn, turned and closed, with its two seams in either order" {

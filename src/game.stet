@@ -1,6 +1,7 @@
 // One attempt at a project: the player's order, and how far along it the work has got.
 import random
 import ./instruction { Effect, Instruction }
+import ./pieces { Piece }
 import ./pile { Pile }
 import ./project { Project }
 import ./work { Snag, Work }
@@ -29,6 +30,13 @@ pub type Game {
     stage.instruction == @order[at]
       and stage.before == if at == 0 { @start } else { @stages[at - 1].after }
   }
+  // No piece of cloth is lost or doubled.
+  claim every piece: Piece { @start.copies(piece) == @project.copies_after([], piece) }
+  claim every at, stage in @stages {
+    every piece: Piece {
+      stage.after.copies(piece) == @project.copies_after(@order[..at + 1], piece)
+    }
+  }
 
 // Shuffles the instructions until they no longer win.
 pub fn Game.deal(take project: Project, edit rng: random.Rng) -> Game {
@@ -49,6 +57,16 @@ pub fn Game.done(self) -> Size { @stages.size }
 pub fn Game.work(self) -> Work {
   claim result
     == if @stages.is_empty() { Work.new(@project.cloths) } else { @stages[@stages.size - 1].after }
+  claim every piece: Piece {
+    result.copies(piece) == @project.copies_after(@order[..@stages.size], piece)
+  }
+
+  // Whatever the order, no piece is there more often than the project calls for. At the end,
+  // they're all there.
+  claim every piece: Piece {
+    wanted = @project.copies_after(@project.working_order, piece)
+    result.copies(piece) <= wanted and (result.copies(piece) == wanted or not @is_finished())
+  }
 
   if @stages.last() is some(stage) { stage.after } else { @start }
 }

@@ -27,6 +27,11 @@ pub fn Action.piece(self) -> Piece {
   }
 }
 
+// Whether this brings the piece to the table, as a trim.
+pub spec fn Action.adds(self, piece: Piece) -> Bool {
+  self is :sew(stitching) and stitching.trim == piece
+}
+
 pub data Instruction { title: Text, action: Action }
 
 pub type Effect = sewn(List<Seam>) | moved | turned(through: List<Edge>)
@@ -34,6 +39,12 @@ pub type Effect = sewn(List<Seam>) | moved | turned(through: List<Edge>)
 pub type Outcome = done(Work, Effect) | stuck(Snag)
 
 pub fn Instruction.follow(self, before: Work) -> Outcome {
+  claim if result is :done(after, _) {
+    every piece: Piece {
+      after.copies(piece) == before.copies(piece) + Int(@action.adds(piece))
+    }
+  }
+
   var work = copy before
   effect = act(edit work, @action) catch snag { return :stuck(snag) }
   :done(work, effect)
@@ -51,6 +62,12 @@ fn act(edit work: Work, action: Action) -> Effect {
 }
 
 fn stitch(edit work: Work, stitching: Stitching) -> List<Seam> {
+  claim if succeeds {
+    every piece: Piece {
+      work.copies(piece) == (old work).copies(piece) + Int(stitching.trim == piece)
+    }
+  }
+
   if stitching.trim is some(trim) { work.add_trim(trim, stitching.through[0]) }
   var sewn = List<Seam>()
   for place in stitching.places {

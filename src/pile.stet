@@ -15,6 +15,8 @@ pub fn Pile.of(piece: Piece) -> Pile { Pile { layers: [Layer { piece, up: :right
 
 pub fn Pile.has(self, piece: Piece) -> Bool { @layers.any(layer => layer.piece == piece) }
 
+pub spec fn Pile.copies(self, piece: Piece) -> Int { @layers.count(layer => layer.piece == piece) }
+
 // Whether some piece runs the whole length of the work, as a flap or a trim doesn't.
 pub fn Pile.has_full_piece(self) -> Bool { @layers.any(layer => layer.piece.has_edge(:base)) }
 
@@ -33,6 +35,14 @@ pub fn Pile.without_trims(self) -> Pile {
 pub fn Pile.laid_on(self, under: Pile) -> Pile { Pile { layers: @layers + under.layers } }
 
 pub fn Pile.flipped(self) -> Pile {
+  claim result.layers.size == @layers.size
+  claim every depth, layer in result.layers {
+    was = @layers[@layers.size - 1 - depth]
+    layer.piece == was.piece and layer.up != was.up
+  }
+
+  claim every piece: Piece { result.copies(piece) == @copies(piece) }
+
   Pile { layers: @layers.reversed().map(layer => Layer { ..layer, up: layer.up.other() }) }
 }
 
@@ -43,7 +53,20 @@ pub fn Pile.facing_up(self, face: Face) -> Pile {
 
 // Turning is like cutting a pack of cards. The two faces that met at the cut come to the outside,
 // and the two that were outside now meet in the middle.
-pub fn Pile.turned_at(self, cut: Size) -> Pile { @below(cut).laid_on(@above(cut)) }
+pub fn Pile.turned_at(self, cut: Size) -> Pile {
+  claim every piece: Piece { result.copies(piece) == @copies(piece) }
+
+  @below(cut).laid_on(@above(cut))
+}
+
+// Returns the pile with `filling` slipped in at the cut.
+pub fn Pile.filled_at(self, cut: Size, filling: Pile) -> Pile {
+  claim every piece: Piece {
+    result.copies(piece) == @copies(piece) + filling.copies(piece)
+  }
+
+  @above(cut).laid_on(filling).laid_on(@below(cut))
+}
 
 // Returns the cut that `face` looks into. That's past any trims, which stay with their piece.
 pub fn Pile.cut_beside(self, face: Face) -> Size {
@@ -68,6 +91,8 @@ pub fn Pile.is_outside(self, cut: Size) -> Bool { cut == 0 or cut == @layers.siz
 
 // Returns the pile with `trim` added on the right side of `host`.
 pub fn Pile.with_trim(self, trim: Piece, host: Piece) -> Pile {
+  claim every piece: Piece { result.copies(piece) == @copies(piece) + Int(piece == trim) }
+
   var layers = copy @layers
   layers.insert(@cut_beside(Face { piece: host, side: :right }), Layer {
     piece: trim,

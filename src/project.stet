@@ -16,6 +16,11 @@ pub data Project {
   working_order: List<Instruction>,
 }
 
+// How many times the piece is cut out, or is added as a trim by one of the instructions.
+pub spec fn Project.copies_after(self, order: [Instruction], piece: Piece) -> Int {
+  @cloths.sum(cloth => cloth.copies(piece)) + order.count(step => step.action.adds(piece))
+}
+
 pub data Faults { missing: List<Join>, stray: List<Seam>, raw_edges: List<Edge> }
 
 pub fn Faults.is_empty(self) -> Bool {

@@ -7,6 +7,13 @@ import ./seam { Finish, Seam }
 // A piece that's cut by itself, or two that are halves of one cloth, with a fold at the base.
 pub type Cloth = single(Piece) | halves(front: Piece, back: Piece)
 
+pub spec fn Cloth.copies(self, piece: Piece) -> Int {
+  match self {
+    :single(whole) => Int(whole == piece)
+    :halves(front, back) => Int(front == piece) + Int(back == piece)
+  }
+}
+
 // Why something can't be done to the work as it lies.
 pub type Snag =
   | already_together(Piece, Piece)
@@ -30,10 +37,25 @@ data Bag { pile: Pile, mouth: Size }
 // The seams are in the order that they were sewn.
 pub type Work { pub readonly piles: List<Pile>, pub readonly seams: List<Seam> }
 
+// How many times the piece is on the table.
+pub spec fn Work.copies(self, piece: Piece) -> Int { @piles.sum(pile => pile.copies(piece)) }
+
+pub spec fn Work.has_same_pieces(self, other: Work) -> Bool {
+  every piece: Piece { @copies(piece) == other.copies(piece) }
+}
+
 // Lays each piece out by itself, with its right side up.
 pub fn Work.new(cloths: [Cloth]) -> Work {
+  claim every piece: Piece {
+    result.copies(piece) == cloths.sum(cloth => cloth.copies(piece))
+  }
+
   var work = Work { piles: [], seams: [] }
-  for cloth in cloths {
+  for at, cloth in cloths {
+    invariant every piece: Piece {
+      work.copies(piece) == cloths[..at].sum(done => done.copies(piece))
+    }
+
     match cloth {
       :single(piece) => work.piles.push(Pile.of(piece))
       :halves(front, back) => {
@@ -131,6 +153,12 @@ fn Work.is_buried(self, pile: Pile, edge: Edge) -> Bool {
 
 // Slips a trim onto the right side of `host`, ready to be sewn.
 pub fn Work.add_trim(edit self, trim: Piece, host: Piece) {
+  claim every piece: Piece {
+    @copies(piece) == (old self).copies(piece) + Int(succeeds and piece == trim)
+  }
+
+  claim @seams == old @seams
+
   if not @air().reaches(Face { piece: host, side: :right }) { fail Snag.out_of_reach(host) }
   at = @position_of(host)
   @piles[at] = @piles[at].with_trim(trim, host)
@@ -165,6 +193,8 @@ fn Work.on_bed(self, piece: Piece, bed: Bed) -> Pile {
 // Brings the pile that has `upper` down onto the one that has `lower`, so that the same `side` of
 // those two pieces meets. That's a fold if they're one cloth.
 pub fn Work.lay(edit self, upper: Piece, lower: Piece, side: Side) {
+  claim @has_same_pieces(old self) and @seams == old @seams
+
   if @pile_of(upper).has(lower) { fail Snag.already_together(upper, lower) }
   moved = @with_face_on_top(Face { piece: upper, side }).flipped()
   under = @with_face_on_top(Face { piece: lower, side })
@@ -173,6 +203,10 @@ pub fn Work.lay(edit self, upper: Piece, lower: Piece, side: Side) {
 
 // Smaller pieces may lie on the face, and are then caught inside the fold.
 fn Work.with_face_on_top(self, face: Face) -> Pile {
+  claim if succeeds {
+    every piece: Piece { result.copies(piece) == @pile_of(face.piece).copies(piece) }
+  }
+
   pile = @pile_of(face.piece).facing_up(face)
   for layer in pile.above(pile.depth_of(face.piece)).layers {
     if layer.piece.hides(face.piece) { fail Snag.covered(face, by: layer.piece) }
@@ -204,7 +238,7 @@ pub fn Work.turn(edit self, piece: Piece) -> List<Edge> {
   // It never says that no opening is left while the player is shown one.
   claim if fails Snag.no_opening { (old self).openings().is_empty() }
 
-  claim @seams == old @seams
+  claim @has_same_pieces(old self) and @seams == old @seams
 
   pile = @pile_of(piece)
   cut = @turning_cut(piece) else fail Snag.lies_flat(piece)
@@ -261,6 +295,10 @@ fn Work.folds_in(self, pile: Pile) -> List<(Piece, Piece)> {
 
 // The mouth is that of the innermost fold.
 fn Work.bag_of(self, piece: Piece) -> Bag? {
+  claim if result is some(bag) {
+    every other: Piece { bag.pile.copies(other) == @pile_of(piece).copies(other) }
+  }
+
   found = @pile_of(piece)
   (front, back) =
     try @folds_in(found).min_by(((a, b)) => (found.depth_of(a) - found.depth_of(b)).abs())
@@ -271,6 +309,8 @@ fn Work.bag_of(self, piece: Piece) -> Bag? {
 
 // Puts the bag that has `inner` into the one that has `outer`, front to front.
 pub fn Work.tuck(edit self, inner: Piece, outer: Piece) {
+  claim @has_same_pieces(old self) and @seams == old @seams
+
   if @pile_of(inner).has(outer) { fail Snag.already_together(inner, outer) }
   bag = @bag_of(outer) else fail Snag.no_mouth(outer)
   inside = @bag_of(inner) else fail Snag.no_mouth(inner)
@@ -282,15 +322,18 @@ pub fn Work.tuck(edit self, inner: Piece, outer: Piece) {
     inside.pile
   }
 
-  @merge(
-    inner,
-    outer,
-    bag.pile.above(bag.mouth).laid_on(filling).laid_on(bag.pile.below(bag.mouth)),
-  )
+  @merge(inner, outer, bag.pile.filled_at(bag.mouth, filling))
 }
 
 // Puts `pile` in place of the two that hold these pieces.
 fn Work.merge(edit self, one: Piece, other: Piece, take pile: Pile) {
+  proved require not @pile_of(one).has(other)
+  proved require every piece: Piece {
+    pile.copies(piece) == @pile_of(one).copies(piece) + @pile_of(other).copies(piece)
+  }
+
+  claim @has_same_pieces(old self) and @seams == old @seams
+
   (a, b) = (@position_of(one), @position_of(other))
   @piles[min(a, b)] = pile
   _ = @piles.remove(max(a, b))
