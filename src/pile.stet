@@ -54,6 +54,7 @@ pub fn Pile.facing_up(self, face: Face) -> Pile {
 // Turning is like cutting a pack of cards. The two faces that met at the cut come to the outside,
 // and the two that were outside now meet in the middle.
 pub fn Pile.turned_at(self, cut: Size) -> Pile {
+  claim result.layers == @layers[cut..] + @layers[..cut]
   claim every piece: Piece { result.copies(piece) == @copies(piece) }
 
   @below(cut).laid_on(@above(cut))
@@ -70,6 +71,8 @@ pub fn Pile.filled_at(self, cut: Size, filling: Pile) -> Pile {
 
 // Returns the cut that `face` looks into. That's past any trims, which stay with their piece.
 pub fn Pile.cut_beside(self, face: Face) -> Size {
+  claim @is_beside(face, result)
+
   depth = @depth_of(face.piece)
   up = @layers[depth].up
   var cut: Size = if up == face.side { depth } else { depth + 1 }
@@ -82,6 +85,24 @@ pub fn Pile.cut_beside(self, face: Face) -> Size {
   }
 
   cut
+}
+
+// Whether just the trims on `face` lie between it and the cut. A wrong side has none.
+pub spec fn Pile.is_beside(self, face: Face, cut: Int) -> Bool {
+  depth = @layers.find_where(layer => layer.piece == face.piece) else return false
+  if @layers[depth].up == face.side {
+    0 <= cut <= depth
+      and (every at in cut..depth { @has_trim_at(at, face.side, :right) })
+      and not @has_trim_at(cut - 1, face.side, :right)
+  } else {
+    depth < cut <= @layers.size
+      and (every at in depth + 1..cut { @has_trim_at(at, face.side, :wrong) })
+      and not @has_trim_at(cut, face.side, :wrong)
+  }
+}
+
+spec fn Pile.has_trim_at(self, at: Int, on: Side, up: Side) -> Bool {
+  on is :right and 0 <= at < @layers.size and @layers[at].piece.is_trim() and @layers[at].up == up
 }
 
 // A trim faces the same way as the piece that it's sewn to.

@@ -33,7 +33,15 @@ pub fn Seam.touches(self, pile: Pile) -> Bool { pile.layers.any(layer => @has(la
 pub fn Seam.links(self, one: Pile, other: Pile) -> Bool { @touches(one) and @touches(other) }
 
 // Whether this holds layers above the cut to layers below it.
-pub fn Seam.spans(self, pile: Pile, cut: Size) -> Bool { @links(pile.above(cut), pile.below(cut)) }
+pub fn Seam.spans(self, pile: Pile, cut: Size) -> Bool {
+  claim result == @joins(pile.layers[..cut], pile.layers[cut..])
+
+  @links(pile.above(cut), pile.below(cut))
+}
+
+pub spec fn Seam.joins(self, some_layers: [Layer], others: [Layer]) -> Bool {
+  (any layer in some_layers { @has(layer.piece) }) and (any layer in others { @has(layer.piece) })
+}
 
 // Whether this joins the pile to a piece that lies elsewhere.
 pub fn Seam.leaves(self, pile: Pile) -> Bool {

@@ -238,6 +238,15 @@ pub fn Work.turn(edit self, piece: Piece) -> List<Edge> {
   // It never says that no opening is left while the player is shown one.
   claim if fails Snag.no_opening { (old self).openings().is_empty() }
 
+  // It goes through whenever it can, and a refusal changes nothing.
+  claim succeeds == (old self).can_turn(piece)
+  claim if fails { self == old self }
+
+  claim if succeeds {
+    (old self).turning_cut(piece) is some(cut)
+      and @is_turned(old self, (old self).position_of(piece), cut)
+  }
+
   claim @has_same_pieces(old self) and @seams == old @seams
 
   pile = @pile_of(piece)
@@ -265,7 +274,59 @@ pub fn Work.turn(edit self, piece: Piece) -> List<Edge> {
   openings
 }
 
+// The piece has a hidden side that can be reached, and its pile has an opening. No seam joins that
+// pile to another, or goes through the middle of a piece and across the cut.
+pub spec fn Work.can_turn(self, piece: Piece) -> Bool {
+  pile = @pile_of(piece)
+  cut = @turning_cut(piece) else return false
+  @air().reaches(pile.layers[cut].upper())
+    and (any edge in @openings() { pile.has(edge.piece) })
+    and every seam in @seams {
+      is_in_pile = any layer in seam.layers { pile.has(layer.piece) }
+      is_elsewhere = any layer in seam.layers { not pile.has(layer.piece) }
+      is_mid_cloth = any layer in seam.layers { not layer.piece.has_edge(seam.place) }
+      not (is_in_pile and is_elsewhere)
+        and not (is_mid_cloth and seam.joins(pile.layers[..cut], pile.layers[cut..]))
+    }
+}
+
+// Whether this is `before` with the pile at `at` cut like a pack of cards, and no other moved. That
+// pile may then lie in two parts, if nothing but seams at the top holds them together.
+spec fn Work.is_turned(self, before: Work, at: Int, cut: Int) -> Bool {
+  if not (0 <= at < before.piles.size and 0 < cut < before.piles[at].layers.size) { return false }
+  turned = before.piles[at].layers[cut..] + before.piles[at].layers[..cut]
+  if @piles.size == before.piles.size {
+    @piles[at].layers == turned and @piles.without(at) == before.piles.without(at)
+  } else {
+    @piles.size == before.piles.size + 1
+      and @piles[..at] == before.piles[..at]
+      and @piles[at + 2..] == before.piles[at + 1..]
+      and @piles[at].layers + @piles[at + 1].layers == turned
+      and 0 < @piles[at].layers.size < turned.size
+      and every seam in @seams {
+        seam.place is :top or not seam.joins(@piles[at].layers, @piles[at + 1].layers)
+      }
+  }
+}
+
+// Whether the cut is inside the pile, with a full-length piece on both sides of it or on neither.
+spec fn is_between_walls(pile: Pile, cut: Int) -> Bool {
+  0 < cut < pile.layers.size
+    and (any layer in pile.layers[..cut] { layer.piece.has_edge(:base) })
+      == (any layer in pile.layers[cut..] { layer.piece.has_edge(:base) })
+}
+
 fn Work.turning_cut(self, piece: Piece) -> Size? {
+  spec right = @pile_of(piece).cut_beside(Face { piece, side: :right })
+  spec wrong = @pile_of(piece).cut_beside(Face { piece, side: :wrong })
+  claim if is_between_walls(@pile_of(piece), right) {
+    result == right
+  } else if is_between_walls(@pile_of(piece), wrong) {
+    result == wrong
+  } else {
+    result is none
+  }
+
   pile = @pile_of(piece)
   Side.all.map(side => pile.cut_beside(Face { piece, side })).first_where(cut => {
     // To swing a flap over from one side of a bag to the other wouldn't turn anything.
@@ -277,6 +338,12 @@ fn Work.turning_cut(self, piece: Piece) -> Size? {
 // Turning two bags that lie one inside the other draws the lining out. This returns the cut where
 // it comes clear, if nothing but its top holds it to the rest.
 fn Work.parting(self, pile: Pile) -> Size? {
+  claim if result is some(cut) {
+    0 < cut < pile.layers.size and every seam in @seams {
+      seam.place is :top or not seam.joins(pile.layers[..cut], pile.layers[cut..])
+    }
+  }
+
   (front, back) = try @folds_in(pile).first_where(((front, _)) => front.part is :lining)
   first = min(pile.depth_of(front), pile.depth_of(back))
   last = max(pile.depth_of(front), pile.depth_of(back))
