@@ -38,7 +38,10 @@ test "every project calls for each of its pieces just once" {
   for cloth in project.cloths {
     match cloth {
       :single(piece) => called_for.push(piece)
-      :halves(front, back) => called_for.extend([front, back])
+      :halves(front, back) => {
+        expect not front.is_trim() and not back.is_trim()
+        called_for.extend([front, back])
+      }
     }
   }
 

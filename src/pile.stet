@@ -17,6 +17,16 @@ pub fn Pile.has(self, piece: Piece) -> Bool { @layers.any(layer => layer.piece =
 
 pub spec fn Pile.copies(self, piece: Piece) -> Int { @layers.count(layer => layer.piece == piece) }
 
+pub proof fn lies_at_one_depth(pile: Pile, piece: Piece) {
+  claim if pile.copies(piece) <= 1 {
+    every upper, one in pile.layers {
+      every lower, other in pile.layers {
+        if one.piece == piece and other.piece == piece { upper == lower }
+      }
+    }
+  }
+}
+
 // Whether some piece runs the whole length of the work, as a flap or a trim doesn't.
 pub fn Pile.has_full_piece(self) -> Bool { @layers.any(layer => layer.piece.has_edge(:base)) }
 

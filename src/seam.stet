@@ -11,7 +11,7 @@ pub data Seam { place: Place, layers: List<Layer>, finish: Finish }
 
 pub fn Seam.through(pile: Pile, place: Place, finish: Finish) -> Seam {
   // The needle catches every layer that has cloth at this place, and nothing else.
-  claim result.place == place
+  claim result.place == place and result.finish == finish
   claim every layer: Layer {
     result.layers.has(layer) == (pile.layers.has(layer) and layer.piece.covers(place))
   }

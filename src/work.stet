@@ -1,7 +1,7 @@
 // The work on the table, and what hands and a needle can do to it.
 import ./air { Air }
 import ./pieces { Edge, Face, Piece, Place, Side }
-import ./pile { Layer, Pile }
+import ./pile { Layer, Pile, lies_at_one_depth }
 import ./seam { Finish, Seam }
 
 // A piece that's cut by itself, or two that are halves of one cloth, with a fold at the base.
@@ -132,8 +132,18 @@ pub fn Work.is_loose(self, edge: Edge) -> Bool {
 
 // The stitches that hold a trim to its own piece don't shut anything.
 fn Work.is_shut(self, pile: Pile, cut: Size, place: Place) -> Bool {
+  claim result == @is_sewn_across(pile, cut, place)
+
   (above, below) = (pile.above(cut).without_trims(), pile.below(cut).without_trims())
   @seams.any(seam => seam.place == place and seam.links(above, below))
+}
+
+spec fn Work.is_sewn_across(self, pile: Pile, cut: Int, place: Place) -> Bool {
+  0 <= cut <= pile.layers.size and any seam in @seams {
+    seam.place == place
+      and (any layer in pile.layers[..cut] { not layer.piece.is_trim() and seam.has(layer.piece) })
+      and (any layer in pile.layers[cut..] { not layer.piece.is_trim() and seam.has(layer.piece) })
+  }
 }
 
 // Whether this edge of `pile` is joined to another pile.
@@ -168,7 +178,10 @@ pub fn Work.add_trim(edit self, trim: Piece, host: Piece) {
 pub fn Work.sew(edit self, piece: Piece, place: Place, finish: Finish, bed: Bed = :flat) -> Seam {
   // One seam is added, no earlier one is disturbed, and no cloth moves.
   claim @seams == old @seams + [result] and @piles == old @piles
-  claim result.place == place
+  claim result.place == place and result.finish == finish
+  claim result.layers
+    == (old self).on_bed(piece, bed).layers.filter(layer => layer.piece.covers(place))
+  claim if piece.covers(place) { result.has(piece) }
   claim every layer: Layer {
     result.layers.has(layer)
       == ((old self).on_bed(piece, bed).layers.has(layer) and layer.piece.covers(place))
@@ -181,13 +194,40 @@ pub fn Work.sew(edit self, piece: Piece, place: Place, finish: Finish, bed: Bed 
 
 // The layers that lie between the needle and the bed when `piece` is sewn.
 fn Work.on_bed(self, piece: Piece, bed: Bed) -> Pile {
+  claim result.has(piece)
   claim if bed is :flat { result == @pile_of(piece) }
+
+  // The arm takes the wall that has the piece, with all that lies on that side of the mouth. With
+  // no bag to go into, or one that's sewn to another pile, it's a flat bed.
+  claim if bed is :arm {
+    if not @is_joined(@pile_of(piece)) and @bag_of(piece) is some(bag) {
+      result.layers == bag.pile.layers[..bag.mouth] or result.layers == bag.pile.layers[bag.mouth..]
+    } else {
+      result == @pile_of(piece)
+    }
+  }
+
+  // So the arm never stitches the front of an open bag to its back.
+  claim if bed is :arm and @innermost_fold(@pile_of(piece)) is some((front, back)) {
+    whole = @pile_of(piece)
+    if @bag_of(piece) is not none and not @is_joined(whole) and are_two_walls(whole, front, back) {
+      not (result.has(front) and result.has(back))
+    }
+  }
 
   pile = @pile_of(piece)
   if bed is :flat or @seams.any(seam => seam.leaves(pile)) { return pile }
   bag = @bag_of(piece) else return pile
   front = bag.pile.above(bag.mouth)
   if front.has(piece) { front } else { bag.pile.below(bag.mouth) }
+}
+
+// Whether a seam holds this pile to a piece that lies elsewhere.
+spec fn Work.is_joined(self, pile: Pile) -> Bool {
+  any seam in @seams {
+    (any layer in seam.layers { pile.has(layer.piece) })
+      and (any layer in seam.layers { not pile.has(layer.piece) })
+  }
 }
 
 // Brings the pile that has `upper` down onto the one that has `lower`, so that the same `side` of
@@ -281,12 +321,10 @@ pub spec fn Work.can_turn(self, piece: Piece) -> Bool {
   cut = @turning_cut(piece) else return false
   @air().reaches(pile.layers[cut].upper())
     and (any edge in @openings() { pile.has(edge.piece) })
+    and not @is_joined(pile)
     and every seam in @seams {
-      is_in_pile = any layer in seam.layers { pile.has(layer.piece) }
-      is_elsewhere = any layer in seam.layers { not pile.has(layer.piece) }
       is_mid_cloth = any layer in seam.layers { not layer.piece.has_edge(seam.place) }
-      not (is_in_pile and is_elsewhere)
-        and not (is_mid_cloth and seam.joins(pile.layers[..cut], pile.layers[cut..]))
+      not (is_mid_cloth and seam.joins(pile.layers[..cut], pile.layers[cut..]))
     }
 }
 
@@ -355,9 +393,43 @@ fn Work.parting(self, pile: Pile) -> Size? {
 
 // The front and back of each cloth that's folded in this pile.
 fn Work.folds_in(self, pile: Pile) -> List<(Piece, Piece)> {
+  claim every front: Piece {
+    every back: Piece {
+      result.has((front, back)) == any seam in @seams {
+        seam.finish is :crease
+          and seam.layers.size >= 2
+          and seam.layers[0].piece == front
+          and seam.layers[1].piece == back
+          and every layer in seam.layers { pile.has(layer.piece) }
+      }
+    }
+  }
+
   @seams
     .filter(seam => seam.finish is :crease and seam.touches(pile) and not seam.leaves(pile))
     .map(seam => (seam.layers[0].piece, seam.layers[1].piece))
+}
+
+// The fold whose two halves have the fewest layers between them.
+fn Work.innermost_fold(self, pile: Pile) -> (Piece, Piece)? {
+  claim (result is none) == @folds_in(pile).is_empty()
+  claim if result is some(fold) {
+    @folds_in(pile).has(fold)
+      and every other in @folds_in(pile) { thickness(pile, fold) <= thickness(pile, other) }
+  }
+
+  @folds_in(pile).min_by(((front, back)) => (pile.depth_of(front) - pile.depth_of(back)).abs())
+}
+
+spec fn thickness(pile: Pile, fold: (Piece, Piece)) -> Int {
+  front = pile.layers.find_where(layer => layer.piece == fold.0) else 0
+  back = pile.layers.find_where(layer => layer.piece == fold.1) else 0
+  max(front, back) - min(front, back)
+}
+
+// This holds for the halves of each project's cloths, since no piece is ever doubled.
+spec fn are_two_walls(pile: Pile, front: Piece, back: Piece) -> Bool {
+  front != back and not back.is_trim() and pile.copies(front) == 1 and pile.copies(back) == 1
 }
 
 // The mouth is that of the innermost fold.
@@ -366,11 +438,45 @@ fn Work.bag_of(self, piece: Piece) -> Bag? {
     every other: Piece { bag.pile.copies(other) == @pile_of(piece).copies(other) }
   }
 
+  // The pile is held front uppermost, and the mouth is just under that front. It's a bag unless a
+  // seam at the top holds a wall above the mouth to one below.
+  claim if @innermost_fold(@pile_of(piece)) is some((front, back)) {
+    lying = @pile_of(piece)
+    held = if lying.depth_of(front) < lying.depth_of(back) { lying } else { lying.flipped() }
+    cut = held.cut_beside(held.layers[held.depth_of(front)].lower())
+    if @is_sewn_across(held, cut, :top) {
+      result is none
+    } else {
+      result is some(bag) and bag.pile == held and bag.mouth == cut
+    }
+  } else {
+    result is none
+  }
+
+  claim if result is some(bag) and @innermost_fold(@pile_of(piece)) is some((front, back)) {
+    if are_two_walls(@pile_of(piece), front, back) {
+      every depth, layer in bag.pile.layers {
+        (layer.piece != front or depth < bag.mouth) and (layer.piece != back or depth >= bag.mouth)
+      }
+    }
+  }
+
   found = @pile_of(piece)
-  (front, back) =
-    try @folds_in(found).min_by(((a, b)) => (found.depth_of(a) - found.depth_of(b)).abs())
+  (front, back) = try @innermost_fold(found)
   pile = if found.depth_of(front) < found.depth_of(back) { found } else { found.flipped() }
   mouth = pile.cut_beside(pile.layers[pile.depth_of(front)].lower())
+  proof lies_at_one_depth(@pile_of(piece), front)
+  proof lies_at_one_depth(@pile_of(piece), back)
+  proof lies_at_one_depth(pile, front)
+  proof lies_at_one_depth(pile, back)
+  prove if are_two_walls(@pile_of(piece), front, back) {
+    pile.depth_of(front) < pile.depth_of(back)
+  }
+
+  prove if are_two_walls(@pile_of(piece), front, back) {
+    pile.depth_of(front) < mouth <= pile.depth_of(back)
+  }
+
   if @is_shut(pile, mouth, :top) { none } else { Bag { pile, mouth } }
 }
 
