@@ -13,6 +13,31 @@ pub data Stitching {
   trim: Piece? = none,
 } where not through.is_empty()
 
+// Whether each of the pieces is in one of these seams, at each of the places where it has cloth.
+pub spec fn Stitching.is_all_sewn(self, sewn: [Seam]) -> Bool {
+  every place in @places { is_sewn_through(sewn, @through, place) }
+}
+
+spec fn is_sewn_through(sewn: [Seam], pieces: [Piece], place: Place) -> Bool {
+  every piece in pieces { not piece.covers(place) or is_caught(sewn, piece, place) }
+}
+
+spec fn is_caught(sewn: [Seam], piece: Piece, place: Place) -> Bool {
+  any seam in sewn { seam.place == place and seam.has(piece) }
+}
+
+// Whether each seam of the work, from `first` on, is at one of the places, and has just the layers
+// that were under the needle for one of the pieces that hadn't been caught there yet.
+pub spec fn Stitching.calls_for(self, work: Work, first: Size) -> Bool {
+  every at in first..work.seams.size {
+    seam = work.seams[at]
+    @places.has(seam.place) and seam.finish == @finish and any piece in @through {
+      not is_caught(work.seams[first..at], piece, seam.place)
+        and seam.layers == work.with_first_seams(at).under_needle(piece, seam.place, @bed)
+    }
+  }
+}
+
 pub type Action =
   | sew(Stitching)
   | lay(Piece, on: Piece, together: Side)
@@ -45,6 +70,22 @@ pub fn Instruction.follow(self, before: Work) -> Outcome {
     }
   }
 
+  // Only sewing changes the seams, and it adds just those that are called for.
+  claim if result is :done(after, effect) {
+    if @action is :sew(stitching) {
+      effect is :sewn(sewn)
+        and after.seams == before.seams + sewn
+        and stitching.is_all_sewn(sewn)
+        and stitching.calls_for(after, before.seams.size)
+    } else {
+      effect is not :sewn(_) and after.seams == before.seams
+    }
+  }
+
+  // A seam with no trim to put on is never stuck, and nor is a turning that can be done.
+  claim if @action is :sew(stitching) and stitching.trim is none { result is :done(_, _) }
+  claim if @action is :turn(piece) { (result is :done(_, _)) == before.can_turn(piece) }
+
   var work = copy before
   effect = act(edit work, @action) catch snag { return :stuck(snag) }
   :done(work, effect)
@@ -68,12 +109,34 @@ fn stitch(edit work: Work, stitching: Stitching) -> List<Seam> {
     }
   }
 
+  claim if stitching.trim is none { succeeds and work.piles == (old work).piles }
+  claim if succeeds {
+    work.seams == (old work).seams + result and stitching.is_all_sewn(result)
+  }
+
+  claim if succeeds { stitching.calls_for(work, (old work).seams.size) }
+
   if stitching.trim is some(trim) { work.add_trim(trim, stitching.through[0]) }
   var sewn = List<Seam>()
-  for place in stitching.places {
-    for piece in stitching.through {
-      is_caught = sewn.any(seam => seam.place == place and seam.has(piece))
-      if not is_caught {
+  spec ready = work
+  for at, place in stitching.places {
+    invariant work.piles == ready.piles and work.seams == ready.seams + sewn
+    invariant every done in stitching.places[..at] {
+      is_sewn_through(sewn, stitching.through, done)
+    }
+
+    invariant stitching.calls_for(work, ready.seams.size)
+
+    for next, piece in stitching.through {
+      invariant work.piles == ready.piles and work.seams == ready.seams + sewn
+      invariant every done in stitching.places[..at] {
+        is_sewn_through(sewn, stitching.through, done)
+      }
+
+      invariant is_sewn_through(sewn, stitching.through[..next], place)
+      invariant stitching.calls_for(work, ready.seams.size)
+
+      if not sewn.any(seam => seam.place == place and seam.has(piece)) {
         sewn.push(work.sew(piece, place, stitching.finish, stitching.bed))
       }
     }

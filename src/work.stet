@@ -179,8 +179,7 @@ pub fn Work.sew(edit self, piece: Piece, place: Place, finish: Finish, bed: Bed 
   // One seam is added, no earlier one is disturbed, and no cloth moves.
   claim @seams == old @seams + [result] and @piles == old @piles
   claim result.place == place and result.finish == finish
-  claim result.layers
-    == (old self).on_bed(piece, bed).layers.filter(layer => layer.piece.covers(place))
+  claim result.layers == (old self).under_needle(piece, place, bed)
   claim if piece.covers(place) { result.has(piece) }
   claim every layer: Layer {
     result.layers.has(layer)
@@ -190,6 +189,15 @@ pub fn Work.sew(edit self, piece: Piece, place: Place, finish: Finish, bed: Bed 
   seam = Seam.through(@on_bed(piece, bed), place, finish)
   @seams.push(seam)
   seam
+}
+
+pub spec fn Work.under_needle(self, piece: Piece, place: Place, bed: Bed) -> [Layer] {
+  @on_bed(piece, bed).layers.filter(layer => layer.piece.covers(place))
+}
+
+// The work as it lies now, but with only its first `count` seams.
+pub spec fn Work.with_first_seams(self, count: Int) -> Work {
+  Work { piles: @piles, seams: @seams[..count.clamp(0, @seams.size)] }
 }
 
 // The layers that lie between the needle and the bed when `piece` is sewn.
