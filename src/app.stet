@@ -24,8 +24,24 @@ pub type App {
   // A snag or a hint, which lasts until the order or the work changes.
   notice: Remark? = none,
 }
+  claim @current < @games.size
+  // A project that's won has its tick. It gets one in no other way, and never loses it.
+  claim every at, game in @games {
+    if game.has_passed() { @made.has(at) }
+  }
+  claim every method {
+    (every at in old @made { @made.has(at) }) and every at in @made {
+      (old @made).has(at) or at < @games.size and @games[at].has_passed()
+    }
+  }
+  // A notice never passes for a win, and never hides the verdict on one.
+  claim if @notice is some(notice) {
+    notice.tone is not :good and not @games[@current].has_passed()
+  }
 
 pub fn App.new(seed: u64) -> App {
+  claim result.made.is_empty()
+
   var rng = random.new(seed)
   App { games: projects.map(project => Game.deal(project, edit rng)) }
 }
@@ -34,12 +50,18 @@ pub fn App.game(self) -> read Game { @games[@current] }
 
 pub fn App.selected(self) -> read Instruction { @game().order[@cursor] }
 
-pub fn App.remark(self) -> Remark { @notice else words.progress(@game()) }
+pub fn App.remark(self) -> Remark {
+  claim (result.tone is :good) == @game().has_passed()
+  claim if @game().has_passed() { result.text == words.praise }
+
+  @notice else words.progress(@game())
+}
 
 pub fn App.choose(edit self, project: Size) {
   require project < @games.size
 
   @current = project
+  @notice = none
 }
 
 pub fn App.sit_down(edit self) {
@@ -80,13 +102,13 @@ pub fn App.select(edit self, row: Size) {
 
 pub fn App.step(edit self) {
   if @game().is_finished() { return }
+  @notice = none
   snag = @games[@current].step()
+  if @games[@current].is_won() { @made.add(@current) }
   @settle()
   if snag is some(reason) {
     @notice = Remark { text: "Stuck. {words.explain(reason)}", tone: :bad }
   }
-
-  if @game().is_won() { @made.add(@current) }
 }
 
 // Steps on until the end, or until something goes wrong.

@@ -41,7 +41,7 @@ pub type Game {
 // Shuffles the instructions until they no longer win.
 pub fn Game.deal(take project: Project, edit rng: random.Rng) -> Game {
   claim result.project == project and result.stages.is_empty()
-  claim not project.is_won_by(result.order)
+  claim not project.is_won_by(result.order) and not result.has_passed()
 
   var order = copy project.working_order
   loop {
@@ -79,7 +79,17 @@ pub fn Game.pile_in_hand(self) -> Pile {
 
 pub fn Game.is_finished(self) -> Bool { @done() == @order.size }
 
-pub fn Game.is_won(self) -> Bool { @is_finished() and @project.faults(@work()).is_empty() }
+pub fn Game.is_won(self) -> Bool {
+  claim result == @has_passed()
+
+  @is_finished() and @project.faults(@work()).is_empty()
+}
+
+// Every instruction has been followed, and the pattern accepts what they made.
+pub spec fn Game.has_passed(self) -> Bool {
+  @stages.size == @order.size
+    and @project.accepts(if @stages.is_empty() { @start } else { @stages[@stages.size - 1].after })
+}
 
 // Follows the next instruction, or returns what stops it.
 pub fn Game.step(edit self) -> Snag? {
@@ -103,6 +113,7 @@ pub fn Game.step(edit self) -> Snag? {
 pub fn Game.rewind(edit self, count: Size) {
   claim @order == old @order
   claim @stages == (old @stages)[..min(count, (old @stages).size)]
+  claim if @has_passed() { (old self).has_passed() }
 
   @stages.truncate(count)
 }
@@ -112,6 +123,7 @@ pub fn Game.move(edit self, from: Size, to: Size) {
   require from < @order.size and to < @order.size
 
   claim @order[to] == (old @order)[from]
+  claim if @has_passed() { (old self).has_passed() }
 
   if from == to { return }
   @rewind(min(from, to))
@@ -125,6 +137,8 @@ pub data Hint { kept: Size, next: Size }
 // Keeps as much of what's done as can be finished by taking the rest in the project's working
 // order. Returns none if the work is already won.
 pub fn Game.hint(self) -> Hint? {
+  claim (result is none) == @has_passed()
+
   if @is_won() { return none }
   for kept in reverse 0..min(@done() + 1, @order.size) {
     rest = @working_order_after(kept)

@@ -40,14 +40,20 @@ pub fn Project.is_stray(self, seam: Seam) -> Bool {
 }
 
 pub fn Project.faults(self, work: Work) -> Faults {
-  claim result.is_empty()
-    == (@has_every_join(work) and @has_no_other_join(work) and work.air().raw_edges.is_empty())
+  claim result.is_empty() == @accepts(work)
+  claim result.missing.is_empty() == @has_every_join(work)
+  claim result.stray.is_empty() == @has_no_other_join(work)
 
   Faults {
     missing: @joins.filter(join => not join.is_made(work)),
     stray: work.seams.filter(seam => @is_stray(seam)),
     raw_edges: work.air().raw_edges,
   }
+}
+
+// The work has just the required joins, and every raw edge is hidden.
+pub spec fn Project.accepts(self, work: Work) -> Bool {
+  @has_every_join(work) and @has_no_other_join(work) and work.air().raw_edges.is_empty()
 }
 
 spec fn Project.has_every_join(self, work: Work) -> Bool {
@@ -80,5 +86,7 @@ pub fn Project.work_after(self, order: [Instruction]) -> Work? {
 }
 
 pub fn Project.is_won_by(self, order: [Instruction]) -> Bool {
+  claim result == (@work_after(order) is some(work) and @accepts(work))
+
   @work_after(order) is some(work) and @faults(work).is_empty()
 }

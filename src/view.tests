@@ -76,6 +76,22 @@ test "every project can be won from the keyboard, with nothing cut off on the wa
   expect player.screen().contains("✓ {projects[which].title}")
 }
 
+test "the workshop ticks only a project that's been won, and keeps the tick once it's unpicked" {
+  var player = Player.at_project(0)
+  player.follow([0, 1, 3, 2, 4])
+  expect player.message().starts_with("It won't pass.")
+  player.press(escape)
+  expect not player.screen().contains("✓")
+
+  player.press("\rr")
+  player.follow([0, 1, 2, 3, 4])
+  expect player.message() == "Well sewn! Every join is made, and no raw edge shows."
+  player.press("r")
+  expect not player.screen().contains("Well sewn!")
+  player.press(escape)
+  expect player.screen().count("✓") == 1 and player.screen().contains("✓ Lavender sachet")
+}
+
 test "Space picks an instruction up, and the arrows carry it" {
   var player = Player.at_project(0)
   before = copy player.app.game().order

@@ -10,6 +10,8 @@ pub type Tone = plain | good | bad
 
 pub data Remark { text: Text, tone: Tone = :plain }
 
+pub const praise = "Well sewn! Every join is made, and no raw edge shows."
+
 // Says what an instruction does, in more detail than its title.
 pub fn describe(action: Action) -> Text {
   match action {
@@ -31,6 +33,12 @@ fn describe_stitching(stitching: Stitching) -> Text {
 
 // Says how things stand after the last instruction that was followed.
 pub fn progress(game: Game) -> Remark {
+  claim (result.tone is :good) == game.has_passed()
+  claim if game.has_passed() { result.text == praise }
+  claim if game.is_finished() and not game.has_passed() {
+    result.tone is :bad and result.text.starts_with("It won't pass.")
+  }
+
   if game.is_finished() { return verdict(game.project.faults(game.work())) }
   stage = game.stages.last() else return Remark { text: game.project.brief }
   match stage.effect {
@@ -62,9 +70,7 @@ fn about_seams(project: Project, seams: [Seam]) -> Remark {
 }
 
 fn verdict(faults: Faults) -> Remark {
-  if faults.is_empty() {
-    return Remark { text: "Well sewn! Every join is made, and no raw edge shows.", tone: :good }
-  }
+  if faults.is_empty() { return Remark { text: praise, tone: :good } }
 
   // The first stray seam usually explains the other faults.
   var sentences = List<Text>()
