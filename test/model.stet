@@ -4,7 +4,7 @@
 // The layers of a pile are a ring, in which space 0 is the outside. You can get from one space to
 // another if, at some place, the layers between them all end, and none of them is sewn there to any
 // other layer.
-import /src/pieces { Edge, Piece, Place }
+import /src/pieces { Edge, Face, Piece, Place, Side }
 import /src/pile { Layer, Pile }
 import /src/seam { Seam }
 import /src/work { Work }
@@ -151,6 +151,31 @@ fn Ring.is_shown(self, edge: Edge, listed: [Edge]) -> Bool {
   })
 }
 
+// Whether a face looks into one of these spaces.
+fn Ring.reaches(self, face: Face, spaces: [Int]) -> Bool {
+  depth = @walls.find_where(wall => wall.piece == face.piece) else panic("it's in this ring")
+  spaces.has(if @walls[depth].up == face.side { depth } else { (depth + 1) % @walls.size })
+}
+
+// Whether the edge is raw and can be reached from `spaces`. A seam's raw edges are on the side that
+// was outermost when it was sewn. Returns none for a seam that meets a second one at that place, or
+// the middle of a piece, since the model has no strips to tell what those shut in.
+fn Ring.shows_raw(self, edge: Edge, spaces: [Int]) -> Bool? {
+  here = @seams.filter(seam => seam.place == edge.place)
+  first = here.first_where(seam => seam.layers.any(layer => layer.piece == edge.piece))
+    else return Side.all.any(side => @reaches(Face { piece: edge.piece, side }, spaces))
+
+  if first.finish is not :plain { return false }
+  walls = walls_of(first.layers)
+  pieces = walls.map(wall => wall.piece)
+  if here.count(seam => seam.layers.any(layer => pieces.has(layer.piece))) > 1
+      or not all_end_at(pieces, edge.place) {
+    return none
+  }
+
+  @reaches(walls[0].upper(), spaces) or @reaches(walls[walls.size - 1].lower(), spaces)
+}
+
 // Says where the game and the model differ about this work, if they do.
 pub fn disagreement(work: Work) -> Text? {
   (air, listed) = (work.air(), work.openings())
@@ -167,6 +192,13 @@ pub fn disagreement(work: Work) -> Text? {
         is_open = wall.piece.shape.edges.has(place) and ring.is_open(edge, inner)
         if listed.has(edge) and not is_open { return "{edge} is listed, but isn't open" }
         if is_open and not ring.is_shown(edge, listed) { return "{edge} is open, but isn't listed" }
+      }
+
+      for place in wall.piece.shape.edges {
+        edge = Edge { piece: wall.piece, place }
+        if ring.shows_raw(edge, spaces) is some(is_raw) and is_raw != air.raw_edges.has(edge) {
+          return "only one of them finds {edge} raw"
+        }
       }
     }
   }
