@@ -7,6 +7,8 @@ fn dealt(project: Project, seed: u64) -> Game {
 
 // The sachet's instructions, at these positions of its working order.
 fn sachet_in(positions: [Int]) -> Game {
+  require positions.sorted() == [0, 1, 2, 3, 4]
+
   project = projects[0]
   Game {
     project,
