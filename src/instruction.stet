@@ -120,20 +120,12 @@ fn stitch(edit work: Work, stitching: Stitching) -> List<Seam> {
   var sewn = List<Seam>()
   spec ready = work
   for at, place in stitching.places {
-    invariant work.piles == ready.piles and work.seams == ready.seams + sewn
-    invariant every done in stitching.places[..at] {
-      is_sewn_through(sewn, stitching.through, done)
-    }
-
-    invariant stitching.calls_for(work, ready.seams.size)
-
-    for next, piece in stitching.through {
+    for piece in stitching.through {
       invariant work.piles == ready.piles and work.seams == ready.seams + sewn
       invariant every done in stitching.places[..at] {
         is_sewn_through(sewn, stitching.through, done)
       }
 
-      invariant is_sewn_through(sewn, stitching.through[..next], place)
       invariant stitching.calls_for(work, ready.seams.size)
 
       if not sewn.any(seam => seam.place == place and seam.has(piece)) {

@@ -476,7 +476,6 @@ fn Work.bag_of(self, piece: Piece) -> Bag? {
   proof lies_at_one_depth(@pile_of(piece), front)
   proof lies_at_one_depth(@pile_of(piece), back)
   proof lies_at_one_depth(pile, front)
-  proof lies_at_one_depth(pile, back)
   prove if are_two_walls(@pile_of(piece), front, back) {
     pile.depth_of(front) < pile.depth_of(back)
   }
