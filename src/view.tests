@@ -118,6 +118,19 @@ test "a snag is explained, and unpicking restores the screen" {
   expect player.screen() == before
 }
 
+test "Enter on a step that's done unpicks back to it, and keys past the end change nothing" {
+  var player = Player.at_project(0)
+  player.follow([0, 1, 2, 3, 4])
+  won = player.screen()
+  player.press("{right}ah")
+  expect player.screen() == won
+
+  player.press("{up}{up}\r")
+  game = player.app.game()
+  expect game.done() == 2 and game.order == game.project.working_order
+  expect game.project.work_after(game.order[..2]) == game.work()
+}
+
 test "r rewinds to the start, and a runs on until something goes wrong" {
   var player = Player.at_project(2)
   player.follow([1, 0, 2])
@@ -198,10 +211,12 @@ test "a finished satchel's only opening is its mouth" {
   expect words.openings(player.app.game().work()) == ["top (lining)"]
 }
 
-test "a satchel whose flap lies in its sewn mouth isn't said to be sewn shut" {
+test "a satchel whose flap lies in its sewn mouth isn't sewn shut, and turns through it" {
   var player = Player.at_project(6)
   player.follow([0, 2, 3, 4, 5, 6, 9, 13, 14, 7, 10, 11, 12])
   expect player.openings() == ["top"]
+  player.follow_titles(["Turn the outer"])
+  expect player.message() == "Turned through the opening at the top."
 }
 
 test "a sewn mouth is listed though only the outermost bag has its sides sewn" {
