@@ -39,33 +39,57 @@ and `╯` are a fold, and `≈` is a raw edge that can still be reached.
     └lining back ▲≈┻━━━≈━┻━━━━━━╯━━━≈━━━━━┻━━━━━
 
 ## What's proved
-- A seam on the flat bed joins every layer of its pile that has cloth at that place, and no other.
-  The same goes for the layers on the free arm. Which layers those are, and which seams an
-  instruction calls for, are only tested.
-- A turning is refused unless its pile has an opening, and the side to be brought out can be reached
-  from outside. Finding that side, the openings and the passages between layers is only tested. The
-  search along those passages is proved to miss nothing, and never to get into a sealed space.
-- Each opening that a turning reports going through was on the list of openings just before it. A
-  turning is refused as having no opening left only if that list is empty. Putting the list and the
-  refusal into words is only tested.
-- The work has no faults just when every required join is made, no seam joins anything else and no
-  raw edge is found. Finding the raw edges is only tested.
-- No instruction is lost or doubled by a shuffle or a move. The work is always what comes of
-  following the order as it now stands, and rewinding restores exactly the earlier work.
+The proofs say nothing of a call that panics or never ends.
+
+- **Seams.** A seam on the flat bed joins every layer of its pile that has cloth at that place, and
+  no other. On the free arm it joins just those on the piece's side of the mouth, which is just
+  inside the front of the innermost fold, so it never joins that fold's two halves. The arm is a
+  flat bed if there's no fold, the mouth is sewn shut or the pile is sewn to another.
+- **Instructions.** One that sews catches each of its pieces at each of its places where that piece
+  has cloth, and sews no other seam. No instruction changes an earlier seam, and only sewing adds
+  one.
+- **Pieces.** No fold, turning, nesting or seam loses or doubles a piece. In any order, the table
+  has just the pieces that were cut out and the trims that have been put on. That each project calls
+  for a piece only once, and folds no trim, is only tested. So are when a fold or a nesting is
+  refused, the order in which it leaves the layers, and where a trim goes.
+- **When the work turns.** A turning goes through just when the piece has a hidden side that can be
+  reached from outside, its pile has a listed opening and isn't sewn to another, and no stitches
+  through the middle of a piece hold the walls together. Finding the openings, and the passages
+  between layers, is only tested. The search along those passages is proved to miss nothing, and
+  never to get into a sealed space.
+- **What a turning does.** It cuts the pile like a pack of cards, beside the hidden side and its
+  trims, and moves no other pile. The pile then comes apart only where no seam but one at the top
+  holds it. That a lining is drawn out when it should be is only tested. A refused turning changes
+  nothing.
+- **What a turning says.** Each opening that it reports going through was on the list of openings
+  just before it. It's refused as having no opening left only if that list is empty. Putting the
+  list and the refusal into words is only tested.
+- **Winning.** A game is won just when every instruction has been followed, every required join is
+  made, no seam joins anything else and no raw edge is found. Finding the raw edges is only tested.
+  A won game's verdict is "Well sewn!", and any other finished game's is "It won't pass". A project
+  gets its tick just when it's won, and keeps it. Drawing the verdict and the tick is only tested.
+- **The order.** No instruction is lost or doubled by a shuffle or a move. The work is always what
+  comes of following the order as it now stands, and rewinding restores exactly the earlier work.
 
 Each shuffle is checked as it's dealt, so that it doesn't already win.
 
 ## What's only tested
 - Every project's working order wins, and following the hints wins.
-- Folding, turning and nesting lose no piece, and what can be reached agrees with a separate, plain
-  model, over thousands of orders.
-- Over the same orders, that model finds a way in at each opening that's listed, in every pile that
-  isn't sewn to another. A gap that the pattern ticks is never listed, unless there's a stray seam.
-- Every order of the sachet and the apron wins just when a sewer would expect it to. Every winning
-  order of the first five projects, and a sample for the other two, ends right side out with its
-  pockets usable. Those five have a known number of winning orders.
+- Every order of all seven projects is searched, and 2, 84, 56, 12, 65, 504 and 16,200 of them win.
+  Every winner ends right side out with its pockets usable. The search drops an order once it can't
+  win. Every order of the sachet and the apron wins just when a sewer would expect it to.
+- Over thousands of orders, the game agrees with a separate, plain model, in test/model.stet, even
+  where two piles are sewn together:
+  - The same spaces can be reached.
+  - Each opening that's listed is open, and each that's open is listed. A mouth may be listed by the
+    edge of another wall, and a closed gap by the hem or mouth that it's part of.
+  - The same raw edges show. The model leaves out trims, and plain seams that meet a second seam at
+    the same place, as in a French seam, or the middle of a piece. Those have only examples.
+- Over the same orders, the pane has a line for each place that's open, and a gap that the pattern
+  ticks is never listed, unless there's a stray seam.
 - The screens, the messages and the keys.
 
-A longer comparison with the model takes a few minutes, and isn't part of `stet test`:
+A slower script compares the model after every step of every order, except that it stops at a
+satchel's first stray seam. It takes a few minutes, and isn't part of `stet test`:
 
     stet build slow/every_work.stet -o tmp/every_work && tmp/every_work
