@@ -341,6 +341,36 @@ test "a shoe bag's loose gap is listed while the lining is inside" {
   expect player.openings() == ["top (lining)", "gap (lining)"]
 }
 
+test "no bag goes into one whose pocket is sewn through both walls" {
+  var player = Player.at_project(4)
+  player.follow_titles([
+    "Fold the lining",
+    "Sew a pocket on the lining",
+    "Fold the outer",
+    "Put outer inside lining",
+  ])
+  expect player.app.game().done() == 3
+  expect player.message()
+    == "Stuck. The stitches at the patch hold both walls of the lining together, so nothing will go in."
+}
+
+test "a drawn-out lining whose pocket is sewn through both walls can't be rolled back in" {
+  var player = Player.at_project(4)
+  player.follow_titles([
+    "Fold the outer",
+    "Turn the outer",
+    "Fold the lining",
+    "Put outer inside lining",
+    "Sew round the mouth",
+    "Turn the lining",
+    "Sew a pocket on the lining",
+    "Put lining inside outer",
+  ])
+  expect player.app.game().done() == 7
+  expect player.message()
+    == "Stuck. The stitches at the patch hold both walls together, so it won't turn."
+}
+
 test "a project's pattern is shown in full when it's first opened" {
   which = each(0..projects.size)
   var player = Player.new()
