@@ -1,7 +1,8 @@
-// Compares the game with the model after every step of every order. That takes a few minutes, so
-// it's left out of the gate. README.md says how to run it.
+// Checks the game against the laws of cloth and the model, after every step of every order. That
+// takes a few minutes, so it's left out of the gate. README.md says how to run it.
 import parallel
 import /src/catalog { projects }
+import /test/laws
 import /test/model
 import /test/search { Cutoff }
 
@@ -15,7 +16,11 @@ fn main() -> u8 {
     var level = search.start(project), compared = 0
     for _ in 0..steps {
       level = search.next_level(project, level, cutoff)
-      for at, found in parallel.map(level, reached => model.disagreement(reached.work)) {
+      faults = parallel.map(
+        level,
+        reached => laws.broken_by(reached.work) else model.disagreement(reached.work),
+      )
+      for at, found in faults {
         if found is some(why) {
           Console.print("{project.title}: {why}, in {level[at].work.piles}")
           return 1

@@ -6,6 +6,7 @@ import ./pieces { Edge, Face, Piece, Place, Side }
 import ./project { Project }
 import ./words
 import ./work { Work }
+import /test/laws
 import /test/model
 import /test/search { pieces_in }
 
@@ -92,6 +93,7 @@ test "in any order, the cloth behaves as the model says" {
       instruction = left.remove(at)
       :done(after, _) = instruction.follow(work) else panic("it could be followed a moment ago")
       check_step(work, instruction, after)
+      expect (after, laws.broken_by(after)) == (after, none)
       expect (after, model.disagreement(after)) == (after, none)
       check_pane(after)
       check_turnings(after)
