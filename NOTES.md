@@ -33,7 +33,8 @@ None.
   isn't other cloth. A loose edge is listed wherever it lies, if it can be reached.
 - If a turning is refused for want of an opening while the pane lists any, even in another pile,
   the message says that none leads to the hidden side of the piece that's being turned.
-- Stitches through the middle of both walls stop a turning, even if there's an opening.
+- Stitches through the middle of both walls stop a turning, even if there's an opening. They also
+  keep another bag from going in, and keep a drawn-out bag from rolling back into the other.
 - Turning two bags that lie one inside the other draws the lining out. While they're joined like
   that, they can't be turned again.
 - A bag can win with its lining outermost, or still drawn out.

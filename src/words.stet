@@ -107,6 +107,7 @@ pub fn explain(snag: Snag) -> Text {
     :no_way_in(piece) => "No opening leads to the hidden side of the {piece.title}. You've sewn yourself into a corner!"
     :pinned(place) => "The stitches at the {place.name} hold both walls together, so it won't turn."
     :no_mouth(piece) => "The {piece.part.name} isn't a folded bag with an open mouth."
+    :no_room(piece, place) => "The stitches at the {place.name} hold both walls of the {piece.part.name} together, so nothing will go in."
   }
 }
 

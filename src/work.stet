@@ -25,6 +25,7 @@ pub type Snag =
   | no_way_in(Piece)
   | pinned(Place)
   | no_mouth(Piece)
+  | no_room(Piece, Place)
 
 // On the `flat` bed, the needle goes through a whole pile. The machine's free `arm` slides into the
 // open mouth of a bag and keeps the far wall clear. With no mouth to enter, it's just a flat bed.
@@ -305,9 +306,7 @@ pub fn Work.turn(edit self, piece: Piece) -> List<Edge> {
   if listed.is_empty() { fail Snag.no_opening }
   has_opening = listed.any(edge => pile.has(edge.piece))
   if not (has_opening and air.reaches(pile.layers[cut].upper())) { fail Snag.no_way_in(piece) }
-  if @seams.first_where(seam => seam.is_mid_cloth() and seam.spans(pile, cut)) is some(seam) {
-    fail Snag.pinned(seam.place)
-  }
+  if @pinned_at(pile, cut) is some(place) { fail Snag.pinned(place) }
 
   openings = @openings_at(air, pile, cut)
   at = @position_of(piece)
@@ -330,10 +329,21 @@ pub spec fn Work.can_turn(self, piece: Piece) -> Bool {
   @air().reaches(pile.layers[cut].upper())
     and (any edge in @openings() { pile.has(edge.piece) })
     and not @is_joined(pile)
-    and every seam in @seams {
-      is_mid_cloth = any layer in seam.layers { not layer.piece.has_edge(seam.place) }
-      not (is_mid_cloth and seam.joins(pile.layers[..cut], pile.layers[cut..]))
-    }
+    and not @is_pinned(pile, cut)
+}
+
+// Where stitches through the middle of a piece keep the pile from opening at this cut.
+fn Work.pinned_at(self, pile: Pile, cut: Size) -> Place? {
+  claim (result is not none) == @is_pinned(pile, cut)
+
+  @seams.first_where(seam => seam.is_mid_cloth() and seam.spans(pile, cut))?.place
+}
+
+spec fn Work.is_pinned(self, pile: Pile, cut: Int) -> Bool {
+  any seam in @seams {
+    is_mid_cloth = any layer in seam.layers { not layer.piece.has_edge(seam.place) }
+    is_mid_cloth and seam.joins(pile.layers[..cut], pile.layers[cut..])
+  }
 }
 
 // Whether this is `before` with the pile at `at` cut like a pack of cards, and no other moved. That
@@ -490,19 +500,33 @@ fn Work.bag_of(self, piece: Piece) -> Bag? {
 // Puts the bag that has `inner` into the one that has `outer`, front to front.
 pub fn Work.tuck(edit self, inner: Piece, outer: Piece) {
   claim @has_same_pieces(old self) and @seams == old @seams
+  claim succeeds == (old self).can_tuck(inner, outer)
 
   if @pile_of(inner).has(outer) { fail Snag.already_together(inner, outer) }
   bag = @bag_of(outer) else fail Snag.no_mouth(outer)
   inside = @bag_of(inner) else fail Snag.no_mouth(inner)
+  if @pinned_at(bag.pile, bag.mouth) is some(place) { fail Snag.no_room(outer, place) }
 
   // If their mouths are joined, the inner one rolls through its own on the way in, like a sock.
   filling = if @seams.any(seam => seam.links(bag.pile, inside.pile)) {
+    if @pinned_at(inside.pile, inside.mouth) is some(place) { fail Snag.pinned(place) }
     inside.pile.turned_at(inside.mouth).flipped()
   } else {
     inside.pile
   }
 
   @merge(inner, outer, bag.pile.filled_at(bag.mouth, filling))
+}
+
+// They're two bags with open mouths. No stitches hold the outer one's walls together, or the inner
+// one's if it has to roll.
+pub spec fn Work.can_tuck(self, inner: Piece, outer: Piece) -> Bool {
+  bag = @bag_of(outer) else return false
+  inside = @bag_of(inner) else return false
+  has_to_roll = any seam in @seams { seam.joins(bag.pile.layers, inside.pile.layers) }
+  not @pile_of(inner).has(outer)
+    and not @is_pinned(bag.pile, bag.mouth)
+    and not (has_to_roll and @is_pinned(inside.pile, inside.mouth))
 }
 
 // Puts `pile` in place of the two that hold these pieces.
