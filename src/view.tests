@@ -341,6 +341,20 @@ test "a shoe bag's loose gap is listed while the lining is inside" {
   expect player.openings() == ["top (lining)", "gap (lining)"]
 }
 
+test "no pocket can be slipped into a tote that's sewn shut" {
+  var player = Player.at_project(5)
+  player.follow_titles([
+    "Fold the outer",
+    "Sew the outer's sides",
+    "Stitch on the front handle",
+    "Close the gap",
+    "Sew a pocket on the outer",
+  ])
+  expect player.openings().join(" ") == "None left. It's sewn shut."
+  expect player.message()
+    == "Stuck. The right side of the outer front is sewn in, out of the needle's reach."
+}
+
 test "no bag goes into one whose pocket is sewn through both walls" {
   var player = Player.at_project(4)
   player.follow_titles([
