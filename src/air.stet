@@ -76,10 +76,7 @@ fn between_layers(pile: Pile) -> List<Passage> {
 // Air passes over the top of a seam and under the bottom. Between two of its layers, it can only go
 // from one layer to the other, on the same side of the stitches.
 fn along_seam(seams: [Seam], at: Size) -> List<Passage> {
-  place = seams[at].place
-
-  // A wall that has no gap is already closed there, so it plays no part in a seam at the gap.
-  layers = seams[at].layers.filter(layer => place is not :gap or layer.piece.has_edge(place))
+  (place, layers) = (seams[at].place, seams[at].layers)
   var passages = List<Passage>()
   for depth, layer in layers {
     if depth == 0 { passages.push(across(seams, at, layer.upper())) }
@@ -87,7 +84,11 @@ fn along_seam(seams: [Seam], at: Size) -> List<Passage> {
     if layers.get(depth + 1) is some(next) {
       upper = across(seams, at, next.upper())
       passages.push(Passage { from: lower.from, to: upper.from })
-      passages.push(Passage { from: lower.to, to: upper.to })
+
+      // A gap that's sewn to a wall with none is shut, since that wall has no strip beyond it.
+      if place is not :gap or layer.piece.has_edge(place) and next.piece.has_edge(place) {
+        passages.push(Passage { from: lower.to, to: upper.to })
+      }
     } else {
       passages.push(lower)
     }

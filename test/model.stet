@@ -83,7 +83,9 @@ fn Ring.can_pass_at(self, place: Place, from: Int, to: Int) -> Bool {
     and (all_end_at(between, place) or all_end_at(others, place))
 }
 
+// You can go round stitches in the middle of a piece, but not round those that close a gap.
 fn Ring.is_held(self, place: Place, one: [Piece], other: [Piece]) -> Bool {
+  if place is :gap { return @is_sewn(place, one, other) }
   @seams.any(
     seam => seam.place == place and is_sewn_at_edge(seam, one) and is_sewn_at_edge(seam, other)
   )
@@ -114,7 +116,7 @@ fn Ring.is_loose(self, edge: Edge) -> Bool {
   })
 }
 
-// Unlike `is_held`, this counts stitches in the middle of a piece too.
+// This counts stitches in the middle of a piece too.
 fn Ring.is_sewn(self, place: Place, one: [Piece], other: [Piece]) -> Bool {
   @seams.any(seam => {
     seam.place == place
