@@ -341,6 +341,31 @@ test "a shoe bag's loose gap is listed while the lining is inside" {
   expect player.openings() == ["top (lining)", "gap (lining)"]
 }
 
+// Puts the outer, right side out, inside the lining.
+const nesting: List<Text> = [
+  "Fold the outer",
+  "Turn the outer",
+  "Fold the lining",
+  "Put outer inside lining",
+]
+
+test "a tote's lining is drawn out though the gap in its mouth is closed" {
+  var player = Player.at_project(5)
+  player.follow_titles(nesting + ["Sew mouth, leaving a gap", "Close the gap", "Turn the lining"])
+  expect not player.app.game().work().pile_of(:outer_back).has(:tote_lining_back)
+  player.follow_titles(["Put lining inside outer"])
+  expect player.message() == "That makes a pile of 4 layers."
+}
+
+test "a satchel that's turned at its flap draws out the lining, and not just the flap" {
+  var player = Player.at_project(6)
+  player.follow_titles(["Lay the flap on the back"])
+  player.follow_titles(nesting + ["Turn the flap"])
+  expect not player.app.game().work().pile_of(:outer_back).has(:lining_back)
+  player.follow_titles(["Put lining inside outer"])
+  expect player.message() == "That makes a pile of 5 layers."
+}
+
 test "no pocket can be slipped into a tote that's sewn shut" {
   var player = Player.at_project(5)
   player.follow_titles([
@@ -370,16 +395,14 @@ test "no bag goes into one whose pocket is sewn through both walls" {
 
 test "a drawn-out lining whose pocket is sewn through both walls can't be rolled back in" {
   var player = Player.at_project(4)
-  player.follow_titles([
-    "Fold the outer",
-    "Turn the outer",
-    "Fold the lining",
-    "Put outer inside lining",
-    "Sew round the mouth",
-    "Turn the lining",
-    "Sew a pocket on the lining",
-    "Put lining inside outer",
-  ])
+  player.follow_titles(
+    nesting + [
+      "Sew round the mouth",
+      "Turn the lining",
+      "Sew a pocket on the lining",
+      "Put lining inside outer",
+    ]
+  )
   expect player.app.game().done() == 7
   expect player.message()
     == "Stuck. The stitches at the patch hold both walls together, so it won't turn."
