@@ -347,7 +347,8 @@ spec fn Work.is_pinned(self, pile: Pile, cut: Int) -> Bool {
 }
 
 // Whether this is `before` with the pile at `at` cut like a pack of cards, and no other moved. That
-// pile may then lie in two parts, if nothing but seams at the top holds them together.
+// pile may then lie in two parts, if nothing but seams at the top holds them together. Neither is
+// just a flap or a trim.
 spec fn Work.is_turned(self, before: Work, at: Int, cut: Int) -> Bool {
   if not (0 <= at < before.piles.size and 0 < cut < before.piles[at].layers.size) { return false }
   turned = before.piles[at].layers[cut..] + before.piles[at].layers[..cut]
@@ -358,7 +359,8 @@ spec fn Work.is_turned(self, before: Work, at: Int, cut: Int) -> Bool {
       and @piles[..at] == before.piles[..at]
       and @piles[at + 2..] == before.piles[at + 1..]
       and @piles[at].layers + @piles[at + 1].layers == turned
-      and 0 < @piles[at].layers.size < turned.size
+      and @piles[at].has_full_piece()
+      and @piles[at + 1].has_full_piece()
       and every seam in @seams {
         seam.place is :top or not seam.joins(@piles[at].layers, @piles[at + 1].layers)
       }

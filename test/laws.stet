@@ -16,6 +16,10 @@ pub fn broken_by(work: Work) -> Text? {
 
   air = work.air()
   for pile in work.piles {
+    if has_bags_side_by_side(pile) and not work.seams.any(seam => holds_lining_in(seam)) {
+      return "the lining is free, but hasn't been drawn out"
+    }
+
     walls = pile.without_trims().layers
     for at in 1..walls.size {
       if are_sewn_all_round(work, walls[at - 1].piece, walls[at].piece)
@@ -42,4 +46,20 @@ fn are_sewn_all_round(work: Work, one: Piece, other: Piece) -> Bool {
   (one.edges() + other.edges()).all(edge => {
     work.seams.any(seam => seam.place == edge.place and seam.has(one) and seam.has(other))
   })
+}
+
+// Whether the pile has two bags, of which neither is inside the other.
+fn has_bags_side_by_side(pile: Pile) -> Bool {
+  parts = pile.layers.map(layer => layer.piece.part).filter(part => part is :outer | :lining)
+  parts.size == 4 and parts[0] == parts[1]
+}
+
+// Whether this holds a lining to its outer anywhere but round the mouth.
+fn holds_lining_in(seam: Seam) -> Bool {
+  pieces = seam.pieces()
+  is_in_mouth =
+    seam.place is :top or seam.place is :gap and pieces.all(piece => piece.shape is :top_gap_wall)
+  pieces.any(piece => piece.part is :lining)
+    and pieces.any(piece => piece.part is :outer)
+    and not is_in_mouth
 }
