@@ -48,5 +48,11 @@ pub fn Seam.leaves(self, pile: Pile) -> Bool {
   @touches(pile) and @layers.any(layer => not pile.has(layer.piece))
 }
 
+// A seam that closes a gap in the top counts too.
+pub fn Seam.is_along_top(self) -> Bool {
+  @place is :top
+    or @place is :gap and @layers.all(layer => layer.piece.shape.gap_along is some(:top))
+}
+
 // Whether this passes through the middle of some piece, and not just along edges.
 pub fn Seam.is_mid_cloth(self) -> Bool { @layers.any(layer => not layer.piece.has_edge(@place)) }

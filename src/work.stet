@@ -361,9 +361,17 @@ spec fn Work.is_turned(self, before: Work, at: Int, cut: Int) -> Bool {
       and @piles[at].layers + @piles[at + 1].layers == turned
       and @piles[at].has_full_piece()
       and @piles[at + 1].has_full_piece()
-      and every seam in @seams {
-        seam.place is :top or not seam.joins(@piles[at].layers, @piles[at + 1].layers)
-      }
+      and @holds_only_at_top(@piles[at].layers, @piles[at + 1].layers)
+  }
+}
+
+// Whether each seam between these layers is at the top, or closes a gap that's in the top.
+spec fn Work.holds_only_at_top(self, upper: [Layer], lower: [Layer]) -> Bool {
+  every seam in @seams {
+    not seam.joins(upper, lower)
+      or seam.place is :top
+      or seam.place is :gap
+        and every layer in seam.layers { layer.piece.shape.gap_along is some(:top) }
   }
 }
 
@@ -397,9 +405,10 @@ fn Work.turning_cut(self, piece: Piece) -> Size? {
 // it comes clear, if nothing but its top holds it to the rest.
 fn Work.parting(self, pile: Pile) -> Size? {
   claim if result is some(cut) {
-    0 < cut < pile.layers.size and every seam in @seams {
-      seam.place is :top or not seam.joins(pile.layers[..cut], pile.layers[cut..])
-    }
+    0 < cut < pile.layers.size
+      and pile.above(cut).has_full_piece()
+      and pile.below(cut).has_full_piece()
+      and @holds_only_at_top(pile.layers[..cut], pile.layers[cut..])
   }
 
   (front, back) = try @folds_in(pile).first_where(((front, _)) => front.part is :lining)
@@ -407,7 +416,9 @@ fn Work.parting(self, pile: Pile) -> Size? {
   last = max(pile.depth_of(front), pile.depth_of(back))
   cuts = [pile.cut_beside(pile.layers[first].upper()), pile.cut_beside(pile.layers[last].lower())]
   cuts.first_where(cut => {
-    not pile.is_outside(cut) and @seams.all(seam => seam.place is :top or not seam.spans(pile, cut))
+    pile.above(cut).has_full_piece()
+      and pile.below(cut).has_full_piece()
+      and @seams.all(seam => seam.is_along_top() or not seam.spans(pile, cut))
   })
 }
 
