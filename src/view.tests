@@ -250,6 +250,14 @@ test "the waistcoat's sewn curves aren't an opening while they're buried in it" 
   expect player.openings() == ["gap"]
 }
 
+test "a waistcoat that's sewn up with no back lining can be turned" {
+  var player = Player.at_project(3)
+  player.follow_titles(waistcoat_start.filter(step => step != "Lay the linings together"))
+  player.follow_titles(["Turn the back"])
+  expect player.message() == "Turned through the opening at the base and gap."
+  expect player.app.game().pile_in_hand().layers[0].upper().piece == :coat_back
+}
+
 test "curves that are sewn down to the back are still buried by it" {
   var player = Player.at_project(3)
   player.follow([0, 1, 3, 4, 2, 5, 6, 7])
