@@ -11,7 +11,7 @@ import /test/model
 import /test/search { pieces_in }
 
 // A turning needs an opening that the player is shown. It's never refused for want of one if there
-// is one, and both faces of the piece can be reached. No refusal contradicts the pane.
+// is one, and both faces of the piece can be reached. No refusal contradicts the panes.
 fn check_turnings(work: Work) {
   (air, openings) = (work.air(), work.openings())
   for piece in pieces_in(work).filter(piece => not piece.is_trim()) {
@@ -24,12 +24,21 @@ fn check_turnings(work: Work) {
         expect snag == if openings.is_empty() { :no_opening } else { :no_way_in(piece) }
       }
 
+      expect (piece, snag is :lies_flat(_) and is_in_tube(work, piece)) == (piece, false)
       expect openings.is_empty() or not words.explain(snag).contains("No opening is left")
       continue
     }
 
     expect has_opening
   }
+}
+
+fn is_in_tube(work: Work, piece: Piece) -> Bool {
+  work.seams.any(seam => {
+    seam.place is :sides
+      and seam.has(piece)
+      and seam.pieces().count(other => not other.is_trim()) > 1
+  })
 }
 
 // The pane never contradicts the pattern by listing a gap that's ticked. A stray seam is let off,
