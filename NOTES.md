@@ -33,6 +33,8 @@ None.
   isn't other cloth. A loose edge is listed wherever it lies, if it can be reached.
 - If a turning is refused for want of an opening while the pane lists any, even in another pile,
   the message says that none leads to the hidden side of the piece that's being turned.
+- A short piece that lies on the outside of a full-length one, as a flap does, gives nothing to turn
+  until the two are sewn together at the sides.
 - Stitches through the middle of both walls stop a turning, even if there's an opening. They also
   keep another bag from going in, and keep a drawn-out bag from rolling back into the other.
 - Turning two bags that lie one inside the other draws the lining out, unless they're sewn together

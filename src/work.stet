@@ -375,19 +375,21 @@ spec fn Work.holds_only_at_top(self, upper: [Layer], lower: [Layer]) -> Bool {
   }
 }
 
-// Whether the cut is inside the pile, with a full-length piece on both sides of it or on neither.
-spec fn is_between_walls(pile: Pile, cut: Int) -> Bool {
-  0 < cut < pile.layers.size
-    and (any layer in pile.layers[..cut] { layer.piece.has_edge(:base) })
-      == (any layer in pile.layers[cut..] { layer.piece.has_edge(:base) })
+// Whether the cut is inside a tube, or inside the pile with a full-length piece on both sides of it
+// or on neither.
+spec fn Work.is_between_walls(self, pile: Pile, cut: Int) -> Bool {
+  @is_sewn_across(pile, cut, :sides)
+    or 0 < cut < pile.layers.size
+      and (any layer in pile.layers[..cut] { layer.piece.has_edge(:base) })
+        == (any layer in pile.layers[cut..] { layer.piece.has_edge(:base) })
 }
 
 fn Work.turning_cut(self, piece: Piece) -> Size? {
   spec right = @pile_of(piece).cut_beside(Face { piece, side: :right })
   spec wrong = @pile_of(piece).cut_beside(Face { piece, side: :wrong })
-  claim if is_between_walls(@pile_of(piece), right) {
+  claim if @is_between_walls(@pile_of(piece), right) {
     result == right
-  } else if is_between_walls(@pile_of(piece), wrong) {
+  } else if @is_between_walls(@pile_of(piece), wrong) {
     result == wrong
   } else {
     result is none
@@ -395,9 +397,11 @@ fn Work.turning_cut(self, piece: Piece) -> Size? {
 
   pile = @pile_of(piece)
   Side.all.map(side => pile.cut_beside(Face { piece, side })).first_where(cut => {
-    // To swing a flap over from one side of a bag to the other wouldn't turn anything.
-    not pile.is_outside(cut)
-      and pile.above(cut).has_full_piece() == pile.below(cut).has_full_piece()
+    // To swing a flap over from one side of a bag to the other wouldn't turn anything. A short
+    // piece that's sewn down at the sides can't swing, and is one wall of a tube.
+    is_flap = pile.above(cut).has_full_piece() != pile.below(cut).has_full_piece()
+      and not @is_shut(pile, cut, :sides)
+    not pile.is_outside(cut) and not is_flap
   })
 }
 
