@@ -450,6 +450,14 @@ test "a tall terminal keeps the pattern on the screen" {
   expect player.screen().contains("· gap    front and back")
 }
 
+test "the pattern doesn't push a satchel's last layer off a tall terminal" {
+  var player = Player.at_project(6, (80, 36))
+  player.follow([0, 1, 2, 3, 4, 5])
+  player.follow_titles(nesting + ["Sew the outer's sides"])
+  expect player.screen().contains("· gap    lining front and lining back")
+  expect player.screen().contains("└lining back ▲")
+}
+
 test "nothing is cut off at 80 by 24, however badly the work goes" {
   set_time_limit(120s)
   var rng = random.new(3)
