@@ -1,6 +1,7 @@
 // A Session runs the view with no terminal.
 import random
 import ./catalog { projects }
+import ./game { Game }
 
 const up = "\x1b[A"
 const down = "\x1b[B"
@@ -473,6 +474,35 @@ test "nothing is cut off at 80 by 24, however badly the work goes" {
         }
       )
       expect not player.screen().contains("…")
+    }
+  }
+}
+
+test "every layer and every place is shown, on a terminal of any height from 24 rows" {
+  set_time_limit(120s)
+  which = each(0..projects.size)
+  var rng = random.new(4), player = Player.at_project(which)
+  for _ in 0..5 {
+    player.press("r")
+    for _ in 0..40 {
+      left_to_do = player.app.game().order.size - player.app.game().done()
+      if left_to_do > 0 { player.press("{down.repeat(rng.below(left_to_do))}\r") }
+    }
+
+    for rows in 24..=42 {
+      player.session.resize((80, rows))
+      check_layers_pane(player.screen(), player.app.game())
+    }
+  }
+}
+
+fn check_layers_pane(screen: Str, game: Game) {
+  headings = screen.lines()[2]
+  for join in game.project.joins { expect headings.contains(join.place.name) }
+  for pile in game.work().piles {
+    for layer in pile.layers {
+      label = "{layer.piece.title.pad_end(12)}{if layer.up is :right { "▲" } else { "▼" }}"
+      expect (label, screen.contains(label)) == (label, true)
     }
   }
 }
