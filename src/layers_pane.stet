@@ -51,6 +51,9 @@ pub fn draw(edit frame: Frame, game: Game, aimed_at: [Place]) {
   }
 }
 
+// The rows that it takes to show the headings and every layer.
+pub fn min_height(piles: [Pile]) -> Int { 1 + piles.sum(pile => pile.layers.size) }
+
 fn cloth(piece: Piece) -> Style { Style { color: palette.cloth_color(piece.part) } }
 
 fn places_used(game: Game) -> List<Place> {
@@ -62,7 +65,7 @@ fn places_used(game: Game) -> List<Place> {
 
 // The first row is for the headings. Piles have a blank row between them if there's room.
 fn lay_out_rows(piles: [Pile], height: Int) -> List<Row> {
-  is_roomy = piles.sum(pile => pile.layers.size) + piles.size <= height
+  is_roomy = min_height(piles) + piles.size - 1 <= height
   var rows = List<Row>(), y = 1
   for pile in piles {
     for depth, layer in pile.layers {

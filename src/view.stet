@@ -11,6 +11,7 @@ import ./words { Tone }
 
 const title = "Sewn Into a Corner"
 const instructions_width = 33
+const border_rows = 2
 
 // The rows that the panes get on a terminal of 80 by 24.
 const min_pane_rows = 19
@@ -113,13 +114,16 @@ table row_mark(is_carried: Bool, is_done: Bool, is_next: Bool) -> Str {
 fn panes(app: App, rows: Size) {
   // The pictures get their captions only if that leaves room for every layer.
   captions = if rows > min_pane_rows { 1 } else { 0 }
+  picture_rows = facing_pane.picture_height + captions + border_rows
+  work = app.game().work()
   layers(app)
   if rows >= rows_with_pattern {
-    ui.panel("Pattern", height: :fit, () => sheets.joins(app.game()))
+    // The pattern can be read in full on its own sheet, so it gives way to the layers.
+    spare = rows - picture_rows - (layers_pane.min_height(work.piles) + border_rows)
+    ui.panel("Pattern", height: :at_most(spare), () => sheets.joins(app.game()))
   }
 
-  ui.row(height: :fixed(facing_pane.picture_height + captions + 2), () => {
-    work = app.game().work()
+  ui.row(height: :fixed(picture_rows), () => {
     pile = app.game().pile_in_hand()
     ui.panel("Openings", width: :percent(40), () => {
       for line in words.openings(work) { ui.text(line) }
