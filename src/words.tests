@@ -30,6 +30,10 @@ test "a turning is reported by its opening" {
   expect said_after(0, [0, 1, 2, 4, 3]).text.starts_with("No opening is left")
 }
 
+test "the waistcoat's fronts are spoken of as two" {
+  expect said_after(3, [3]).text == "The fronts are lying flat, so there's nothing to turn."
+}
+
 test "a late pocket is reported at once" {
   expect said_after(2, [1, 0]) == Remark {
     text: "Oh no! The patch seam joined the pocket, front and back. Press ← to unpick.",
