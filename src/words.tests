@@ -34,6 +34,13 @@ test "the waistcoat's fronts are spoken of as two" {
   expect said_after(3, [3]).text == "The fronts are lying flat, so there's nothing to turn."
 }
 
+test "a snag's verb agrees with whichever piece it's about" (snag: Snag) {
+  for piece in Piece.all {
+    wrong_verb = if piece is :coat_fronts | :coat_pockets | :ties { "is" } else { "are" }
+    expect not explain(snag).starts_with("The {piece.title} {wrong_verb} ")
+  }
+}
+
 test "a late pocket is reported at once" {
   expect said_after(2, [1, 0]) == Remark {
     text: "Oh no! The patch seam joined the pocket, front and back. Press ← to unpick.",
