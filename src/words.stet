@@ -101,7 +101,8 @@ pub fn explain(snag: Snag) -> Text {
       "The {face.side.name} side of the {face.piece.title} is under the {cover.title}."
     :out_of_reach(piece) =>
       "The right side of the {piece.title} is sewn in, out of the needle's reach."
-    :lies_flat(piece) => "The {piece.title} is lying flat, so there's nothing to turn."
+    :lies_flat(piece) =>
+      "The {piece.title} {is_or_are(piece)} lying flat, so there's nothing to turn."
     :spread_out(piece) => "The {piece.title} can't be turned while it's joined to another pile."
     :no_opening => "No opening is left to turn it through. You've sewn yourself into a corner!"
     :no_way_in(piece) => "No opening leads to the hidden side of the {piece.title}. You've sewn yourself into a corner!"
@@ -109,6 +110,10 @@ pub fn explain(snag: Snag) -> Text {
     :no_mouth(piece) => "The {piece.part.name} isn't a folded bag with an open mouth."
     :no_room(piece, place) => "The stitches at the {place.name} hold both walls of the {piece.part.name} together, so nothing will go in."
   }
+}
+
+fn is_or_are(piece: Piece) -> Str {
+  if piece.title.ends_with("s") { "are" } else { "is" }
 }
 
 // One line for each place that's open. It names the part, if that tells the player something.
