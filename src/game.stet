@@ -99,6 +99,12 @@ pub fn Game.step(edit self) -> Snag? {
   claim @stages.size == (old @stages).size + if result is none { 1 } else { 0 }
   claim @stages[..(old @stages).size] == old @stages
 
+  // It's stopped only by what stops that instruction.
+  claim match @order[(old @stages).size].follow((old self).work()) {
+    :stuck(snag) => result == snag
+    :done(_, _) => result is none
+  }
+
   instruction = @order[@done()]
   before = @work()
   match instruction.follow(before) {
@@ -122,7 +128,9 @@ pub fn Game.rewind(edit self, count: Size) {
 pub fn Game.move(edit self, from: Size, to: Size) {
   require from < @order.size and to < @order.size
 
-  claim @order[to] == (old @order)[from]
+  // The others keep their order, and nothing before the earlier position is unpicked.
+  claim @order[to] == (old @order)[from] and @order.without(to) == (old @order).without(from)
+  claim @stages == if from == to { old @stages } else { (old @stages).first_items(min(from, to)) }
   claim if @has_passed() { (old self).has_passed() }
 
   if from == to { return }

@@ -169,6 +169,7 @@ pub fn Work.add_trim(edit self, trim: Piece, host: Piece) {
   }
 
   claim @seams == old @seams
+  claim succeeds == (old self).air().reaches(Face { piece: host, side: :right })
 
   if not @air().reaches(Face { piece: host, side: :right }) { fail Snag.out_of_reach(host) }
   at = @position_of(host)
