@@ -375,6 +375,17 @@ test "a satchel that's turned at its flap draws out the lining, and not just the
   expect player.message() == "That makes a pile of 5 layers."
 }
 
+test "a lining is drawn out along with a flap that's been stitched to it" {
+  var player = Player.at_project(6)
+  player.follow_titles(["Lay the flap on the back"])
+  player.follow_titles(
+    nesting
+      + ["Turn the flap", "Sew the flap's curve", "Put lining inside outer", "Turn the lining"]
+  )
+  lining = player.app.game().work().pile_of(:lining_back)
+  expect lining.has(:flap) and not lining.has(:outer_back)
+}
+
 test "no pocket can be slipped into a tote that's sewn shut" {
   var player = Player.at_project(5)
   player.follow_titles([
