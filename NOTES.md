@@ -38,8 +38,9 @@ None.
 - Stitches through the middle of both walls stop a turning, even if there's an opening. They also
   keep another bag from going in, and keep a drawn-out bag from rolling back into the other.
 - Turning two bags that lie one inside the other draws the lining out, unless they're sewn together
-  away from the mouth. A flap stays with the outer, unless the turning leaves it on the far side of
-  the lining. While the bags are joined mouth to mouth, they can't be turned again.
+  away from the mouth. A flap stays with the outer, unless it's stitched down on the lining or
+  the turning leaves it on the lining's far side. While the bags are joined mouth to mouth, they
+  can't be turned again.
 - A bag can win with its lining outermost, or still drawn out.
 - Moving an instruction into or out of what's done unpicks the work back to that point.
 - A hint keeps as many of the finished steps as the project's own working order can complete. It may

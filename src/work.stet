@@ -419,7 +419,11 @@ fn Work.parting(self, pile: Pile) -> Size? {
   (front, back) = try @folds_in(pile).first_where(((front, _)) => front.part is :lining)
   first = min(pile.depth_of(front), pile.depth_of(back))
   last = max(pile.depth_of(front), pile.depth_of(back))
-  cuts = [pile.cut_beside(pile.layers[first].upper()), pile.cut_beside(pile.layers[last].lower())]
+
+  // The cuts nearest the lining come first, so that it takes no more with it than it has to.
+  var cuts = List<Size>()
+  for cut in reverse 1..=pile.cut_beside(pile.layers[first].upper()) { cuts.push(cut) }
+  for cut in pile.cut_beside(pile.layers[last].lower())..pile.layers.size { cuts.push(cut) }
   cuts.first_where(cut => {
     pile.above(cut).has_full_piece()
       and pile.below(cut).has_full_piece()
