@@ -1,7 +1,17 @@
 # Notes
 
 ## Open questions about the spec
-None.
+1. Should a hint keep every start that can still win? Today it can send the player back from one, as
+   after the laundry bag's pocket, fold and first turning. That happens at 34 of that bag's 141 good
+   starts, and 112 of the shoe bag's 390. The alternative is to search the remaining orders at each
+   hint, which would be slow for the satchel.
+2. Should a drawn-out bag be turned, or sewn one wall at a time, as a sewer could by hand? Today the
+   turning is refused, and closing a drawn-out tote's gap stitches its mouth shut. Allowing the
+   second would let more orders win.
+3. Should a lining roll as it goes in, if only a flap that lies on it is sewn to the outer? Today it
+   does. The alternative is that it rolls only if it's sewn to the outer itself.
+4. Should a terminal smaller than 80 by 24 get a warning? Today the game plays on, and the Layers
+   pane drops the rows and columns that don't fit.
 
 ## Rules that must always hold
 1. A seam joins every layer that's under the needle at that step, and no other.
@@ -21,7 +31,7 @@ None.
   joins the wrong layers is sewn and marked, and the player can carry on.
 - Stitches in a single layer do no harm. A required join counts only if one seam goes through all of
   its pieces, whichever instruction sewed it.
-- The stitches that hold a strap or ties run along the whole edge.
+- The stitches that hold a strap or ties run along the whole edge, except for a gap in it.
 - A sewn edge is an opening only at the mouth of a tube, which is where cloth over it is sewn at the
   sides to cloth under it. It makes no difference what lies in the tube, such as a flap or a lining
   whose own sides are loose.
@@ -38,11 +48,12 @@ None.
 - Stitches through the middle of both walls stop a turning, even if there's an opening. They also
   keep another bag from going in, and keep a drawn-out bag from rolling back into the other.
 - Turning two bags that lie one inside the other draws the lining out, unless they're sewn together
-  away from the mouth. A flap stays with the outer, unless it's stitched down on the lining or
-  the turning leaves it on the lining's far side. While the bags are joined mouth to mouth, they
-  can't be turned again.
+  away from the mouth. Once it's out, they can't be turned again if their mouths are joined.
+- A flap stays with the outer, unless it's stitched down on the lining or a turning leaves it on the
+  lining's far side.
 - A bag can win with its lining outermost, or still drawn out.
 - Moving an instruction into or out of what's done unpicks the work back to that point.
 - A hint keeps as many of the finished steps as the project's own working order can complete. It may
   suggest unpicking a start that some other order would have won from.
+- On a tall terminal the pattern stays on the screen, but is cut short if the layers need the room.
 - A project keeps its shuffle and its progress until the program ends.

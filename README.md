@@ -22,7 +22,7 @@ list of what must come first. It follows the cloth, and most projects can be mad
 | Space | Pick it up, so that ↑ and ↓ move it, or put it down |
 | Enter | Do it next, or unpick it if it's done |
 | → ← | Do the next step, or unpick the last |
-| a, r | Do all the rest, or rewind to the start |
+| a, r | Do the rest until something goes wrong, or rewind to the start |
 | h, p, ? | Show a hint, the pattern or the help |
 | n | Go on to the next project, after a win |
 | Esc, q | Go back to the projects, or quit |
@@ -50,17 +50,20 @@ The proofs say nothing of a call that panics or never ends.
   one.
 - **Pieces.** No fold, turning, nesting or seam loses or doubles a piece. In any order, the table
   has just the pieces that were cut out and the trims that have been put on. That each project calls
-  for a piece only once, and folds no trim, is only tested. So are when a fold or a nesting is
-  refused, the order in which it leaves the layers, and where a trim goes.
+  for a piece only once, and folds no trim, is only tested. So are when a fold is refused, the order
+  in which a fold or a nesting leaves the layers, and where a trim goes.
+- **When a bag or a trim goes in.** One bag goes into another just when both have open mouths, and
+  no stitches through the middle of a piece hold the outer one's walls together, or those of one
+  that has to roll in. A trim goes on just when its piece's right side can be reached.
 - **When the work turns.** A turning goes through just when the piece has a hidden side that can be
   reached from outside, its pile has a listed opening and isn't sewn to another, and no stitches
-  through the middle of a piece hold the walls together. Finding the openings, and the passages
-  between layers, is only tested. The search along those passages is proved to miss nothing, and
-  never to get into a sealed space.
+  through the middle of a piece hold the walls together. A flap or other short piece on the outside
+  hides nothing until it's sewn down at the sides. Finding the openings, and the passages between
+  layers, is only tested. The search is proved to get just where those passages lead.
 - **What a turning does.** It cuts the pile like a pack of cards, beside the hidden side and its
-  trims, and moves no other pile. The pile then comes apart only where no seam but one at the top
-  holds it. That a lining is drawn out when it should be is only tested. A refused turning changes
-  nothing.
+  trims, and moves no other pile. The pile then comes apart only where no seam but one along the top
+  holds it, and a flap never falls off by itself. That a lining is drawn out when it should be is
+  only tested. A refused turning changes nothing.
 - **What a turning says.** Each opening that it reports going through was on the list of openings
   just before it. It's refused as having no opening left only if that list is empty. Putting the
   list and the refusal into words is only tested.
@@ -68,8 +71,10 @@ The proofs say nothing of a call that panics or never ends.
   made, no seam joins anything else and no raw edge is found. Finding the raw edges is only tested.
   A won game's verdict is "Well sewn!", and any other finished game's is "It won't pass". A project
   gets its tick just when it's won, and keeps it. Drawing the verdict and the tick is only tested.
-- **The order.** No instruction is lost or doubled by a shuffle or a move. The work is always what
-  comes of following the order as it now stands, and rewinding restores exactly the earlier work.
+- **The order.** No instruction is lost or doubled by a shuffle or a move. A move keeps the others
+  in order, and unpicks only from the earlier of its two positions. A step is refused only if its
+  instruction can't be followed. The work is always what comes of following the order as it now
+  stands, and rewinding restores exactly the earlier work.
 
 Each shuffle is checked as it's dealt, so that it doesn't already win.
 
@@ -85,11 +90,15 @@ Each shuffle is checked as it's dealt, so that it doesn't already win.
     edge of another wall, and a closed gap by the hem or mouth that it's part of.
   - The same raw edges show. The model leaves out trims, and plain seams that meet a second seam at
     the same place, as in a French seam, or the middle of a piece. Those have only examples.
+- Over the same orders, the work keeps the laws of cloth in test/laws.stet. Nothing comes between
+  layers that are stitched through the middle, there's no way between walls that are sewn all round,
+  and a lining that's free is drawn out. Nothing that's sewn into a tube is said to lie flat.
 - Over the same orders, the pane has a line for each place that's open, and a gap that the pattern
   ticks is never listed, unless there's a stray seam.
-- The screens, the messages and the keys.
+- The screens, the messages and the keys. Every layer is shown, at heights from 24 to 42 rows.
 
-A slower script compares the model after every step of every order, except that it stops at a
-satchel's first stray seam. It takes a few minutes, and isn't part of `stet test`:
+A slower script checks the laws and the model after every step of every order. Past a satchel's
+first stray seam, it follows only 400,000 shuffled orders. It takes a few minutes, and isn't part of
+`stet test`:
 
     stet build slow/every_work.stet -o tmp/every_work && tmp/every_work
