@@ -1,17 +1,7 @@
 # Notes
 
 ## Open questions about the spec
-1. Should a hint keep every start that can still win? Today it can send the player back from one, as
-   after the laundry bag's pocket, fold and first turning. That happens at 34 of that bag's 141 good
-   starts, and 112 of the shoe bag's 390. The alternative is to search the remaining orders at each
-   hint, which would be slow for the satchel.
-2. Should a drawn-out bag be turned, or sewn one wall at a time, as a sewer could by hand? Today the
-   turning is refused, and closing a drawn-out tote's gap stitches its mouth shut. Allowing the
-   second would let more orders win.
-3. Should a lining roll as it goes in, if only a flap that lies on it is sewn to the outer? Today it
-   does. The alternative is that it rolls only if it's sewn to the outer itself.
-4. Should a terminal smaller than 80 by 24 get a warning? Today the game plays on, and the Layers
-   pane drops the rows and columns that don't fit.
+None.
 
 ## Rules that must always hold
 1. A seam joins every layer that's under the needle at that step, and no other.
@@ -22,6 +12,9 @@
 6. No instruction and no piece of cloth is ever lost or doubled.
 7. What the Openings pane lists is really open, and it lists every real opening.
 8. No message says that no opening is left while the pane lists one.
+9. A hint never tells me to unpick work that can still win, and never nods at work that can't.
+10. Following the hints wins, from any start.
+11. Resizing the terminal never changes my order or my work.
 
 ## Other rules
 - Every instruction has to be followed before the work is judged.
@@ -48,12 +41,24 @@
 - Stitches through the middle of both walls stop a turning, even if there's an opening. They also
   keep another bag from going in, and keep a drawn-out bag from rolling back into the other.
 - Turning two bags that lie one inside the other draws the lining out, unless they're sewn together
-  away from the mouth. Once it's out, they can't be turned again if their mouths are joined.
+  away from the mouth.
+- A drawn-out bag whose mouth is joined to the other can't be turned, or sewn one wall at a time.
+- A lining rolls as it goes in, even if only a flap that lies on it is sewn to the outer.
 - A flap stays with the outer, unless it's stitched down on the lining or a turning leaves it on the
   lining's far side.
 - A bag can win with its lining outermost, or still drawn out.
 - Moving an instruction into or out of what's done unpicks the work back to that point.
-- A hint keeps as many of the finished steps as the project's own working order can complete. It may
-  suggest unpicking a start that some other order would have won from.
+- A start can win if some order of the remaining instructions follows it to "Well sewn!". If all
+  that's done can win, the master nods, and names an instruction that can come next in such an
+  order. Otherwise he keeps the longest part that can, from step 1. He names the step after that
+  part as the one to unpick, and an instruction that can take its place in a winning order.
+- If several instructions would do, a hint names the earliest in the project's working order. Where
+  one appears twice there, a kept copy counts as the first of the two.
+- A hint only selects the instruction, and does nothing after a win. It appears within about a
+  second, on any start of any project, and costs nothing until it's asked for.
+- While the terminal has fewer than 80 columns or 24 rows, every screen gives way to a notice with
+  the real size. It wraps, and a tiny terminal shows what fits. q and Ctrl-C quit as usual, and
+  other keys do nothing, then or later. Once the terminal is large enough, everything is back as it
+  was, including a carried instruction, an open pattern or help, and a hint.
 - On a tall terminal the pattern stays on the screen, but is cut short if the layers need the room.
 - A project keeps its shuffle and its progress until the program ends.
