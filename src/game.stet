@@ -4,6 +4,7 @@ import ./instruction { Effect, Instruction }
 import ./pieces { Piece }
 import ./pile { Pile }
 import ./project { Project }
+import ./solver { Solver }
 import ./work { Snag, Work }
 
 // An instruction that has been followed.
@@ -142,15 +143,16 @@ pub fn Game.move(edit self, from: Size, to: Size) {
 // The first `kept` instructions can stay as they are, and the one at `next` can follow them.
 pub data Hint { kept: Size, next: Size }
 
-// Keeps as much of what's done as can be finished by taking the rest in the project's working
-// order. Returns none if the work is already won.
+// Keeps as much of what's done as can still win. Of the instructions that can follow that, it picks
+// the earliest in the project's working order. Returns none if the work is already won.
 pub fn Game.hint(self) -> Hint? {
   claim (result is none) == @has_passed()
 
   if @is_won() { return none }
+  var solver = Solver.new(@project)
   for kept in reverse 0..min(@done() + 1, @order.size) {
-    rest = @working_order_after(kept)
-    if @project.is_won_by(@order[..kept] + rest) {
+    work = if kept == 0 { @start } else { @stages[kept - 1].after }
+    if solver.ending(work, @working_order_after(kept)) is some(rest) {
       offset = @order[kept..].find(rest[0]) else panic("the rest are those that aren't kept")
       return Hint { kept, next: kept + offset }
     }
