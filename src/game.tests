@@ -45,6 +45,53 @@ test "a hint keeps a good start, even one that isn't the working order's" {
   expect game.hint() == Hint { kept: 2, next: 4 }
 }
 
+// Every order of `left` that can be followed after `start`, and wins. This takes no short cuts.
+fn plain_winners(
+  project: Project,
+  start: [Instruction],
+  left: [Instruction],
+) -> List<List<Instruction>> {
+  if project.work_after(start) is none { return [] }
+  if left.is_empty() {
+    return if project.is_won_by(start) { [start] } else { [] }
+  }
+
+  var winners = List<List<Instruction>>()
+  for at in 0..left.size {
+    winners.append(plain_winners(project, start + left[at..=at], left[..at] + left[at + 1..]))
+  }
+
+  winners
+}
+
+// How many steps a hint should keep, and what it should name. The winners are in the order that
+// they were found, so the first with some start has the earliest instruction after it.
+fn plain_hint(winners: [List<Instruction>], start: [Instruction]) -> (Int, Instruction)? {
+  for kept in reverse 0..=start.size {
+    winner = winners.first_where(order => order[..kept] == start[..kept]) else continue
+    return (kept, try winner.get(kept))
+  }
+
+  panic("some order wins")
+}
+
+fn check_hints_from(game: Game, winners: [List<Instruction>]) {
+  start = game.order[..game.done()]
+  expect (start, game.hint().map(hint => (Int(hint.kept), game.order[hint.next])))
+    == (start, plain_hint(winners, start))
+  for at in game.done()..game.order.size {
+    var next = copy game
+    next.move(at, game.done())
+    if next.step() is none { check_hints_from(next, winners) }
+  }
+}
+
+test "the hint is right after every start of a sachet or a laundry bag, however wrong" {
+  set_time_limit(120s)
+  project = projects[each(0, 2)]
+  check_hints_from(dealt(project, 1), plain_winners(project, [], project.working_order))
+}
+
 type Move = step | rewind(u8) | move(u8, u8)
 
 test "after any moves, the work is what a fresh start gives, and hints lead to a win" (
@@ -66,8 +113,11 @@ test "after any moves, the work is what a fresh start gives, and hints lead to a
     expect project.work_after(game.order[..game.done()]) == game.work()
   }
 
-  for _ in 0..count {
+  for round in 0..count {
     hint = game.hint() else break
+
+    // The master never goes back on his own advice.
+    expect round == 0 or hint.kept == game.done()
     game.rewind(hint.kept)
     game.move(hint.next, hint.kept)
     expect game.step() is none

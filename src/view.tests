@@ -157,6 +157,83 @@ test "a hint says which step to unpick, and unpicks nothing itself" {
   expect player.screen().contains("unpick step 4") and player.app.game().done() == 4
 }
 
+fn Player.hint_after(edit self, titles: [Text]) -> Text {
+  @follow_titles(titles)
+  expect @app.game().done() == titles.size
+  before = copy @app.game()
+  @press("h")
+  expect @app.game() == before and @message().contains(@app.selected().title)
+  @message()
+}
+
+fn nod(next: Str) -> Text { "The master nods. \"{next}\" could come next." }
+
+test "a hint keeps a laundry bag that's turned early, and names the earliest step that would do" {
+  var player = Player.at_project(2)
+  expect player.hint_after(["Sew on the pocket", "Fold, wrong sides in", "Turn the bag"])
+    == nod("Sew the sides")
+}
+
+test "hints finish a tote that's begun with its lining" {
+  var player = Player.at_project(5)
+  player.follow_titles([
+    "Sew a pocket on the outer",
+    "Fold the lining",
+    "Sew the lining's sides",
+    "Turn the lining",
+  ])
+  for next in [
+    "Stitch on the front handle",
+    "Stitch on the back handle",
+    "Fold the outer",
+    "Sew the outer's sides",
+    "Put lining inside outer",
+    "Sew mouth, leaving a gap",
+    "Turn the outer",
+    "Put outer inside lining",
+    "Close the gap",
+  ] {
+    player.press("h")
+    expect player.message() == nod(next)
+    player.press("\r")
+  }
+
+  expect player.message() == words.praise
+}
+
+test "a hint keeps a satchel whose outer is folded before its flap is on" {
+  var player = Player.at_project(6)
+  said = player.hint_after([
+    "Stitch strap on the back",
+    "Fold the outer",
+    "Lay lining on the flap",
+    "Sew the flap's curve",
+    "Sew the outer's sides",
+  ])
+  expect said == nod("Sew a pocket on the lining")
+}
+
+test "a hint unpicks only the shoe bag's last step, when the rest can win" {
+  var player = Player.at_project(4)
+  said = player.hint_after([
+    "Sew a pocket on the lining",
+    "Fold the lining",
+    "Fold the outer",
+    "Sew the outer's sides",
+    "Sew lining, leaving a gap",
+    "Put outer inside lining",
+    "Close the gap",
+  ])
+  expect said == `The master ponders. "I'd unpick step 7, and try 'Turn the lining' there."`
+}
+
+test "a hint unpicks a satchel that can't win, though no seam is stray" {
+  var player = Player.at_project(6)
+  expect player.hint_after(["Sew the outer's sides"])
+    == `The master ponders. "I'd unpick step 1, and try 'Sew a pocket on the lining' there."`
+  expect not player.screen().contains("stray")
+}
+
 test "no keys or clicks break a screen of any size" (
   which: u8,
   columns: u8,
