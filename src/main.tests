@@ -35,3 +35,29 @@ test "it says so if there's no terminal" {
   Terminal.attached = false
   expect main() == 1 and Log.lines.any(line => line.contains("can't use the terminal"))
 }
+
+fn resize_after(time: Duration, columns: Int, rows: Int) {
+  Terminal.after(time, columns, rows)
+  Signals.after(time, :winch)
+}
+
+test "the notice comes and goes with the terminal's size, and q quits from it" {
+  run_as_written()
+  Terminal.columns = 79
+  Stdin.after(1s, "\r")
+  resize_after(2s, 80, 24)
+  resize_after(3s, 10, 3)
+  Stdin.after(4s, "q")
+  expect main() == 0 and Terminal.mode is :normal
+
+  // Each of these words is drawn by just one of the screens.
+  expect ["Enlarge", "apprentice", "an…"].all(word => Stdout.out.contains(word))
+  expect not Stdout.out.contains("Pattern")
+}
+
+test "Ctrl-C quits from the notice" {
+  run_as_written()
+  Terminal.rows = 23
+  Stdin.after(1s, "\x03")
+  expect main() == 130 and Terminal.mode is :normal
+}

@@ -13,6 +13,10 @@ const title = "Sewn Into a Corner"
 const instructions_width = 33
 const border_rows = 2
 
+// On a smaller terminal, the Layers pane can't show every layer.
+const min_columns = 80
+const min_rows = 24
+
 // The rows that the panes get on a terminal of 80 by 24.
 const min_pane_rows = 19
 
@@ -21,8 +25,23 @@ const rows_with_pattern = 31
 
 // This runs again after every key, so the state changes only inside a handler.
 pub fn show(edit app: App) {
-  if app.is_at_table { work_table(edit app) } else { workshop(edit app) }
+  ui.with_size((columns, rows) => screen(edit app, columns, rows))
   if ui.is_pressed(:char('q')) { ui.quit() }
+}
+
+fn screen(edit app: App, columns: Size, rows: Size) {
+  if columns < min_columns or rows < min_rows { return size_notice(columns, rows) }
+  if app.is_at_table { work_table(edit app) } else { workshop(edit app) }
+}
+
+// This takes the place of a screen, so none of that screen's keys are heard.
+fn size_notice(columns: Size, rows: Size) {
+  ui.text(
+    "This game needs {min_columns} by {min_rows}, and the terminal is {columns} by {rows}. Enlarge it, or press q to quit."
+  )
+
+  // Otherwise Ctrl-Z would suspend the game.
+  _ = ui.is_pressed(:char('z'), mods: :ctrl)
 }
 
 fn workshop(edit app: App) {

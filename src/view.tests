@@ -30,6 +30,11 @@ fn Player.press(edit self, keys: Str) {
   _ = @screen()
 }
 
+fn Player.resize(edit self, columns: Int, rows: Int) {
+  @session.resize((columns, rows))
+  _ = @screen()
+}
+
 // Selects and follows the instructions at these positions of the working order.
 fn Player.follow(edit self, positions: [Int]) {
   for at in positions {
@@ -240,7 +245,11 @@ test "no keys or clicks break a screen of any size" (
   rows: u8,
   choices: List<u8>,
 ) {
-  var player = Player.at_project(Int(which) % projects.size, (Int(columns), Int(rows) / 4))
+  var player = Player.at_project(Int(which) % projects.size)
+
+  // Most of the sizes that are drawn get only the notice, so each is tried with room to play too.
+  (more_columns, more_rows) = each((0, 0), (80, 24))
+  player.resize(Int(columns) + more_columns, Int(rows) / 4 + more_rows)
   for choice in choices.first_items(60) {
     events = player.session.active_events()
     player.session.send_event(events[choice % events.size])
@@ -593,4 +602,94 @@ fn check_layers_pane(screen: Str, game: Game) {
       expect (label, screen.contains(label)) == (label, true)
     }
   }
+}
+
+fn notice(columns: Int, rows: Int) -> Text {
+  "This game needs 80 by 24, and the terminal is {columns} by {rows}. Enlarge it, or press q to quit."
+}
+
+// All that's on the screen, as one line.
+fn Player.all_words(edit self) -> Text { @screen().words().list().join(" ") }
+
+// The screen, and what's selected on it.
+fn Player.look(edit self) -> (Text, Text) {
+  frame = @session.render((edit provider) => with ui.View = edit provider { show(edit @app) })
+  (frame.text(), ui.highlighted_text(frame))
+}
+
+test "a satchel gives way to the notice at 80 by 23, and comes back as it was" {
+  var player = Player.at_project(6)
+  player.follow(List.filled_by(13, at => at))
+  player.press(" ")
+  (before, carried) = (player.look(), copy player.app.selected())
+  player.resize(80, 23)
+  for key in [up, left, "r", "\r", escape] {
+    player.press(key)
+    expect player.all_words() == notice(80, 23)
+  }
+
+  player.resize(80, 24)
+  expect player.look() == before and player.app.game().done() == 13
+  expect player.app.is_carrying and player.app.selected() == carried
+  expect player.app.game().pile_in_hand().layers.size == 8
+  check_layers_pane(player.screen(), player.app.game())
+
+  player.press(down)
+  expect player.app.game().order[14] == carried
+}
+
+test "a game that starts at 79 by 24 shows the notice, and then the projects" {
+  var player = Player.new((79, 24))
+  player.press("\r")
+  expect player.all_words() == notice(79, 24)
+  player.resize(80, 24)
+  expect player.look() == Player.new().look()
+  expect player.look().1.contains("Lavender sachet")
+  player.resize(10, 3)
+  expect player.screen() == "This game\nneeds 80\nby 24, an…"
+  player.press("q")
+  expect player.session.has_quit()
+}
+
+test "the notice wraps, and gives the real size" {
+  (columns, rows) = each((79, 24), (80, 23), (79, 60), (200, 1), (300, 23), (30, 10), (10, 12))
+  var player = Player.at_project(0)
+  player.resize(columns, rows)
+  expect player.all_words() == notice(columns, rows)
+}
+
+// These leave the projects, the table, a carried instruction, the pattern, the help and a hint.
+const keys_to_each_screen: List<Text> = [escape, down, "{down} ", "p", "?", "h"]
+
+test "every screen gives way to the notice, hears nothing under it, and carries on afterward" {
+  var player = Player.at_project(4)
+  player.follow([0, 1, 2])
+  player.press(keys_to_each_screen[each(0..keys_to_each_screen.size)])
+  var undisturbed = copy player
+  (columns, rows) = each((79, 24), (80, 23))
+  events = player.session.active_events()
+
+  // The keys come hard on the heels of the resize, before the notice has been drawn.
+  player.session.resize((columns, rows))
+  for event in events {
+    if event is :key(:char('q'), _) { continue }
+    player.session.send_event(event)
+    expect player.all_words() == notice(columns, rows)
+  }
+
+  player.resize(80, 24)
+  player.session.advance(1s)
+  for key in ["", down, "\r", up, right, escape] {
+    player.press(key)
+    undisturbed.press(key)
+    expect player.look() == undisturbed.look() and player.app == undisturbed.app
+  }
+}
+
+test "q quits from the notice, whatever it hides" {
+  var player = Player.at_project(0)
+  player.press(keys_to_each_screen[each(0..keys_to_each_screen.size)])
+  player.resize(79, 23)
+  player.press("q")
+  expect player.session.has_quit()
 }
