@@ -60,5 +60,7 @@ None.
   the real size. It wraps, and a tiny terminal shows what fits. q and Ctrl-C quit as usual, and
   other keys do nothing, then or later. Once the terminal is large enough, everything is back as it
   was, including a carried instruction, an open pattern or help, and a hint.
+- An Esc within 10 ms after the notice goes counts as pressed under it, since a key and a resize
+  can be heard in either order.
 - On a tall terminal the pattern stays on the screen, but is cut short if the layers need the room.
 - A project keeps its shuffle and its progress until the program ends.

@@ -19,6 +19,8 @@ pub type App {
   pub readonly cursor: Size = 0,
   pub readonly is_carrying: Bool = false,
   pub sheet: Sheet? = none,
+  // Whether the terminal is too small, or was until a moment ago.
+  pub was_just_hidden: Bool = false,
   // The projects whose pattern has been shown.
   begun: Set<Size> = Set(),
   // A snag or a hint, which lasts until the order or the work changes.

@@ -61,3 +61,17 @@ test "Ctrl-C quits from the notice" {
   Stdin.after(1s, "\x03")
   expect main() == 130 and Terminal.mode is :normal
 }
+
+test "Esc counts only if it's pressed once the notice has gone, however close the two are" {
+  run_as_written()
+  pressed = each(2900ms, 2951ms, 2980ms, 2999ms, 3000ms, 3020ms, 3100ms)
+  Stdin.after(1s, "\r\r")
+  resize_after(2s, 80, 23)
+  Stdin.after(pressed, "\x1b")
+  resize_after(3s, 80, 24)
+  Stdin.after(4s, "q")
+  expect main() == 0
+
+  // The projects are drawn at the start, and again only if the Esc left the table.
+  expect Stdout.out.utf8_lossy().count("apprentice,") == if pressed > 3s { 2 } else { 1 }
+}

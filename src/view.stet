@@ -17,6 +17,10 @@ const border_rows = 2
 const min_columns = 80
 const min_rows = 24
 
+// term_ui holds an Esc back for 50 ms, in case it's the start of another key. This adds a little,
+// for one that's read just after the resize that followed it.
+const escape_delay = 60ms
+
 // The rows that the panes get on a terminal of 80 by 24.
 const min_pane_rows = 19
 
@@ -30,7 +34,12 @@ pub fn show(edit app: App) {
 }
 
 fn screen(edit app: App, columns: Size, rows: Size) {
-  if columns < min_columns or rows < min_rows { return size_notice(columns, rows) }
+  if columns < min_columns or rows < min_rows {
+    app.was_just_hidden = true
+    return size_notice(columns, rows)
+  }
+
+  if app.was_just_hidden { drop_late_escape(edit app) }
   if app.is_at_table { work_table(edit app) } else { workshop(edit app) }
 }
 
@@ -42,6 +51,12 @@ fn size_notice(columns: Size, rows: Size) {
 
   // Otherwise Ctrl-Z would suspend the game.
   _ = ui.is_pressed(:char('z'), mods: :ctrl)
+}
+
+// An Esc that was pressed under the notice may arrive once that has gone.
+fn drop_late_escape(edit app: App) {
+  ui.intercept_keys(event => event is :key(:escape, _))
+  if ui.after("late escape", escape_delay) { app.was_just_hidden = false }
 }
 
 fn workshop(edit app: App) {
