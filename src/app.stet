@@ -140,6 +140,8 @@ pub fn App.rewind(edit self, count: Size) {
 
 // A hint only selects an instruction. It leaves the order and the work to the player.
 pub fn App.hint(edit self) {
+  claim @games == old @games
+
   hint = @game().hint() else return
   title = @game().order[hint.next].title
   text = if hint.kept == @game().done() {

@@ -147,12 +147,12 @@ pub data Hint { kept: Size, next: Size }
 // the earliest in the project's working order. Returns none if the work is already won.
 pub fn Game.hint(self) -> Hint? {
   claim (result is none) == @has_passed()
+  claim if result is some(hint) { @can_win_by(hint) }
 
   if @is_won() { return none }
   var solver = Solver.new(@project)
   for kept in reverse 0..min(@done() + 1, @order.size) {
-    work = if kept == 0 { @start } else { @stages[kept - 1].after }
-    if solver.ending(work, @working_order_after(kept)) is some(rest) {
+    if solver.ending(@work_at(kept), @working_order_after(kept)) is some(rest) {
       offset = @order[kept..].find(rest[0]) else panic("the rest are those that aren't kept")
       return Hint { kept, next: kept + offset }
     }
@@ -161,7 +161,23 @@ pub fn Game.hint(self) -> Hint? {
   panic("the working order wins")
 }
 
+// Some order of the instructions that aren't kept begins with the hinted one, and wins.
+spec fn Game.can_win_by(self, hint: Hint) -> Bool {
+  hint.kept <= @stages.size and hint.kept <= hint.next < @order.size and any ending: [Instruction] {
+    is_permutation(@order[..hint.kept] + ending, @order)
+      and ending.first() == @order[hint.next]
+      and @project.is_won_from(@work_at(hint.kept), ending)
+  }
+}
+
+// The work as it was after this many steps.
+fn Game.work_at(self, count: Size) -> Work {
+  if count == 0 { @start } else { @stages[count - 1].after }
+}
+
 fn Game.working_order_after(self, kept: Size) -> List<Instruction> {
+  claim is_permutation(@order[..kept] + result, @project.working_order)
+
   var rest = copy @project.working_order
   for instruction in @order[..kept] {
     _ = rest.remove(rest.find(instruction) else panic("no instruction is doubled"))

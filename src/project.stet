@@ -90,3 +90,9 @@ pub fn Project.is_won_by(self, order: [Instruction]) -> Bool {
 
   @work_after(order) is some(work) and @faults(work).is_empty()
 }
+
+// Whether each of these can be followed in turn from this work, and the pattern accepts the result.
+pub spec fn Project.is_won_from(self, work: Work, ending: [Instruction]) -> Bool {
+  next = ending.first() else return @accepts(work)
+  next.follow(work) is :done(after, _) and @is_won_from(after, ending[1..])
+}

@@ -14,6 +14,7 @@ fn Position.new(work: Work, left: [Instruction]) -> Position {
   Position { piles: work.piles, seams: work.seams.sorted_by(seam => Int(seam.place)), left }
 }
 
+// It remembers its dead ends, so each search saves the next one time.
 pub type Solver { pub readonly project: Project, dead_ends: Set<Position> }
 
 pub fn Solver.new(take project: Project) -> Solver { Solver { project, dead_ends: Set() } }
@@ -21,6 +22,11 @@ pub fn Solver.new(take project: Project) -> Solver { Solver { project, dead_ends
 // Returns an order of `left` that takes this work to a win. It begins with the earliest of them
 // that can begin one.
 pub fn Solver.ending(edit self, work: Work, left: [Instruction]) -> List<Instruction>? {
+  claim @project == old @project
+  claim if result is some(order) {
+    is_permutation(order, left) and @project.is_won_from(work, order)
+  }
+
   if is_lost(@project, work, left) { return none }
   if left.is_empty() {
     return if @project.faults(work).is_empty() { [] } else { none }
