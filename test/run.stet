@@ -1,6 +1,7 @@
 // Types into the built program, PROGRAM, on a terminal of its own, and checks what it draws.
 //
 // It makes the first project and the largest, by following the hints, whatever the shuffle was.
+// Between the two, it shrinks the terminal and enlarges it again.
 import exec
 import net
 import settings
@@ -30,6 +31,11 @@ fn make(terminal: net.Conn, edit screen: tui.Pane, title: Str, steps: Int) {
   wait_for(terminal, edit screen, "✓ {title}")
 }
 
+fn resize(terminal: net.Conn, edit screen: tui.Pane, rows: tui.Dimension) {
+  screen.resize(80, rows)
+  if Exec.resize(terminal, rows, 80) is not :done { panic("the terminal wasn't resized") }
+}
+
 fn main() {
   program = settings.program("PROGRAM") else panic("PROGRAM isn't set")
   options = exec.Start {
@@ -45,6 +51,10 @@ fn main() {
   var screen = tui.Pane.new(80, 24, 0)
   wait_for(terminal, edit screen, "Sewn Into a Corner")
   make(terminal, edit screen, "Lavender sachet", 5)
+  resize(terminal, edit screen, 23)
+  wait_for(terminal, edit screen, "the terminal is 80 by 23")
+  resize(terminal, edit screen, 24)
+  wait_for(terminal, edit screen, "✓ Lavender sachet")
   terminal.add("\x1b[B".repeat(6).bytes)
   make(terminal, edit screen, "Satchel with a flap", 16)
   terminal.add("q".bytes)
