@@ -55,11 +55,11 @@ None.
 - If several instructions would do, a hint names the earliest in the project's working order. Where
   one appears twice there, a kept copy counts as the first of the two.
 - A hint only selects the instruction, and does nothing after a win. It appears within about a
-  second, on any start of any project, and costs nothing until it's asked for.
+  second, on any start of any project, and doesn't slow the start of the game or the other keys.
 - While the terminal has fewer than 80 columns or 24 rows, every screen gives way to a notice with
   the real size. It wraps, and a tiny terminal shows what fits. q and Ctrl-C quit as usual, and
-  other keys do nothing, then or later. Once the terminal is large enough, everything is back as it
-  was, including a carried instruction, an open pattern or help, and a hint.
+  other keys, even Ctrl-Z, do nothing, then or later. Once the terminal is large enough, everything
+  is back as it was, including a carried instruction, an open pattern or help, and a hint.
 - An Esc within 10 ms after the notice goes counts as pressed under it, since a key and a resize
   can be heard in either order.
 - On a tall terminal the pattern stays on the screen, but is cut short if the layers need the room.

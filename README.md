@@ -8,7 +8,8 @@ satchel with a flap.
     stet build
     tmp/main
 
-It needs a UTF-8 terminal of at least 80 by 24, and saves nothing.
+It needs a UTF-8 terminal of at least 80 by 24. On a smaller one it says so, and waits until it's
+enlarged. It saves nothing.
 
 ## How to play
 A seam joins every layer under the needle, so a pocket that's sewn too late goes through both walls.
@@ -26,6 +27,8 @@ list of what must come first. It follows the cloth, and most projects can be mad
 | h, p, ? | Show a hint, the pattern or the help |
 | n | Go on to the next project, after a win |
 | Esc, q | Go back to the projects, or quit |
+
+A hint keeps as much of your work as can still win, and selects an instruction that can follow it.
 
 This is a shoe bag with its outer inside its lining, just after the mouth is sewn. Each row is a
 layer, and its arrow shows which way the right side faces. `┳` and `┻` are the ends of a seam, `╮`
@@ -75,11 +78,19 @@ The proofs say nothing of a call that panics or never ends.
   in order, and unpicks only from the earlier of its two positions. A step is refused only if its
   instruction can't be followed. The work is always what comes of following the order as it now
   stands, and rewinding restores exactly the earlier work.
+- **Hints.** There's a hint just when the game isn't won. The steps that it keeps, then the
+  instruction that it picks, then some order of the rest, always win. Asking for one changes no
+  order and no work. That it keeps all that can win, which instruction it picks, and putting it into
+  words are only tested.
 
 Each shuffle is checked as it's dealt, so that it doesn't already win.
 
 ## What's only tested
 - Every project's working order wins, and following the hints wins.
+- In all seven projects, a hint keeps every start that can win, and names the earliest instruction
+  that can follow it. After any wrong step from such a start, it unpicks just that step. Each of
+  those hints takes under a second. For the sachet and the laundry bag, the hint after every start,
+  however wrong, agrees with a search that takes no short cuts.
 - Every order of all seven projects is searched, and 2, 84, 56, 12, 65, 504 and 16,200 of them win.
   Every winner ends right side out with its pockets usable. The search drops an order once it can't
   win. Every order of the sachet and the apron wins just when a sewer would expect it to.
@@ -96,6 +107,8 @@ Each shuffle is checked as it's dealt, so that it doesn't already win.
 - Over the same orders, the pane has a line for each place that's open, and a gap that the pattern
   ticks is never listed, unless there's a stray seam.
 - The screens, the messages and the keys. Every layer is shown, at heights from 24 to 42 rows.
+- Every screen gives way to the notice on a small terminal, takes no key but q and Ctrl-C under it,
+  and comes back as it was.
 
 A slower script checks the laws and the model after every step of every order. Past a satchel's
 first stray seam, it follows only 400,000 shuffled orders. It takes a few minutes, and isn't part of
