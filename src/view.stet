@@ -35,7 +35,7 @@ pub fn show(edit app: App) {
 
 fn screen(edit app: App, columns: Size, rows: Size) {
   if columns < min_columns or rows < min_rows {
-    app.was_just_hidden = true
+    app.was_just_hidden = true  // This needs no handler, since it's the same in every pass.
     return size_notice(columns, rows)
   }
 
