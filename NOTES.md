@@ -15,6 +15,9 @@ None.
 9. A hint never tells me to unpick work that can still win, and never nods at work that can't.
 10. Following the hints wins, from any start.
 11. Resizing the terminal never changes my order or my work.
+12. When I quit and start again, every project is exactly as I left it, unless the game told me that
+    it couldn't save.
+13. A project's best stars are the most that one of my own wins has earned, and never go down.
 
 ## Other rules
 - Every instruction has to be followed before the work is judged.
@@ -63,4 +66,27 @@ None.
 - An Esc within 10 ms after the notice goes counts as pressed under it, since a key and a resize
   can be heard in either order.
 - On a tall terminal the pattern stays on the screen, but is cut short if the layers need the room.
-- A project keeps its shuffle and its progress until the program ends.
+- Each h that gives a hint counts one, unless a hint is already showing. A hint shows until the
+  order or the work changes, or the player rewinds or leaves the table.
+- Each done instruction that sews counts one when it's unpicked, by any key and even after a win,
+  however many seams it made. Folds, turnings and refused steps are free. Only a fresh deal lowers
+  the counts.
+- The verdict gives the earned stars first, and then each reason that applies, in this order: "You
+  took a hint." "You unpicked a seam." "The lining isn't inside."
+- A lining is inside if both of its walls lie between those of the outer, in one pile.
+- The list shows "13/16 done" for a project that has steps done and isn't won as it stands, even if
+  it has its tick.
+- A fresh deal never repeats the order that it replaces, and doesn't show the pattern again. While d
+  asks, q and Ctrl-C quit, any key but y only cancels, even Ctrl-Z, and the mouse does nothing.
+- The book keeps each project's order, steps done, counts, tick and best stars, whether its pattern
+  has been shown, and which project was selected last. A hint, a carried instruction or an open
+  sheet isn't kept. The game starts at the list.
+- Writing the book never holds up a key. Closing the terminal or killing the game loses at most the
+  last second's play, and never spoils the book.
+- The game refuses a book that has no folder, can't be read, is damaged, holds an order or steps
+  that its project doesn't allow, or is in use by another running game. It says why in one line,
+  exits with 1, and touches neither the book nor the screen. A killed game doesn't keep it in use.
+- A book that can be read but not written isn't refused. After a failed write, "Not saved" shows on
+  the list and the table until one succeeds. The game tries again at each change, and on quitting.
+  If that last try fails, it says so in one line once the terminal is put back, and exits with 1,
+  even after Ctrl-C. If a signal stopped it, it says the same, and ends by that signal.
