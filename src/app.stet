@@ -138,11 +138,17 @@ pub fn App.rewind(edit self, count: Size) {
   @settle()
 }
 
+// The only other notice is a snag, whose tone is bad.
+fn App.is_hint_showing(self) -> Bool { @notice is some(notice) and notice.tone is :plain }
+
 // A hint only selects an instruction. It leaves the order and the work to the player.
 pub fn App.hint(edit self) {
-  claim @games == old @games
+  claim @games.size == (old @games).size and every at, game in @games {
+    game.order == (old @games)[at].order and game.stages == (old @games)[at].stages
+  }
 
   hint = @game().hint() else return
+  if not @is_hint_showing() { @games[@current].count_hint() }
   title = @game().order[hint.next].title
   text = if hint.kept == @game().done() {
     "The master nods. \"{title}\" could come next."

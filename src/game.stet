@@ -21,6 +21,9 @@ pub type Game {
   pub readonly order: List<Instruction>,
   start: Work,
   pub readonly stages: List<Stage> = [],
+  // These aren't part of the work, so rewinding never lowers them.
+  pub readonly hints: Size = 0,
+  pub readonly unpicked: Size = 0,
 }
   // No instruction is lost or doubled.
   claim is_permutation(@order, @project.working_order)
@@ -122,6 +125,8 @@ pub fn Game.rewind(edit self, count: Size) {
   claim @stages == (old @stages)[..min(count, (old @stages).size)]
   claim if @has_passed() { (old self).has_passed() }
 
+  if count >= @done() { return }
+  @unpicked += @order[count..@done()].count(instruction => instruction.action is :sew(_))
   @stages.truncate(count)
 }
 
@@ -139,6 +144,8 @@ pub fn Game.move(edit self, from: Size, to: Size) {
   instruction = @order.remove(from)
   @order.insert(to, instruction)
 }
+
+pub fn Game.count_hint(edit self) { @hints += 1 }
 
 // The first `kept` instructions can stay as they are, and the one at `next` can follow them.
 pub data Hint { kept: Size, next: Size }

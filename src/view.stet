@@ -128,6 +128,7 @@ fn instructions(edit app: App) {
   ui.panel("Instructions", width: :fixed(instructions_width), () => {
     row = ui.list("order", app.game().order.size, app.cursor, at => instruction_row(app, at))
     app.select(row)
+    ui.label("hints {app.game().hints} · unpicked {app.game().unpicked}", align: :right)
   })
 }
 

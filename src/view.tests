@@ -121,7 +121,7 @@ test "a snag is explained, and unpicking restores the screen" {
   player.press("{right}{right}")
   expect player.screen().contains("Stuck. No opening is left") and player.app.game().done() == 4
   player.press(left)
-  expect player.screen() == before
+  expect player.screen() == before.replace("unpicked 1", "unpicked 2")
 }
 
 test "Enter on a step that's done unpicks back to it, and keys past the end change nothing" {
@@ -165,9 +165,10 @@ test "a hint says which step to unpick, and unpicks nothing itself" {
 fn Player.hint_after(edit self, titles: [Text]) -> Text {
   @follow_titles(titles)
   expect @app.game().done() == titles.size
-  before = copy @app.game()
+  var counted = copy @app.game()
+  counted.count_hint()
   @press("h")
-  expect @app.game() == before and @message().contains(@app.selected().title)
+  expect @app.game() == counted and @message().contains(@app.selected().title)
   @message()
 }
 
@@ -692,4 +693,75 @@ test "q quits from the notice, whatever it hides" {
   player.resize(79, 23)
   player.press("q")
   expect player.session.has_quit()
+}
+
+fn Player.counts(edit self) -> Text {
+  screen = @screen()
+  (_, some(rest)) = screen.cut_text(" hints ") else panic("the counts are shown")
+  "hints {rest.cut_text("│").0}"
+}
+
+const trapped_sachet: List<Text> = [
+  "Fold, right sides in",
+  "Sew the sides",
+  "Sew the top, leaving a gap",
+  "Close the gap",
+  "Turn the sachet",
+]
+
+test "a refused step is free, and so is h while a hint is showing or after a win" {
+  var player = Player.at_project(0)
+  player.follow_titles(trapped_sachet)
+  expect player.message().starts_with("Stuck.") and player.counts() == "hints 0 · unpicked 0"
+  player.press("hh{left}")
+  expect player.counts() == "hints 1 · unpicked 1"
+  player.follow_titles(["Turn the sachet", "Close the gap"])
+  player.press("h")
+  expect player.app.game().is_won() and player.counts() == "hints 1 · unpicked 1"
+}
+
+test "h counts again just when the last hint has gone from the screen" {
+  var player = Player.at_project(0)
+  player.follow([0])
+  player.press("h")
+  (keys, is_gone) = each(
+    (up, false),
+    (" ", false),
+    ("p\r", false),
+    ("\r", true),
+    (left, true),
+    ("r", true),
+    (escape, true),
+  )
+  player.press(keys)
+  if not player.app.is_at_table { player.press("\r") }
+  expect player.message().starts_with("The master") == not is_gone
+  player.press("h")
+  expect player.app.game().hints == if is_gone { 2 } else { 1 }
+}
+
+test "each instruction that sews counts once when it's unpicked, by whatever key" {
+  var player = Player.at_project(1)
+  player.follow([0, 1, 2, 3, 4, 5, 6])
+  for (keys, unpicked) in [
+    (left, 0),
+    ("{up.repeat(4)}\r", 3),
+    ("{up} {up}", 5),
+    (" {right}{right}r", 7),
+  ] {
+    player.press(keys)
+    expect player.counts() == "hints 0 · unpicked {unpicked}"
+  }
+
+  // Another project has counts of its own.
+  for keys in [escape, "{down}\r\r"] { player.press(keys) }
+  expect player.counts() == "hints 0 · unpicked 0"
+}
+
+test "the counts hide none of a satchel's instructions at 80 by 24" {
+  var player = Player.at_project(6)
+  expect player.counts() == "hints 0 · unpicked 0"
+  for instruction in projects[6].working_order {
+    expect player.screen().contains(instruction.title)
+  }
 }
