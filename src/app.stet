@@ -54,7 +54,7 @@ pub fn App.selected(self) -> read Instruction { @game().order[@cursor] }
 
 pub fn App.remark(self) -> Remark {
   claim (result.tone is :good) == @game().has_passed()
-  claim if @game().has_passed() { result.text == words.praise }
+  claim if @game().has_passed() { result.text == words.praise_with(@game().flaws()) }
 
   @notice else words.progress(@game())
 }

@@ -107,6 +107,7 @@ fn shoe_bag() -> Project {
       + joined([:lining_front, :lining_back], [:sides, :gap])
       + joined([:outer_front, :lining_front], [:top])
       + joined([:outer_back, :lining_back], [:top]),
+    needs_lining_inside: true,
     working_order: [patch("Sew a pocket on the lining", :pocket, :lining_back)] + lined_bag(),
   }
 }
@@ -156,6 +157,7 @@ fn satchel() -> Project {
       + joined([:lining_front, :lining_back], [:sides, :gap])
       + joined([:outer_front, :lining_front], [:top])
       + joined([:outer_back, :strap, :flap, :flap_lining, :lining_back], [:top]),
+    needs_lining_inside: true,
     working_order: [
       patch("Sew a pocket on the lining", :pocket, :lining_back),
       edge_trim("Stitch strap on the back", :strap, :outer_back, :top),

@@ -1,6 +1,7 @@
 // One attempt at a project: the player's order, and how far along it the work has got.
 import random
 import ./instruction { Effect, Instruction }
+import ./marks { Flaws }
 import ./pieces { Piece }
 import ./pile { Pile }
 import ./project { Project }
@@ -93,6 +94,15 @@ pub fn Game.is_won(self) -> Bool {
 pub spec fn Game.has_passed(self) -> Bool {
   @stages.size == @order.size
     and @project.accepts(if @stages.is_empty() { @start } else { @stages[@stages.size - 1].after })
+}
+
+// What costs this attempt stars, if it's won.
+pub fn Game.flaws(self) -> Flaws {
+  Flaws {
+    took_hint: @hints > 0,
+    unpicked_seam: @unpicked > 0,
+    is_unready: not @project.is_ready(@work()),
+  }
 }
 
 // Follows the next instruction, or returns what stops it.

@@ -1,6 +1,7 @@
 // A thing to make, and how the work is judged against its pattern.
 import ./instruction { Instruction }
 import ./pieces { Edge, Piece, Place }
+import ./pile { Pile }
 import ./seam { Seam }
 import ./work { Cloth, Work }
 
@@ -12,6 +13,8 @@ pub data Project {
   brief: Text,
   cloths: List<Cloth>,
   joins: List<Join>,
+  // Such a bag can win any way out, but is ready to use only with its lining inside.
+  needs_lining_inside: Bool = false,
   // Other orders may win too. Judging never looks at this one.
   working_order: List<Instruction>,
 }
@@ -72,6 +75,16 @@ spec fn Project.has_no_other_join(self, work: Work) -> Bool {
       join.place == seam.place and every layer in seam.layers { join.pieces.has(layer.piece) }
     }
   }
+}
+
+pub fn Project.is_ready(self, work: Work) -> Bool {
+  not @needs_lining_inside or is_lining_inside(work.pile_of(:outer_front))
+}
+
+// Whether both walls of the lining lie between those of the outer.
+fn is_lining_inside(pile: Pile) -> Bool {
+  parts = pile.layers.map(layer => layer.piece.part).filter(part => part is :outer | :lining)
+  parts == [:outer, :lining, :lining, :outer]
 }
 
 // Returns none if one of the instructions can't be followed.

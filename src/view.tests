@@ -91,7 +91,8 @@ test "the workshop ticks only a project that's been won, and keeps the tick once
 
   player.press("\rr")
   player.follow([0, 1, 2, 3, 4])
-  expect player.message() == "Well sewn! Every join is made, and no raw edge shows."
+  expect player.message()
+    == "Well sewn! Every join is made, and no raw edge shows. ★★☆ You unpicked a seam."
   player.press("r")
   expect not player.screen().contains("Well sewn!")
   player.press(escape)
@@ -204,7 +205,7 @@ test "hints finish a tote that's begun with its lining" {
     player.press("\r")
   }
 
-  expect player.message() == words.praise
+  expect player.message() == "{words.praise} ★★☆ You took a hint."
 }
 
 test "a hint keeps a satchel whose outer is folded before its flap is on" {
@@ -717,7 +718,8 @@ test "a refused step is free, and so is h while a hint is showing or after a win
   expect player.counts() == "hints 1 · unpicked 1"
   player.follow_titles(["Turn the sachet", "Close the gap"])
   player.press("h")
-  expect player.app.game().is_won() and player.counts() == "hints 1 · unpicked 1"
+  expect player.message() == "{words.praise} ★☆☆ You took a hint. You unpicked a seam."
+  expect player.counts() == "hints 1 · unpicked 1"
 }
 
 test "h counts again just when the last hint has gone from the screen" {
@@ -764,4 +766,76 @@ test "the counts hide none of a satchel's instructions at 80 by 24" {
   for instruction in projects[6].working_order {
     expect player.screen().contains(instruction.title)
   }
+}
+
+fn Player.follow_working_order(edit self) {
+  @follow(List.filled_by(@app.game().order.size, at => at))
+}
+
+test "a working order earns three stars, until its last seam is unpicked and sewn again" {
+  which = each(0..projects.size)
+  var player = Player.at_project(which)
+  player.follow_working_order()
+  expect player.message() == "{words.praise} ★★★"
+
+  // The shoe bag and the satchel end with a fold, which is free.
+  player.press("{left}{right}")
+  stars = if which is 4 | 6 { "★★★" } else { "★★☆ You unpicked a seam." }
+  expect player.message() == "{words.praise} {stars}"
+}
+
+const two_bags: List<Text> = [
+  "Sew a pocket on the lining",
+  "Fold the outer",
+  "Sew the outer's sides",
+  "Fold the lining",
+  "Sew lining, leaving a gap",
+]
+
+const lining_drawn_out: List<Text> = [
+  "Put lining inside outer",
+  "Turn the outer",
+  "Put outer inside lining",
+  "Sew round the mouth",
+  "Turn the lining",
+  "Close the gap",
+]
+
+const lining_outermost: List<Text> = [
+  "Turn the lining",
+  "Put lining inside outer",
+  "Sew round the mouth",
+  "Turn the outer",
+  "Close the gap",
+  "Put outer inside lining",
+]
+
+test "a shoe bag loses a star if its lining isn't inside, and all three reasons fit the screen" {
+  var player = Player.at_project(4)
+  player.follow_titles(two_bags + each(lining_drawn_out, lining_outermost))
+  expect player.message() == "{words.praise} ★★☆ The lining isn't inside."
+  player.press("rha")
+  expect player.message()
+    == "{words.praise} ☆☆☆ You took a hint. You unpicked a seam. The lining isn't inside."
+}
+
+test "a tote is ready with its lining outermost" {
+  var player = Player.at_project(5)
+  player.follow_titles([
+    "Sew a pocket on the outer",
+    "Stitch on the front handle",
+    "Stitch on the back handle",
+    "Fold the outer",
+    "Sew the outer's sides",
+    "Fold the lining",
+    "Sew the lining's sides",
+    "Turn the lining",
+    "Put lining inside outer",
+    "Sew mouth, leaving a gap",
+    "Turn the outer",
+    "Put outer inside lining",
+    "Close the gap",
+  ])
+  expect player.app.game().pile_in_hand().layers[0].piece.part is :lining
+  expect player.message() == "{words.praise} ★★★"
 }

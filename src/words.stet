@@ -1,8 +1,9 @@
 // What the game says about instructions, seams and mistakes.
 import ./game { Game }
 import ./instruction { Action, Effect, Stitching }
+import ./marks { Flaws, Stars, max_stars }
 import ./pieces { Edge, Part, Piece, Place }
-import ./project { Faults, Join, Project }
+import ./project { Join, Project }
 import ./seam { Seam }
 import ./work { Snag, Work }
 
@@ -34,12 +35,12 @@ fn describe_stitching(stitching: Stitching) -> Text {
 // Says how things stand after the last instruction that was followed.
 pub fn progress(game: Game) -> Remark {
   claim (result.tone is :good) == game.has_passed()
-  claim if game.has_passed() { result.text == praise }
+  claim if game.has_passed() { result.text == praise_with(game.flaws()) }
   claim if game.is_finished() and not game.has_passed() {
     result.tone is :bad and result.text.starts_with("It won't pass.")
   }
 
-  if game.is_finished() { return verdict(game.project.faults(game.work())) }
+  if game.is_finished() { return verdict(game) }
   stage = game.stages.last() else return Remark { text: game.project.brief }
   match stage.effect {
     :sewn(seams) => about_seams(game.project, seams)
@@ -69,8 +70,23 @@ fn about_seams(project: Project, seams: [Seam]) -> Remark {
   Remark { text: "The needle went through {runs.join(", then ")}." }
 }
 
-fn verdict(faults: Faults) -> Remark {
-  if faults.is_empty() { return Remark { text: praise, tone: :good } }
+pub fn stars(earned: Stars) -> Text { "★".repeat(earned) + "☆".repeat(max_stars - earned) }
+
+pub fn praise_with(flaws: Flaws) -> Text {
+  claim result.starts_with(praise)
+
+  var text = "{praise} {stars(flaws.stars())}"
+  if flaws.took_hint { text.add(" You took a hint.") }
+  if flaws.unpicked_seam { text.add(" You unpicked a seam.") }
+  if flaws.is_unready { text.add(" The lining isn't inside.") }
+  text
+}
+
+fn verdict(game: Game) -> Remark {
+  faults = game.project.faults(game.work())
+  if faults.is_empty() {
+    return Remark { text: praise_with(game.flaws()), tone: :good }
+  }
 
   // The first stray seam usually explains the other faults.
   var sentences = List<Text>()
