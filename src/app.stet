@@ -3,6 +3,7 @@ import random
 import ./catalog { projects }
 import ./game { Game }
 import ./instruction { Instruction }
+import ./marks { Stars }
 import ./words { Remark }
 
 // A sheet of paper that's held up over the table.
@@ -12,8 +13,8 @@ pub type App {
   // Each project keeps its own attempt, so the player can leave one and come back.
   pub readonly games: List<Game>,
   pub readonly current: Size = 0,
-  // The projects that have been won, even if they've been unpicked since.
-  pub readonly made: Set<Size> = Set(),
+  // The most stars from one win of each project. Having any, even 0, is what gives it its tick.
+  pub readonly best: List<Stars?>,
   pub readonly is_at_table: Bool = false,
   // The selected instruction. While it's carried, it moves with the cursor.
   pub readonly cursor: Size = 0,
@@ -26,14 +27,19 @@ pub type App {
   // A snag or a hint, which lasts until the order or the work changes.
   notice: Remark? = none,
 }
-  claim @current < @games.size
-  // A project that's won has its tick. It gets one in no other way, and never loses it.
+  claim @current < @games.size and @best.size == @games.size
+  // A project that's won has its tick, and at least the stars of that win.
   claim every at, game in @games {
-    if game.has_passed() { @made.has(at) }
+    if game.has_passed() { @best[at] is some(best) and best >= game.flaws().stars() }
   }
+  // Its best changes in no other way than by going up to the stars of a win.
   claim every method {
-    (every at in old @made { @made.has(at) }) and every at in @made {
-      (old @made).has(at) or at < @games.size and @games[at].has_passed()
+    @best.size == (old @best).size and every at, best in @best {
+      best == (old @best)[at]
+        or @games[at].has_passed()
+          and best is some(stars)
+          and stars == @games[at].flaws().stars()
+          and stars > ((old @best)[at] else -1)
     }
   }
   // A notice never passes for a win, and never hides the verdict on one.
@@ -42,15 +48,20 @@ pub type App {
   }
 
 pub fn App.new(seed: u64) -> App {
-  claim result.made.is_empty()
+  claim every best in result.best { best is none }
 
   var rng = random.new(seed)
-  App { games: projects.map(project => Game.deal(project, edit rng)) }
+  App {
+    games: projects.map(project => Game.deal(project, edit rng)),
+    best: projects.map(_ => none),
+  }
 }
 
 pub fn App.game(self) -> read Game { @games[@current] }
 
 pub fn App.selected(self) -> read Instruction { @game().order[@cursor] }
+
+pub fn App.total_stars(self) -> Int { @best.sum(best => best else 0) }
 
 pub fn App.remark(self) -> Remark {
   claim (result.tone is :good) == @game().has_passed()
@@ -106,7 +117,10 @@ pub fn App.step(edit self) {
   if @game().is_finished() { return }
   @notice = none
   snag = @games[@current].step()
-  if @games[@current].is_won() { @made.add(@current) }
+  if @games[@current].is_won() {
+    @best[@current] = max(@best[@current] else 0, @games[@current].flaws().stars())
+  }
+
   @settle()
   if snag is some(reason) {
     @notice = Remark { text: "Stuck. {words.explain(reason)}", tone: :bad }

@@ -4,6 +4,7 @@ import extra/tui { Key, Run, Style }
 import ./app { App }
 import ./facing_pane
 import ./layers_pane
+import ./marks { max_stars }
 import ./palette { accent, bad, bold, dim, good }
 import ./pieces { Place }
 import ./sheets
@@ -70,20 +71,25 @@ fn workshop(edit app: App) {
       app.games.size,
       app.current,
       height: :fixed(app.games.size),
-      at => {
-        project = app.games[at].project
-        mark = if app.made.has(at) { "✓" } else { " " }
-        ui.label(
-          " {mark} {project.title.pad_end(28)}{"{project.working_order.size}".pad_start(2)} steps"
-        )
-      },
+      at => project_row(app, at),
     )
     app.choose(chosen)
+    ui.label("Stars: {app.total_stars()} of {max_stars * app.games.size}")
     ui.text(app.game().project.brief, style: dim)
   })
 
   key_line([("↑↓", "choose"), ("Enter", "start"), ("q", "quit")])
   if ui.is_pressed(:enter) { app.sit_down() }
+}
+
+fn project_row(app: App, at: Size) {
+  game = app.games[at]
+  (mark, stars) = if app.best[at] is some(best) { ("✓", words.stars(best)) } else { (" ", "   ") }
+  steps = "{game.order.size}"
+  progress = if game.done() > 0 and not game.is_won() { "{game.done()}/{steps} done" } else { "" }
+  ui.label(
+    " {mark} {game.project.title.pad_end(28)}{steps.pad_start(2)} steps  {stars}  {progress}"
+  )
 }
 
 fn work_table(edit app: App) {

@@ -153,7 +153,7 @@ test "hints lead to a win, and n goes on only after one" {
   expect player.app.current == 0
   player.press("h\r".repeat(5))
   player.press("n")
-  expect player.app.current == 1 and player.app.made.has(0)
+  expect player.app.current == 1 and player.app.best[0] == 2
 }
 
 test "a hint says which step to unpick, and unpicks nothing itself" {
@@ -838,4 +838,43 @@ test "a tote is ready with its lining outermost" {
   ])
   expect player.app.game().pile_in_hand().layers[0].piece.part is :lining
   expect player.message() == "{words.praise} ★★★"
+}
+
+// The selected project's row in the list, with single spaces.
+fn Player.listed(edit self) -> Text { @look().1.words().list().join(" ") }
+
+test "the list shows each project's best stars and their total, and a worse win changes neither" {
+  var player = Player.new()
+  expect player.screen().contains("Stars: 0 of 21") and not player.screen().contains("☆")
+  player.press("\r\r")
+  player.follow_working_order()
+  for keys in ["{left}{right}", escape] { player.press(keys) }
+  expect player.listed() == "✓ Lavender sachet 5 steps ★★★"
+
+  for keys in ["\rn\r", "h\r".repeat(8), escape] { player.press(keys) }
+  expect player.listed() == "✓ Lined apron 8 steps ★★☆"
+  expect player.screen().contains("Stars: 5 of 21") and not player.screen().contains("…")
+}
+
+test "a win with no stars still gets its tick" {
+  var player = Player.at_project(4)
+  player.follow([0])
+  player.press("rh{up.repeat(11)}")
+  player.follow_titles(two_bags + lining_drawn_out)
+  player.press(escape)
+  expect player.listed() == "✓ Lined shoe bag 11 steps ☆☆☆"
+}
+
+test "the list shows the steps done in a project that isn't won as it stands" {
+  var player = Player.at_project(0)
+  player.follow([0, 1, 3, 2, 4])
+  player.press(escape)
+  expect player.listed() == "Lavender sachet 5 steps 5/5 done"
+
+  player.press("\rr")
+  player.follow_working_order()
+  for keys in [left, escape] { player.press(keys) }
+  expect player.listed() == "✓ Lavender sachet 5 steps ★★☆ 4/5 done"
+  for keys in ["\rr", escape] { player.press(keys) }
+  expect player.listed() == "✓ Lavender sachet 5 steps ★★☆"
 }
