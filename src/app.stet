@@ -20,12 +20,15 @@ pub type App {
   pub readonly cursor: Size = 0,
   pub readonly is_carrying: Bool = false,
   pub sheet: Sheet? = none,
+  pub is_asking_to_deal: Bool = false,
   // Whether the terminal is too small, or was until a moment ago.
   pub was_just_hidden: Bool = false,
   // The projects whose pattern has been shown.
   begun: Set<Size> = Set(),
   // A snag or a hint, which lasts until the order or the work changes.
   notice: Remark? = none,
+  // For the next shuffle.
+  seed: u64,
 }
   claim @current < @games.size and @best.size == @games.size
   // A project that's won has its tick, and at least the stars of that win.
@@ -51,10 +54,8 @@ pub fn App.new(seed: u64) -> App {
   claim every best in result.best { best is none }
 
   var rng = random.new(seed)
-  App {
-    games: projects.map(project => Game.deal(project, edit rng)),
-    best: projects.map(_ => none),
-  }
+  games = projects.map(project => Game.deal(project, edit rng))
+  App { games, best: projects.map(_ => none), seed: rng.next() }
 }
 
 pub fn App.game(self) -> read Game { @games[@current] }
@@ -91,6 +92,13 @@ pub fn App.has_next_project(self) -> Bool { @game().is_won() and @current + 1 < 
 pub fn App.next_project(edit self) {
   @choose(@current + 1)
   @sit_down()
+}
+
+pub fn App.deal_afresh(edit self) {
+  var rng = random.new(@seed)
+  @games[@current] = @games[@current].dealt_afresh(edit rng)
+  @seed = rng.next()
+  @settle()
 }
 
 // Puts down what's carried, and selects the instruction that's next.

@@ -57,6 +57,14 @@ pub fn Game.deal(take project: Project, edit rng: random.Rng) -> Game {
   }
 }
 
+// A new attempt at the same project, in another order.
+pub fn Game.dealt_afresh(self, edit rng: random.Rng) -> Game {
+  loop {
+    fresh = Game.deal(@project, edit rng)
+    if fresh.order != @order { return fresh }
+  }
+}
+
 pub fn Game.done(self) -> Size { @stages.size }
 
 pub fn Game.work(self) -> Work {

@@ -125,3 +125,12 @@ test "after any moves, the work is what a fresh start gives, and hints lead to a
 
   expect game.is_won()
 }
+
+test "a fresh deal is never solved, and never the order that it replaces" {
+  var rng = random.new(5), game = dealt(projects[0], 5)
+  for _ in 0..1000 {
+    fresh = game.dealt_afresh(edit rng)
+    expect fresh.order != game.order and not fresh.project.is_won_by(fresh.order)
+    game = fresh
+  }
+}

@@ -24,6 +24,13 @@ test "Ctrl-C isn't a success" {
   expect main() == 130
 }
 
+test "Ctrl-C quits from the question that d asks" {
+  run_as_written()
+  Stdin.after(1s, "\r\rd")
+  Stdin.after(2s, "\x03")
+  expect main() == 130 and Stdout.out.contains("afresh?")
+}
+
 test "the terminal is put back after SIGTERM" {
   run_as_written()  // If the signal were lost, the program would rightly keep running.
   Signals.after(1s, :term)

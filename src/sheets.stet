@@ -12,6 +12,7 @@ const rules: List<Text> = [
   "A seam joins every layer under the needle. On the machine's free arm, it spares the far wall of an open bag.",
   "The work turns only through an opening. A seam's raw edges stay on the side that was outermost when it was sewn.",
   "You win if you make the pattern's joins and no others, and no opening leads to a raw edge.",
+  "A win earns a star each for no hints, no unpicked seams and being ready to use. A shoe bag or satchel is ready only with its lining inside.",
 ]
 
 const keys: List<(Text, Text)> = [
@@ -21,6 +22,7 @@ const keys: List<(Text, Text)> = [
   ("→ ←", "do the next step, or unpick the last"),
   ("a r", "do all the rest, or rewind to the start"),
   ("h p", "ask the master for a hint, or see the pattern"),
+  ("d", "deal this project afresh, with both counts at zero"),
   ("Esc q", "go back to the projects, or quit"),
 ]
 

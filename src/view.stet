@@ -108,6 +108,22 @@ fn work_table(edit app: App) {
   )
   table_keys(edit app)
   if app.sheet is some(sheet) and sheets.show(sheet, app.game()) { app.sheet = none }
+  if app.is_asking_to_deal { ask_to_deal(edit app) }
+}
+
+fn ask_to_deal(edit app: App) {
+  ui.intercept_keys(event => {
+    if event is :key(:char('q'), :plain) | :key(:char('c'), :ctrl) { return false }
+    app.is_asking_to_deal = false
+    if event is :key(:char('y'), :plain) { app.deal_afresh() }
+    true
+  })
+
+  // A dialog keeps the mouse from the instructions too.
+  ui.dialog("deal", app.game().project.title, () => {
+    ui.label("Deal this project afresh? Press y if so.", align: :center)
+    if ui.is_pressed(:char('q')) { ui.quit() }
+  })
 }
 
 table tone_style(tone: Tone) -> Style {
@@ -212,6 +228,7 @@ fn table_keys(edit app: App) {
   if ui.is_pressed(:char('a')) { app.run() }
   if ui.is_pressed(:char('r')) { app.rewind(0) }
   if ui.is_pressed(:char('h')) { app.hint() }
+  if ui.is_pressed(:char('d')) { app.is_asking_to_deal = true }
   if app.has_next_project() and ui.is_pressed(:char('n')) { app.next_project() }
   if ui.is_pressed(:char('p')) { app.sheet = :pattern }
   if ui.is_pressed(:char('?')) { app.sheet = :help }

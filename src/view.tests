@@ -660,8 +660,9 @@ test "the notice wraps, and gives the real size" {
   expect player.all_words() == notice(columns, rows)
 }
 
-// These leave the projects, the table, a carried instruction, the pattern, the help and a hint.
-const keys_to_each_screen: List<Text> = [escape, down, "{down} ", "p", "?", "h"]
+// These leave the projects, the table, a carried instruction, the pattern, the help, a hint and the
+// question that d asks.
+const keys_to_each_screen: List<Text> = [escape, down, "{down} ", "p", "?", "h", "d"]
 
 test "every screen gives way to the notice, hears nothing under it, and carries on afterward" {
   var player = Player.at_project(4)
@@ -877,4 +878,60 @@ test "the list shows the steps done in a project that isn't won as it stands" {
   expect player.listed() == "✓ Lavender sachet 5 steps ★★☆ 4/5 done"
   for keys in ["\rr", escape] { player.press(keys) }
   expect player.listed() == "✓ Lavender sachet 5 steps ★★☆"
+}
+
+const question = "Deal this project afresh? Press y if so."
+
+test "d and y start a new attempt, which keeps the tick and the best stars" {
+  var player = Player.at_project(4)
+  player.follow_titles(two_bags + lining_drawn_out)
+  player.press("dyh{up.repeat(11)}")
+  player.follow_titles(two_bags + lining_outermost)
+  expect player.message() == "{words.praise} ★☆☆ You took a hint. The lining isn't inside."
+  player.press(escape)
+  expect player.listed() == "✓ Lined shoe bag 11 steps ★★☆"
+
+  player.press("\rr d")
+  expect player.screen().contains(question)
+  before = copy player.app.games
+  player.press("y")
+  expect not player.screen().contains(question) and player.counts() == "hints 0 · unpicked 0"
+  expect player.app.game().done() == 0 and not player.app.is_carrying and player.app.sheet is none
+  for at, game in player.app.games { expect (game.order == before[at].order) == (at != 4) }
+
+  player.follow_working_order()
+  expect player.message() == "{words.praise} ★★★"
+  player.press(escape)
+  expect player.listed() == "✓ Lined shoe bag 11 steps ★★★"
+}
+
+test "any other key only cancels the question" {
+  var player = Player.at_project(0)
+  player.follow([0, 1])
+  player.press("h ")
+  (before, look) = (copy player.app, player.look())
+  player.press("d")
+  player.press(each(left, right, up, "\r", " ", escape, "\t", "a", "r", "h", "d", "?", "Y", "\x1a"))
+  expect player.app == before and player.look() == look and not player.session.has_quit()
+}
+
+test "the mouse moves nothing under the question, and q quits from it" {
+  var player = Player.at_project(0)
+  player.follow([0, 1])
+  player.press(" d")
+  before = copy player.app
+  player.press("\x1b[<64;5;3M\x1b[<0;5;3M\x1b[<0;5;3m")  // The wheel, and a click on step 1.
+  expect player.app == before
+  player.press("q")
+  expect player.session.has_quit() and player.app.games == before.games
+}
+
+test "the help explains d and the stars, and shows its last line" {
+  var player = Player.at_project(0)
+  player.press("?")
+  for text in ["How to play", "afresh", "a star each", "lining inside.", "Press Enter"] {
+    expect player.screen().contains(text)
+  }
+
+  expect not player.screen().contains("…")
 }
