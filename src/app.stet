@@ -1,5 +1,6 @@
 // The state of the interface, and what the player can do to it.
 import random
+import ./book { BadBook, Book, Page }
 import ./catalog { projects }
 import ./game { Game }
 import ./instruction { Instruction }
@@ -56,6 +57,39 @@ pub fn App.new(seed: u64) -> App {
   var rng = random.new(seed)
   games = projects.map(project => Game.deal(project, edit rng))
   App { games, best: projects.map(_ => none), seed: rng.next() }
+}
+
+// Starts at the list, with every project as the book has it.
+pub fn App.resume(book: Book, seed: u64) -> App {
+  if book.pages.size != projects.size or book.selected >= projects.size { fail BadBook.damaged }
+  var games = List<Game>(), begun = Set<Size>()
+  for at, page in book.pages {
+    game = Game.resume(projects[at], page) else fail BadBook.not_allowed(projects[at].title)
+    if game.is_won() and not (page.best is some(best) and best >= game.flaws().stars()) {
+      fail BadBook.damaged
+    }
+
+    games.push(game)
+    if page.is_begun { begun.add(at) }
+  }
+
+  App { games, current: book.selected, best: book.pages.map(page => page.best), begun, seed }
+}
+
+pub fn App.book(self) -> Book {
+  Book { pages: List.filled_by(@games.size, at => @page(at)), selected: @current }
+}
+
+fn App.page(self, at: Size) -> Page {
+  game = @games[at]
+  Page {
+    order: game.project.positions_of(game.order),
+    done: game.done(),
+    hints: game.hints,
+    unpicked: game.unpicked,
+    best: @best[at],
+    is_begun: @begun.has(at),
+  }
 }
 
 pub fn App.game(self) -> read Game { @games[@current] }

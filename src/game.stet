@@ -1,5 +1,6 @@
 // One attempt at a project: the player's order, and how far along it the work has got.
 import random
+import ./book { Page }
 import ./instruction { Effect, Instruction }
 import ./marks { Flaws }
 import ./pieces { Piece }
@@ -63,6 +64,25 @@ pub fn Game.dealt_afresh(self, edit rng: random.Rng) -> Game {
     fresh = Game.deal(@project, edit rng)
     if fresh.order != @order { return fresh }
   }
+}
+
+// Follows the page's steps again. Returns none if the project doesn't allow its order or its steps.
+pub fn Game.resume(project: Project, page: Page) -> Game? {
+  order = try project.order_at(page.order)
+  if page.done > order.size { return none }
+  var game = Game {
+    project,
+    order,
+    start: Work.new(project.cloths),
+    hints: page.hints,
+    unpicked: page.unpicked,
+  }
+
+  while game.done() < page.done {
+    if game.step() is not none { return none }
+  }
+
+  game
 }
 
 pub fn Game.done(self) -> Size { @stages.size }

@@ -24,6 +24,22 @@ pub spec fn Project.copies_after(self, order: [Instruction], piece: Piece) -> In
   @cloths.sum(cloth => cloth.copies(piece)) + order.count(step => step.action.adds(piece))
 }
 
+// Where each instruction is in the working order. Of two that are alike, this gives the first.
+pub fn Project.positions_of(self, order: [Instruction]) -> List<Size> {
+  order.map(instruction => @working_order.find(instruction) else panic("it's this project's"))
+}
+
+// The instructions at these positions. Returns none if any would be lost or doubled.
+pub fn Project.order_at(self, positions: [Size]) -> List<Instruction>? {
+  if positions.any(at => at >= @working_order.size) { return none }
+  order = positions.map(at => @working_order[at])
+  is_whole = @working_order.all(wanted => {
+    order.count(other => other == wanted) == @working_order.count(other => other == wanted)
+  })
+
+  if is_whole { order } else { none }
+}
+
 pub data Faults { missing: List<Join>, stray: List<Seam>, raw_edges: List<Edge> }
 
 pub fn Faults.is_empty(self) -> Bool {

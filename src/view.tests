@@ -1,5 +1,6 @@
 // A Session runs the view with no terminal.
 import random
+import ./book { Book }
 import ./catalog { projects }
 import ./game { Game }
 
@@ -934,4 +935,37 @@ test "the help explains d and the stars, and shows its last line" {
   }
 
   expect not player.screen().contains("…")
+}
+
+// Quits, and starts again from the book's bytes.
+fn Player.restarted(self) -> Player {
+  book = Book.from_bytes(@app.book().to_bytes())
+  Player { app: App.resume(book, 2), session: ui.Session.new((80, 24)) }
+}
+
+test "after any play, the book brings every project back as it was, and no best goes down" {
+  set_time_limit(120s)
+  var rng = random.new(6), player = Player.at_project(each(0, 1, 2, 4))
+  keys: List<Text> = [up, down, down, " ", "\r", "\r", left, right, "a", "r", "dy", "n", escape]
+  for _ in 0..150 {
+    before = copy player.app.best
+    player.press(if rng.below(8) == 0 { "h\r".repeat(6) } else { keys[rng.below(keys.size)] })
+    for at, best in player.app.best { expect (best else -1) >= (before[at] else -1) }
+
+    (app, again) = (player.app, player.restarted().app)
+    expect again.games == app.games and again.best == app.best and again.current == app.current
+  }
+}
+
+test "the book keeps whether a pattern was shown, but no hint, carried instruction or sheet" {
+  var player = Player.at_project(0)
+  player.follow([0, 1])
+  player.press("h ?")
+  player = player.restarted()
+  expect player.listed() == "Lavender sachet 5 steps 2/5 done"
+  player.press("\r")
+  expect player.app.sheet is none and not player.app.is_carrying and player.app.cursor == 2
+  expect player.message() == "The needle went through the front and back."
+  for keys in [escape, "{down}\r"] { player.press(keys) }
+  expect player.app.sheet == :pattern
 }

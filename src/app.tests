@@ -1,0 +1,54 @@
+// A book whose sachet has been won by its working order, and whose apron is selected.
+fn good_book() -> Book {
+  var book = App.new(1).book()
+  book.pages[0] = Page {
+    order: [0, 1, 2, 3, 4],
+    done: 5,
+    hints: 1,
+    unpicked: 0,
+    best: 2,
+    is_begun: true,
+  }
+
+  book.selected = 1
+  book
+}
+
+test "a book is resumed at the list, with its work followed again" {
+  app = App.resume(good_book(), 2)
+  expect app.book() == good_book() and not app.is_at_table and app.current == 1
+  expect app.games[0].is_won() and app.total_stars() == 2
+}
+
+test "an order that loses, doubles or invents an instruction isn't allowed" {
+  var book = good_book()
+  book.pages[0].done = 0
+  book.pages[0].order =
+    each([], [0, 1, 2, 3], [0, 1, 2, 3, 3], [0, 1, 2, 3, 5], [0, 1, 2, 3, 4, 4], [0, 1, 2, 3, 4, 5])
+  expect App.resume(book, 2) fails BadBook.not_allowed("Lavender sachet")
+}
+
+test "steps that can't be followed aren't allowed" {
+  var book = good_book()
+  book.pages[0].done = 6
+  expect App.resume(book, 2) fails BadBook.not_allowed("Lavender sachet")
+
+  // This one is sewn shut before it's turned.
+  book.pages[0].order = [0, 1, 2, 4, 3]
+  book.pages[0].done = 5
+  expect App.resume(book, 2) fails BadBook.not_allowed("Lavender sachet")
+  book.pages[0].done = 4
+  expect App.resume(book, 2).games[0].done() == 4
+}
+
+test "a book that doesn't add up is damaged" {
+  good = good_book()
+  expect App.resume(Book { ..good, selected: 7 }, 2) fails BadBook.damaged
+  expect App.resume(Book { ..good, pages: good.pages[..6] }, 2) fails BadBook.damaged
+  expect App.resume(Book { ..good, pages: good.pages + good.pages }, 2) fails BadBook.damaged
+
+  // The sachet is won with two stars as it stands.
+  var book = copy good
+  book.pages[0].best = each(none, 1)
+  expect App.resume(book, 2) fails BadBook.damaged
+}
