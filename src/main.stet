@@ -4,16 +4,52 @@
 import cli
 import io
 import screen_io { ScreenIo }
+import settings
 import terminal
 import extra/term_ui as ui
 import ./app { App }
+import ./book { BadBook }
+import ./book_file { BookFile, InUse }
 import ./view
 
 // A puzzle about ordering the seams of lined bags and garments. The keys are shown on the screen.
-data Options is cli.Cli {}
+data Options {
+  book: cli.File?,  // keep your place in this file, and not in .sewn-book in your home folder
+}
+
+Options is cli.Cli { book as "--book PATH" }
+
+// Why the game won't start.
+data Refusal { reason: LogLine }
 
 // How long the program has to finish after a signal such as SIGTERM.
 const time_to_stop = 5s
+
+fn book_path(options: Options) -> Path {
+  if options.book is some(file) { return file.path() }
+  at_home = settings.path("HOME/.sewn-book") catch e { fail Refusal { reason: "{e}" } }
+  at_home else fail Refusal { reason: "the book has no folder to go in, since HOME isn't set" }
+}
+
+fn open_book(options: Options) -> (BookFile, App) {
+  path = book_path(options)
+  seed = u64(Random.below(1 << 62))
+  {
+    file = BookFile.open(path)
+    app = if file.book() is some(book) { App.resume(book, seed) } else { App.new(seed) }
+    (file, app)
+  } catch e {
+    why: LogLine = match e {
+      InUse(_) => "is in use by another running game"
+      BadBook(:damaged) | io.Error { reason: :too_large, .. } => "is damaged"
+      BadBook(:not_allowed(project)) => "holds an order or steps that {project} doesn't allow"
+      io.Error { reason: :missing | :not_folder, .. } => "has no folder to go in"
+      io.Error(problem) => "can't be read: {problem.reason}"
+    }
+
+    fail Refusal { reason: "the book {path.display()} {why}" }
+  }
+}
 
 // Takes over the terminal, runs the view until it ends, and then puts the terminal back.
 fn run_on_screen(edit app: App) -> ui.Ending {
@@ -28,12 +64,14 @@ fn run_on_screen(edit app: App) -> ui.Ending {
   ending
 }
 
-fn main() -> u8 {
-  _ = cli.read<Options>("sewn") catch e { return cli.report(e) }
-  var app = App.new(u64(Random.below(1 << 62)))
+pub fn main() -> u8 {
+  options = cli.read<Options>("sewn") catch e { return cli.report(e) }
+  var (file, app) = open_book(options) catch e { return io.report(1, "sewn: {e.reason}") }
   ending = run_on_screen(edit app) catch e {
     return io.report(1, "sewn: can't use the terminal: {e}")
   }
+
+  file.save(app.book()) catch e { return io.report(1, "sewn: couldn't save the book: {e}") }
 
   match ending {
     :quit => 0
