@@ -24,6 +24,8 @@ pub type App {
   pub is_asking_to_deal: Bool = false,
   // Whether the terminal is too small, or was until a moment ago.
   pub was_just_hidden: Bool = false,
+  // Whether the last write of the book failed.
+  pub is_unsaved: Bool = false,
   // The projects whose pattern has been shown.
   begun: Set<Size> = Set(),
   // A snag or a hint, which lasts until the order or the work changes.

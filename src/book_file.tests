@@ -1,8 +1,8 @@
 // These run the real main on a simulated machine, one game after another or side by side.
 import extra/tui
 import server/scenarios {
-  HostProcess, becomes_true, main_host, read_file_bytes, set_disk_fault, start_command, wait,
-  write_file,
+  HostProcess, becomes_true, main_host, read_file_bytes, remove_file, set_disk_fault, start_command,
+  wait, write_file,
 }
 import ./app { App }
 import ./catalog { projects }
@@ -167,5 +167,132 @@ test "Ctrl-C and a hangup lose nothing" with scenarios {
     if each(true, false) { game.type_text("\x03") } else { game.signal(:hup) }
     expect game.wait_for_exit(1s) is not none
     expect shows(start(), "1/5 done")
+  })
+}
+
+test "a killed game keeps its satchel, and doesn't keep the book in use" with scenarios {
+  at_home(() => {
+    first = start()
+    press(first, "{down.repeat(6)}\r\r")
+    for step in projects[6].working_order[..13] { follow(first, step.title) }
+    press(first, "h{up.repeat(16)}{down.repeat(14)} {down} ")
+    order = instructions(first)
+    wait(2s)
+    first.signal(:kill)
+
+    second = start()
+    expect shows(second, "Satchel with a flap 16 steps 13/16 done")
+    press(second, "\r")
+    expect instructions(second) == order and shows(second, "hints 1 · unpicked 0")
+    expect screen(second).count("▲") + screen(second).count("▼") == 8 + 2  // Two are in the title.
+    table = screen(second)
+    press(second, "d")
+    expect shows(second, "afresh?")
+    press(second, left)
+    expect screen(second) == table
+  })
+}
+
+// The rows of the Instructions pane.
+fn instructions(game: HostProcess) -> List<Text> {
+  screen(game).lines()[2..18].map(row => copy row.split_text("│").list()[1])
+}
+
+test "Not saved shows from a failed write until one succeeds" with scenarios {
+  at_home(() => {
+    game = start()
+    press(game, "{down}\r\r")
+    set_disk_fault(each(:full, :error), checks_next_run: false)
+    follow(game, "Sew on the pocket")
+    expect shows(game, "Not saved") and shows(game, "1✓")
+    press(game, escape)
+    expect shows(game, "Stars:") and shows(game, "Not saved")
+
+    set_disk_fault(:ok)
+    press(game, "\r")
+    follow(game, "Stitch on the ties")
+    expect not screen(game).contains("Not saved")
+    quit(game)
+    expect shows(start(), "Lined apron 8 steps 2/8 done")
+  })
+}
+
+test "it tries again on quitting, and says so in one line if that fails too" with scenarios {
+  at_home(() => {
+    game = start()
+    press(game, "\r\r")
+    set_disk_fault(:full)
+    press(game, "h\r")
+    expect shows(game, "Not saved")
+    if each(true, false) {
+      set_disk_fault(:ok)
+      quit(game)
+      expect shows(start(), "1/5 done")
+    } else {
+      game.type_text(each("q", "\x03"))
+      expect game.wait_for_exit(1s) == 1 and game.stderr().lines().size == 1
+      (_, some(after)) = game.terminal_output().cut_text("\x1b[?1049l") else panic("it's put back")
+      expect after.contains("couldn't save the book")
+      expect not screen(start()).contains("done")
+    }
+  })
+}
+
+test "quitting loses nothing, however slow the disk and however soon it comes" with scenarios {
+  at_home(() => {
+    game = start()
+    set_disk_fault(:slow(200ms))
+    game.type_text("\r\rh\r")
+    wait(each(0ms, 100ms, 300ms))
+    game.type_text("h\rq")
+    expect game.wait_for_exit(5s) == 0
+    expect shows(start(), "2/5 done")
+  })
+}
+
+test "a game that lost its lock doesn't overwrite what another has saved since" with scenarios {
+  at_home(() => {
+    first = start()
+    press(first, "\r\r")
+    remove_file("{home_book}.lock")
+    second = start()
+    press(second, "\rh\rh\r")
+    press(first, "h\r")
+    expect shows(first, "Not saved")
+    quit(second)
+
+    first.type_text("q")
+    expect first.wait_for_exit(1s) == 1
+    expect shows(start(), "2/5 done")
+  })
+}
+
+test "if the book and its lock are removed, the next change brings both back" with scenarios {
+  at_home(() => {
+    game = start()
+    press(game, "\r\r")
+    for name in [home_book, "{home_book}.lock"] { remove_file(name) }
+    press(game, "h\r")
+    expect refusal("").ends_with("is in use by another running game")
+    game.signal(:kill)
+    expect shows(start(), "1/5 done")
+  })
+}
+
+test "no kill, power cut or failing disk spoils the book, and a clean exit loses nothing"
+    with scenarios {
+  at_home(() => {
+    first = start()
+    press(first, "\r\rh\r")
+    quit(first)
+
+    exit_code = simulate(() => {
+      game = start_command("", has_terminal: true)
+      for keys in ["\rh\r", "h\r", "q"] { press(game, keys) }
+      game.wait_for_exit(1h)
+    })
+
+    done = App.resume(Book.from_bytes(read_file_bytes(home_book) else []), 1).game().done()
+    expect if exit_code == 0 { done == 3 } else { 1 <= done <= 3 }
   })
 }

@@ -5,9 +5,11 @@ import cli
 import io
 import screen_io { ScreenIo }
 import settings
+import tasks
 import terminal
 import extra/term_ui as ui
 import ./app { App }
+import ./autosave { Tray }
 import ./book { BadBook }
 import ./book_file { BookFile, InUse }
 import ./view
@@ -51,12 +53,22 @@ fn open_book(options: Options) -> (BookFile, App) {
   }
 }
 
-// Takes over the terminal, runs the view until it ends, and then puts the terminal back.
-fn run_on_screen(edit app: App) -> ui.Ending {
+// Runs the view until it ends, and leaves the book in the tray after each change.
+fn play(start: App) -> ui.Ending {
+  var app = copy start
+  options = ui.Options { redraw_on: autosave.status_changed }
+  ui.run(edit app, options, (edit draft, edit provider) => with ui.View = edit provider {
+    // These need no handler, since a pass that changes nothing does nothing here either.
+    draft.is_unsaved = Tray.is_unsaved()
+    view.show(edit draft)
+    Tray.put(draft.book())
+  })
+}
+
+// Takes over the terminal, plays while the book is written, and then puts the terminal back.
+fn run_on_screen(app: App, edit file: BookFile) -> ui.Ending {
   (ending, received) = terminal.full_screen(time_to_stop, screen => with ScreenIo = screen.io() {
-    ui.run(edit app, (edit draft, edit provider) => with ui.View = edit provider {
-      view.show(edit draft)
-    })
+    tasks.race(() => autosave.write_changes(edit file), () => play(app)).1
   })
 
   // If a signal stopped the program, it exits by that signal once main has returned.
@@ -67,14 +79,16 @@ fn run_on_screen(edit app: App) -> ui.Ending {
 pub fn main() -> u8 {
   options = cli.read<Options>("sewn") catch e { return cli.report(e) }
   var (file, app) = open_book(options) catch e { return io.report(1, "sewn: {e.reason}") }
-  ending = run_on_screen(edit app) catch e {
-    return io.report(1, "sewn: can't use the terminal: {e}")
-  }
-
-  file.save(app.book()) catch e { return io.report(1, "sewn: couldn't save the book: {e}") }
-
-  match ending {
+  exit_code: u8 = match run_on_screen(app, edit file) {
     :quit => 0
     :interrupted => 130  // as a shell reports Ctrl-C
+  } catch e {
+    io.report(1, "sewn: can't use the terminal: {e}")
   }
+
+  autosave.write_last(edit file) catch e {
+    return io.report(1, "sewn: couldn't save the book: {e}")
+  }
+
+  exit_code
 }

@@ -62,7 +62,11 @@ fn drop_late_escape(edit app: App) {
 
 fn workshop(edit app: App) {
   ui.column(height: :fill, gap: 1, padding: (3, 1), () => {
-    ui.label("╌╌╌ {title} ╌╌╌", style: accent)
+    ui.row(() => {
+      ui.label("╌╌╌ {title} ╌╌╌", style: accent)
+      unsaved_warning(app)
+    })
+
     ui.text(
       "You're the workshop's new apprentice, and somebody has shuffled the instructions. A seam joins every layer under the needle, and the work turns only through an opening. Find an order that makes each join and hides every raw edge."
     )
@@ -80,6 +84,10 @@ fn workshop(edit app: App) {
 
   key_line([("↑↓", "choose"), ("Enter", "start"), ("q", "quit")])
   if ui.is_pressed(:enter) { app.sit_down() }
+}
+
+fn unsaved_warning(app: App) {
+  if app.is_unsaved { ui.label("  Not saved", style: bad) }
 }
 
 fn project_row(app: App, at: Size) {
@@ -139,6 +147,7 @@ fn heading(app: App) {
   raw = if faults.raw_edges.is_empty() { "hidden" } else { "showing" }
   ui.row(padding: (1, 0), () => {
     ui.label(game.project.title, style: accent)
+    unsaved_warning(app)
     ui.spacer()
     if not faults.stray.is_empty() { ui.label("{faults.stray.size} stray · ", style: bad) }
 

@@ -564,6 +564,7 @@ test "nothing is cut off at 80 by 24, however badly the work goes" {
   var rng = random.new(3)
   for which in 0..projects.size {
     var player = Player.at_project(which)
+    player.app.is_unsaved = true  // This leaves the heading the least room.
     for _ in 0..200 {
       left_to_do = player.app.game().order.size - player.app.game().done()
       player.press(
