@@ -10,6 +10,9 @@ import ./words { Remark }
 // A sheet of paper that's held up over the table.
 pub type Sheet = pattern | help
 
+// A snag, or a hint with the row that it selects.
+data Notice { remark: Remark, hinted_row: Size? = none }
+
 pub type App {
   // Each project keeps its own attempt, so the player can leave one and come back.
   pub readonly games: List<Game>,
@@ -28,8 +31,8 @@ pub type App {
   pub is_unsaved: Bool = false,
   // The projects whose pattern has been shown.
   begun: Set<Size> = Set(),
-  // A snag or a hint, which lasts until the order or the work changes.
-  notice: Remark? = none,
+  // This lasts until the order or the work changes.
+  notice: Notice? = none,
   // For the next shuffle.
   seed: u64,
 }
@@ -50,7 +53,7 @@ pub type App {
   }
   // A notice never passes for a win, and never hides the verdict on one.
   claim if @notice is some(notice) {
-    notice.tone is not :good and not @games[@current].has_passed()
+    notice.remark.tone is not :good and not @games[@current].has_passed()
   }
 
 pub fn App.new(seed: u64) -> App {
@@ -104,7 +107,7 @@ pub fn App.remark(self) -> Remark {
   claim (result.tone is :good) == @game().has_passed()
   claim if @game().has_passed() { result.text == words.praise_with(@game().flaws()) }
 
-  @notice else words.progress(@game())
+  @notice?.remark else words.progress(@game())
 }
 
 pub fn App.choose(edit self, project: Size) {
@@ -167,7 +170,7 @@ pub fn App.step(edit self) {
 
   @settle()
   if snag is some(reason) {
-    @notice = Remark { text: "Stuck. {words.explain(reason)}", tone: :bad }
+    @notice = Notice { remark: Remark { text: "Stuck. {words.explain(reason)}", tone: :bad } }
   }
 }
 
@@ -196,17 +199,20 @@ pub fn App.rewind(edit self, count: Size) {
   @settle()
 }
 
-// The only other notice is a snag, whose tone is bad.
-fn App.is_hint_showing(self) -> Bool { @notice is some(notice) and notice.tone is :plain }
-
 // A hint only selects an instruction. It leaves the order and the work to the player.
 pub fn App.hint(edit self) {
   claim @games.size == (old @games).size and every at, game in @games {
     game.order == (old @games)[at].order and game.stages == (old @games)[at].stages
   }
 
+  // One that's showing isn't searched for again, or holding h down would keep the book waiting.
+  if @notice?.hinted_row is none { @ask_master() }
+  @cursor = @notice?.hinted_row else return
+  @is_carrying = false
+}
+
+fn App.ask_master(edit self) {
   hint = @game().hint() else return
-  if not @is_hint_showing() { @games[@current].count_hint() }
   title = @game().order[hint.next].title
   text = if hint.kept == @game().done() {
     "The master nods. \"{title}\" could come next."
@@ -214,7 +220,6 @@ pub fn App.hint(edit self) {
     "The master ponders. \"I'd unpick step {hint.kept + 1}, and try '{title}' there.\""
   }
 
-  @is_carrying = false
-  @cursor = hint.next
-  @notice = Remark { text }
+  @games[@current].count_hint()
+  @notice = Notice { remark: Remark { text }, hinted_row: hint.next }
 }

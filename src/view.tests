@@ -725,6 +725,14 @@ test "a refused step is free, and so is h while a hint is showing or after a win
   expect player.counts() == "hints 1 · unpicked 1"
 }
 
+test "h selects the showing hint's instruction again, and puts down what's carried" {
+  var player = Player.at_project(0)
+  player.press("h")
+  hinted = player.look()
+  player.press("{if player.app.cursor == 0 { down } else { up }} h")
+  expect player.look() == hinted
+}
+
 test "h counts again just when the last hint has gone from the screen" {
   var player = Player.at_project(0)
   player.follow([0])
