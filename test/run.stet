@@ -1,7 +1,8 @@
 // Types into the built program, PROGRAM, on a terminal of its own, and checks what it draws.
 //
 // It makes the first project and the largest, by following the hints, whatever the shuffle was.
-// Between the two, it shrinks the terminal and enlarges it again.
+// Between the two, it shrinks the terminal and enlarges it again. Then it starts again from the
+// book, tries a second game beside that one, and kills it.
 import exec
 import net
 import settings
@@ -36,17 +37,31 @@ fn resize(terminal: net.Conn, edit screen: tui.Pane, rows: tui.Dimension) {
   if Exec.resize(terminal, rows, 80) is not :done { panic("the terminal wasn't resized") }
 }
 
-fn main() {
+// The book goes in the script's own folder, and never in the real home folder.
+fn start() -> exec.Child {
   program = settings.program("PROGRAM") else panic("PROGRAM isn't set")
   options = exec.Start {
     input: :terminal,
     output: :terminal,
+    error: :terminal,
     rows: 24,
     columns: 80,
+    settings: [exec.EnvVar { name: "HOME", value: "." }],
     input_permit: exec.any_input(),
   }
 
   :started(child) = exec.start(program, options) else panic("it didn't start")
+  child
+}
+
+fn expect_exit(child: exec.Child, terminal: net.Conn, code: Int) {
+  // Read to the end, since it can't end while the terminal's buffer is full.
+  while tasks.limit_waits(10s, () => terminal.next()) is not none {}
+  if exec.wait_for_end(child) != :exited(code) { panic("it didn't exit with {code}") }
+}
+
+fn make_two_projects() {
+  child = start()
   terminal = Exec.stream(child, :input) else panic("it has no terminal")
   var screen = tui.Pane.new(80, 24, 0)
   wait_for(terminal, edit screen, "Sewn Into a Corner")
@@ -58,8 +73,42 @@ fn main() {
   terminal.add("\x1b[B".repeat(6).bytes)
   make(terminal, edit screen, "Satchel with a flap", 16)
   terminal.add("q".bytes)
+  expect_exit(child, terminal, 0)
+}
 
-  // Read to the end, since it can't end while the terminal's buffer is full.
-  while tasks.limit_waits(10s, () => terminal.next()) is not none {}
-  if not exec.wait_for_end(child) is :exited(0) { panic("it didn't end cleanly") }
+fn check_book_is_in_use() {
+  child = start()
+  terminal = Exec.stream(child, :input) else panic("it has no terminal")
+  var screen = tui.Pane.new(80, 24, 0)
+  wait_for(terminal, edit screen, "in use by another running game")
+  expect_exit(child, terminal, 1)
+}
+
+fn unpick_and_be_killed() {
+  child = start()
+  terminal = Exec.stream(child, :input) else panic("it has no terminal")
+  var screen = tui.Pane.new(80, 24, 0)
+  wait_for(terminal, edit screen, "Stars: 4 of 21")
+  terminal.add("\r\x1b[D\x1b[D\x1b[D".bytes)
+  wait_for(terminal, edit screen, "hints 16 · unpicked 1")
+  check_book_is_in_use()
+  _ = tasks.sleep(2s)
+  _ = exec.stop(child, :kill, 5s)
+}
+
+fn check_nothing_was_lost() {
+  child = start()
+  terminal = Exec.stream(child, :input) else panic("it has no terminal")
+  var screen = tui.Pane.new(80, 24, 0)
+  wait_for(terminal, edit screen, "★★☆  13/16 done")
+  terminal.add("\r".bytes)
+  wait_for(terminal, edit screen, "hints 16 · unpicked 1")
+  terminal.add("q".bytes)
+  expect_exit(child, terminal, 0)
+}
+
+fn main() {
+  make_two_projects()
+  unpick_and_be_killed()
+  check_nothing_was_lost()
 }
