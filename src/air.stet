@@ -47,12 +47,18 @@ fn flow(starts: [Strip], passages: [Passage]) -> Set<Strip> {
   }
 
   var reached = Set.of(starts)
-  while passages.first_where(p => reached.has(p.from) != reached.has(p.to)) is some(passage) {
-    reached.add(passage.from)
-    reached.add(passage.to)
-  }
+  loop {
+    var has_spread = false
+    for passage in passages {
+      if reached.has(passage.from) != reached.has(passage.to) {
+        reached.add(passage.from)
+        reached.add(passage.to)
+        has_spread = true
+      }
+    }
 
-  reached
+    if not has_spread { return reached }
+  }
 }
 
 fn outer_faces(pile: Pile) -> List<Strip> {
