@@ -5,6 +5,7 @@ import ./catalog { projects }
 import ./game { Game }
 import ./instruction { Instruction }
 import ./marks { Stars }
+import ./project { Project }
 import ./words { Remark }
 
 // A sheet of paper that's held up over the table.
@@ -37,6 +38,7 @@ pub type App {
   seed: u64,
 }
   claim @current < @games.size and @best.size == @games.size
+  claim @games.size == projects.size and every at, game in @games { game.project == projects[at] }
   // A project that's won has its tick, and at least the stars of that win.
   claim every at, game in @games {
     if game.has_passed() { @best[at] is some(best) and best >= game.flaws().stars() }
@@ -66,10 +68,36 @@ pub fn App.new(seed: u64) -> App {
 
 // Starts at the list, with every project as the book has it.
 pub fn App.resume(book: Book, seed: u64) -> App {
+  // A book that the game wrote is never refused, and every project comes back exactly as it was.
+  claim every left: App {
+    if left.is_kept_in(book) {
+      succeeds
+        and result.games == left.games
+        and result.best == left.best
+        and result.current == left.current
+        and every at in 0..projects.size { result.begun.has(at) == left.begun.has(at) }
+    }
+  }
+
   if book.pages.size != projects.size or book.selected >= projects.size { fail BadBook.damaged }
   var games = List<Game>(), begun = Set<Size>()
   for at, page in book.pages {
-    game = Game.resume(projects[at], page) else fail BadBook.not_allowed(projects[at].title)
+    invariant games.size == at and every done, game in games {
+      game.project == projects[done]
+        and if game.has_passed() {
+          book.pages[done].best is some(best) and best >= game.flaws().stars()
+        }
+    }
+
+    invariant every left: App {
+      if left.is_kept_in(book) { games == left.games[..at] }
+    }
+
+    invariant every other: Size {
+      begun.has(other) == (other < at and book.pages[other].is_begun)
+    }
+
+    game = resume_game(projects[at], page) else fail BadBook.not_allowed(projects[at].title)
     if game.is_won() and not (page.best is some(best) and best >= game.flaws().stars()) {
       fail BadBook.damaged
     }
@@ -81,7 +109,31 @@ pub fn App.resume(book: Book, seed: u64) -> App {
   App { games, current: book.selected, best: book.pages.map(page => page.best), begun, seed }
 }
 
+fn resume_game(project: Project, page: Page) -> Game? {
+  claim if result is some(game) { game.project == project }
+  claim every left: Game {
+    if left.project == project and is_page_of(page, left) { result == left }
+  }
+
+  Game.resume(project, try project.order_at(page.order), page.done, page.hints, page.unpicked)
+}
+
+spec fn is_page_of(page: Page, game: Game) -> Bool {
+  game.project.is_named_by(game.order, page.order)
+    and page.done == game.stages.size
+    and page.hints == game.hints
+    and page.unpicked == game.unpicked
+}
+
+spec fn App.is_kept_in(self, book: Book) -> Bool {
+  book.selected == @current and book.pages.size == @games.size and every at, page in book.pages {
+    is_page_of(page, @games[at]) and page.best == @best[at] and page.is_begun == @begun.has(at)
+  }
+}
+
 pub fn App.book(self) -> Book {
+  claim @is_kept_in(result)
+
   Book { pages: List.filled_by(@games.size, at => @page(at)), selected: @current }
 }
 
@@ -134,6 +186,8 @@ pub fn App.next_project(edit self) {
 }
 
 pub fn App.deal_afresh(edit self) {
+  claim @best == old @best and @games.without(@current) == (old @games).without(@current)
+
   var rng = random.new(@seed)
   @games[@current] = @games[@current].dealt_afresh(edit rng)
   @seed = rng.next()
@@ -203,6 +257,13 @@ pub fn App.rewind(edit self, count: Size) {
 pub fn App.hint(edit self) {
   claim @games.size == (old @games).size and every at, game in @games {
     game.order == (old @games)[at].order and game.stages == (old @games)[at].stages
+  }
+
+  // It counts one just when it gives a hint, and none is showing.
+  claim every at, game in @games {
+    is_new = at == @current and not game.has_passed() and (old @notice)?.hinted_row is none
+    game.hints == (old @games)[at].hints + Int(is_new)
+      and game.unpicked == (old @games)[at].unpicked
   }
 
   // One that's showing isn't searched for again, or holding h down would keep the book waiting.

@@ -36,3 +36,5 @@ pub fn Book.from_bytes(saved: [u8]) -> Book {
   if checksum != crc.crc32(0, body) { fail BadBook.damaged }
   bytes.try_decode<Book>(body) else fail BadBook.damaged
 }
+
+pub proof fn reads_back(book: Book) { claim Book.from_bytes(book.to_bytes()) == book }

@@ -1,6 +1,5 @@
 // One attempt at a project: the player's order, and how far along it the work has got.
 import random
-import ./book { Page }
 import ./instruction { Effect, Instruction }
 import ./marks { Flaws }
 import ./pieces { Piece }
@@ -43,10 +42,17 @@ pub type Game {
       stage.after.copies(piece) == @project.copies_after(@order[..at + 1], piece)
     }
   }
+  // Whatever takes steps back counts just those that sewed, and nothing lowers a count.
+  claim every method {
+    undone = (old @stages)[min(@stages.size, (old @stages).size)..]
+    @unpicked == old @unpicked + undone.count(stage => stage.effect is :sewn(_))
+      and @hints >= old @hints
+  }
 
 // Shuffles the instructions until they no longer win.
 pub fn Game.deal(take project: Project, edit rng: random.Rng) -> Game {
   claim result.project == project and result.stages.is_empty()
+  claim result.hints == 0 and result.unpicked == 0
   claim not project.is_won_by(result.order) and not result.has_passed()
 
   var order = copy project.working_order
@@ -60,29 +66,63 @@ pub fn Game.deal(take project: Project, edit rng: random.Rng) -> Game {
 
 // A new attempt at the same project, in another order.
 pub fn Game.dealt_afresh(self, edit rng: random.Rng) -> Game {
+  claim result.project == @project and result.order != @order and result.stages.is_empty()
+  claim result.hints == 0 and result.unpicked == 0
+  claim not @project.is_won_by(result.order) and not result.has_passed()
+
   loop {
     fresh = Game.deal(@project, edit rng)
     if fresh.order != @order { return fresh }
   }
 }
 
-// Follows the page's steps again. Returns none if the project doesn't allow its order or its steps.
-pub fn Game.resume(project: Project, page: Page) -> Game? {
-  order = try project.order_at(page.order)
-  if page.done > order.size { return none }
-  var game = Game {
-    project,
-    order,
-    start: Work.new(project.cloths),
-    hints: page.hints,
-    unpicked: page.unpicked,
+// Follows the first `done` instructions again. Returns none if they can't be followed.
+pub fn Game.resume(
+  project: Project,
+  order: [Instruction],
+  done: Size,
+  hints: Size,
+  unpicked: Size,
+) -> Game? {
+  proved require is_permutation(order, project.working_order)
+
+  claim if result is some(game) { game.is_at(project, order, done, hints, unpicked) }
+
+  // Any game that was left so comes back, with all of its work.
+  claim every left: Game {
+    if left.is_at(project, order, done, hints, unpicked) { result == left }
   }
 
-  while game.done() < page.done {
+  if done > order.size { return none }
+  var game = Game { project, order, start: Work.new(project.cloths), hints, unpicked }
+  while game.done() < done {
+    invariant game.is_at(project, order, game.stages.size, hints, unpicked)
+    invariant game.stages.size <= done
+    invariant every left: Game {
+      if left.is_at(project, order, done, hints, unpicked) {
+        game.stages == left.stages[..game.stages.size]
+      }
+    }
+
     if game.step() is not none { return none }
   }
 
   game
+}
+
+spec fn Game.is_at(
+  self,
+  project: Project,
+  order: [Instruction],
+  done: Int,
+  hints: Int,
+  unpicked: Int,
+) -> Bool {
+  @project == project
+    and @order == order
+    and @stages.size == done
+    and @hints == hints
+    and @unpicked == unpicked
 }
 
 pub fn Game.done(self) -> Size { @stages.size }
@@ -126,6 +166,8 @@ pub spec fn Game.has_passed(self) -> Bool {
 
 // What costs this attempt stars, if it's won.
 pub fn Game.flaws(self) -> Flaws {
+  claim result.stars() == Int(@hints == 0) + Int(@unpicked == 0) + Int(@project.is_ready(@work()))
+
   Flaws {
     took_hint: @hints > 0,
     unpicked_seam: @unpicked > 0,
@@ -164,7 +206,7 @@ pub fn Game.rewind(edit self, count: Size) {
   claim if @has_passed() { (old self).has_passed() }
 
   if count >= @done() { return }
-  @unpicked += @order[count..@done()].count(instruction => instruction.action is :sew(_))
+  @unpicked += @stages[count..].count(stage => stage.effect is :sewn(_))
   @stages.truncate(count)
 }
 

@@ -24,18 +24,37 @@ pub spec fn Project.copies_after(self, order: [Instruction], piece: Piece) -> In
   @cloths.sum(cloth => cloth.copies(piece)) + order.count(step => step.action.adds(piece))
 }
 
+pub spec fn Project.is_named_by(self, order: [Instruction], positions: [Size]) -> Bool {
+  positions.size == order.size and every at, position in positions {
+    position < @working_order.size and @working_order[position] == order[at]
+  }
+}
+
 // Where each instruction is in the working order. Of two that are alike, this gives the first.
 pub fn Project.positions_of(self, order: [Instruction]) -> List<Size> {
+  claim @is_named_by(order, result)
+
   order.map(instruction => @working_order.find(instruction) else panic("it's this project's"))
 }
 
 // The instructions at these positions. Returns none if any would be lost or doubled.
 pub fn Project.order_at(self, positions: [Size]) -> List<Instruction>? {
+  claim if result is some(order) { is_permutation(order, @working_order) }
+  claim every order: [Instruction] {
+    if is_permutation(order, @working_order) and @is_named_by(order, positions) { result == order }
+  }
+
   if positions.any(at => at >= @working_order.size) { return none }
   order = positions.map(at => @working_order[at])
-  is_whole = @working_order.all(wanted => {
+  prove every named: [Instruction] {
+    if @is_named_by(named, positions) { named == order }
+  }
+
+  is_whole = (order + @working_order).all(wanted => {
     order.count(other => other == wanted) == @working_order.count(other => other == wanted)
   })
+
+  prove is_whole == is_permutation(order, @working_order)
 
   if is_whole { order } else { none }
 }
