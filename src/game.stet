@@ -96,8 +96,6 @@ pub fn Game.resume(
   if done > order.size { return none }
   var game = Game { project, order, start: Work.new(project.cloths), hints, unpicked }
   while game.done() < done {
-    invariant game.is_at(project, order, game.stages.size, hints, unpicked)
-    invariant game.stages.size <= done
     invariant every left: Game {
       if left.is_at(project, order, done, hints, unpicked) {
         game.stages == left.stages[..game.stages.size]

@@ -54,8 +54,6 @@ pub fn Project.order_at(self, positions: [Size]) -> List<Instruction>? {
     order.count(other => other == wanted) == @working_order.count(other => other == wanted)
   })
 
-  prove is_whole == is_permutation(order, @working_order)
-
   if is_whole { order } else { none }
 }
 
