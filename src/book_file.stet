@@ -20,8 +20,8 @@ pub type BookFile {
 
 // Takes the book for this game, until the result is dropped or the game is killed.
 pub fn BookFile.open(path: Path) -> BookFile {
-  // A folder or the like is refused before a lock is made beside it.
-  _ = contents(path)
+  // What isn't a book is refused before a lock is made beside it.
+  if contents(path) is some(found) { _ = Book.from_bytes(found) }
 
   // Two names for one book have to share a lock.
   real_path = file_details.resolve_link(path)

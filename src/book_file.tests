@@ -107,6 +107,7 @@ test "a book that's damaged or not allowed is refused, and left as it is" with s
       write_file("bad", contents)
       expect refusal("--book bad") == "sewn: the book bad {why}"
       expect read_file_bytes("bad") == contents
+      if why == "is damaged" { expect read_file_bytes("bad.lock") is none }
     }
   })
 }
@@ -294,5 +295,17 @@ test "no kill, power cut or failing disk spoils the book, and a clean exit loses
 
     done = App.resume(Book.from_bytes(read_file_bytes(home_book) else []), 1).game().done()
     expect if exit_code == 0 { done == 3 } else { 1 <= done <= 3 }
+  })
+}
+
+test "a book that can't be locked is played, and saved once it can be" with scenarios {
+  at_home(() => {
+    main_host().edit_disk(disk => disk.denied = ["{home_book}.lock"])
+    game = start()
+    expect shows(game, "Not saved") and read_file_bytes(home_book) is none
+    main_host().edit_disk(disk => disk.denied = [])
+    press(game, down)
+    expect not screen(game).contains("Not saved")
+    expect refusal("").ends_with("is in use by another running game")
   })
 }
