@@ -1,3 +1,5 @@
+import codec
+
 // A book whose sachet has been won by its working order, and whose apron is selected.
 fn good_book() -> Book {
   var book = App.new(1).book()
@@ -51,4 +53,15 @@ test "a book that doesn't add up is damaged" {
   var book = copy good
   book.pages[0].best = each(none, 1)
   expect App.resume(book, 2) fails BadBook.damaged
+}
+
+// The first version to keep a book wrote this, after five hinted steps in each project.
+const first_book = "jDP2kYIvPn5ZpwY4FLtjdnzAg4Km3KgCRQABAgMEBQAFAOBIAAECAwQHBgUFAAUA4EcAAQIDAgMGBQAFAOBLAAECAwQKCAYHCQUFAAUA4EsAAQIDBAoFBggHCQUABQDgTQABAgMECAcMBgsJBQoFAAUA4FAAAQIDBAUHCg0ODwkMCwgGBQAFAAY="
+
+test "a book from the first version still opens" {
+  app = App.resume(Book.from_bytes(codec.from_base64(first_book) else panic("it's base64")), 2)
+  expect app.current == 6 and app.total_stars() == 2
+  for game in app.games {
+    expect game.hints == 5 and game.order[..game.done()] == game.project.working_order[..5]
+  }
 }
