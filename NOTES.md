@@ -86,6 +86,9 @@ None.
 - The game refuses a book that has no folder, can't be read, is damaged, holds an order or steps
   that its project doesn't allow, or is in use by another running game. It says why in one line,
   exits with 1, and touches neither the book nor the screen. A killed game doesn't keep it in use.
+- A game that couldn't take the book's lock, or whose lock file was removed, tries for it at each
+  write. If another game has it, or has changed the book since, the write counts as failed, and the
+  other game's book stays. So two games can both start on a book whose folder can't be written.
 - A book that can be read but not written isn't refused. After a failed write, "Not saved" shows on
   the list and the table until one succeeds. The game tries again at each change, and on quitting.
   If that last try fails, it says so in one line once the terminal is put back, and exits with 1,

@@ -9,7 +9,11 @@ satchel with a flap.
     tmp/main
 
 It needs a UTF-8 terminal of at least 80 by 24. On a smaller one it says so, and waits until it's
-enlarged. It saves nothing.
+enlarged.
+
+It keeps your place in `.sewn-book` in your home folder, or in the file that follows `--book`, and
+writes that as you play. An empty file beside it, whose name ends in `.lock`, keeps a second game
+out while one is running. It never needs removing.
 
 ## How to play
 A seam joins every layer under the needle, so a pocket that's sewn too late goes through both walls.
@@ -25,10 +29,15 @@ list of what must come first. It follows the cloth, and most projects can be mad
 | → ← | Do the next step, or unpick the last |
 | a, r | Do the rest until something goes wrong, or rewind to the start |
 | h, p, ? | Show a hint, the pattern or the help |
+| d, then y | Deal the project afresh, keeping its tick and best stars |
 | n | Go on to the next project, after a win |
 | Esc, q | Go back to the projects, or quit |
 
 A hint keeps as much of your work as can still win, and selects an instruction that can follow it.
+
+The table counts the hints and unpicked seams of each attempt. A win earns up to three stars: for no
+hints, for no unpicked seams, and for being ready to use. A shoe bag or a satchel is ready only if
+its lining ends inside its outer, and every other win is ready. The list shows each project's best.
 
 This is a shoe bag with its outer inside its lining, just after the mouth is sewn. Each row is a
 layer, and its arrow shows which way the right side faces. `┳` and `┻` are the ends of a seam, `╮`
@@ -72,8 +81,21 @@ The proofs say nothing of a call that panics or never ends.
   list and the refusal into words is only tested.
 - **Winning.** A game is won just when every instruction has been followed, every required join is
   made, no seam joins anything else and no raw edge is found. Finding the raw edges is only tested.
-  A won game's verdict is "Well sewn!", and any other finished game's is "It won't pass". A project
-  gets its tick just when it's won, and keeps it. Drawing the verdict and the tick is only tested.
+  A won game's verdict begins "Well sewn!", and any other finished game's "It won't pass". In play,
+  a project gets its tick just when it's won, and keeps it. Drawing the verdict and the tick is only
+  tested.
+- **Counts and stars.** Taking steps back counts just those that sewed, and no count goes down in an
+  attempt. Asking for a hint counts one just when the game isn't won and no hint is showing. A win
+  earns a star each for no hints, no unpicked seams and being ready. In play, a project's best is
+  at least the stars of each win, and changes only by going up to those of a win. A fresh deal has
+  another order, nothing done and both counts at zero, and changes no best and no other project.
+  When a hint stops showing, whether a bag is ready, and putting the stars into words are only
+  tested.
+- **The book.** The game accepts any book that it made, and each project comes back with the same
+  order, work, counts, tick and best stars, and its pattern shown or not. The same one is selected.
+  A book's bytes read back as that book. No book gives an order that loses or doubles an
+  instruction, or steps that can't be followed. Getting the bytes to the disk and back, noticing
+  damage and keeping a second game out are only tested.
 - **The order.** No instruction is lost or doubled by a shuffle or a move. A move keeps the others
   in order, and unpicks only from the earlier of its two positions. A step is refused only if its
   instruction can't be followed. The work is always what comes of following the order as it now
@@ -109,6 +131,12 @@ Each shuffle is checked as it's dealt, so that it doesn't already win.
 - The screens, the messages and the keys. Every layer is shown, at heights from 24 to 42 rows.
 - Every screen gives way to the notice on a small terminal, takes no key but q and Ctrl-C under it,
   and comes back as it was.
+- Every winning shoe bag and satchel is ready just when it lies in one pile, with its outer outside.
+- A book that's cut short, added to or has a bit changed in any byte is refused. So is one that's in
+  use, even if several games start at once.
+- On a simulated machine, a kill, a power cut or a failing disk at any write leaves a good book, and
+  an exit with 0 has lost nothing. "Not saved" comes and goes with failed writes. The built program
+  is also killed and started again. That keys don't wait for a slow disk isn't tested.
 
 A slower script checks the laws and the model after every step of every order. Past a satchel's
 first stray seam, it follows only 400,000 shuffled orders. It takes a few minutes, and isn't part of
