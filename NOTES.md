@@ -1,7 +1,11 @@
 # Notes
 
 ## Open questions about the spec
-None.
+- What should u do when later steps depend on the seam? The ticket wants them left done, and the rest
+  of the work as it was, but that work wouldn't follow from the new order (rules 1, 2, 5 and 12). A
+  waistcoat with no back lining may turn only because its sides are sewn, and a finished shoe bag's
+  lining rolled in only because its mouth was. For now u refuses there. It could instead follow the
+  later steps again, as far as they go, and let the work change.
 
 ## Rules that must always hold
 1. A seam joins every layer that's under the needle at that step, and no other.
@@ -9,7 +13,7 @@ None.
 3. Any order that makes just the required joins, with every raw edge hidden, wins. No other does.
 4. Every project can be won, and none is dealt already solved.
 5. Rewinding puts the work back exactly as it was, and what I see always follows from my order.
-6. No instruction and no piece of cloth is ever lost or doubled.
+6. No instruction and no piece of cloth is ever lost or doubled, by u or by any other key.
 7. What the Openings pane lists is really open, and it lists every real opening.
 8. No message says that no opening is left while the pane lists one.
 9. A hint never tells me to unpick work that can still win, and never nods at work that can't.
@@ -50,7 +54,16 @@ None.
 - A flap stays with the outer, unless it's stitched down on the lining or a turning leaves it on the
   lining's far side.
 - A bag can win with its lining outermost, or still drawn out.
-- Moving an instruction into or out of what's done unpicks the work back to that point.
+- Carrying an instruction into or out of what's done unpicks the work back to that point.
+- u takes out all the stitches of the selected instruction, if it's done and it sews. A pocket,
+  strap, ties or handle that it put on comes off, even out of a later seam that caught it. The other
+  steps stay done, in order, and the rest of the work is as it was. The instruction moves to just
+  after them, and stays selected. A hint goes, and a carried instruction is put down. The message
+  names the instruction, and shows for as long as a hint would. On any other row, u does nothing.
+- u is refused if the other done steps, followed without that one, would get stuck or leave any other
+  difference in the layers or seams. That's free, and changes nothing. The line that describes the
+  instruction says so, until the player selects another, asks for a hint, steps, rewinds or leaves
+  the table. A hint or a verdict stays below it.
 - A start can win if some order of the remaining instructions follows it to "Well sewn!". If all
   that's done can win, the master nods, and names an instruction that can come next in such an
   order. Otherwise he keeps the longest part that can, from step 1. He names the step after that
