@@ -44,10 +44,11 @@ pub type Game {
   }
   // Whatever takes steps back counts just those that sewed, and nothing lowers a count.
   claim every method {
-    undone = (old @stages)[min(@stages.size, (old @stages).size)..]
-    @unpicked == old @unpicked + undone.count(stage => stage.effect is :sewn(_))
+    @unpicked == old @unpicked + max(count_sewn(old @stages) - count_sewn(@stages), 0)
       and @hints >= old @hints
   }
+
+spec fn count_sewn(stages: [Stage]) -> Int { stages.count(stage => stage.effect is :sewn(_)) }
 
 // Shuffles the instructions until they no longer win.
 pub fn Game.deal(take project: Project, edit rng: random.Rng) -> Game {
@@ -221,6 +222,30 @@ pub fn Game.move(edit self, from: Size, to: Size) {
   @rewind(min(from, to))
   instruction = @order.remove(from)
   @order.insert(to, instruction)
+}
+
+// Whether the instruction at this position is done, and sews.
+pub fn Game.is_sewn(self, at: Size) -> Bool { at < @done() and @stages[at].effect is :sewn(_) }
+
+// Takes out the stitches of just this instruction, and makes it the next. The work has to follow
+// from the order, so this returns false if the other steps wouldn't make the rest of it as it is.
+pub fn Game.unpick_only(edit self, at: Size) -> Bool {
+  require @is_sewn(at)
+
+  kept = @done() - 1
+  var order = copy @order
+  instruction = order.remove(at)
+  order.insert(kept, instruction)
+  again = Game.resume(@project, order, kept, @hints, @unpicked + 1) else return false
+  if again.work() != @work_without(at) { return false }
+  self = again
+  true
+}
+
+// The work as it lies now, less the seams and the trim of the step at this position.
+fn Game.work_without(self, at: Size) -> Work {
+  stage = @stages[at]
+  @work().unpicked(stage.before.seams.size, stage.after.seams.size, stage.instruction.action.trim())
 }
 
 pub fn Game.count_hint(edit self) { @hints += 1 }

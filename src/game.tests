@@ -1,4 +1,6 @@
 import ./catalog { projects }
+import ./pile { Layer }
+import ./seam { Seam }
 
 fn dealt(project: Project, seed: u64) -> Game {
   var rng = random.new(seed)
@@ -92,7 +94,7 @@ test "the hint is right after every start of a sachet or a laundry bag, however 
   check_hints_from(dealt(project, 1), plain_winners(project, [], project.working_order))
 }
 
-type Move = step | rewind(u8) | move(u8, u8)
+type Move = step | rewind(u8) | move(u8, u8) | unpick_only(u8)
 
 test "after any moves, the work is what a fresh start gives, and hints lead to a win" (
   which: u8,
@@ -108,6 +110,7 @@ test "after any moves, the work is what a fresh start gives, and hints lead to a
       :step => if not game.is_finished() { _ = game.step() }
       :rewind(to) => game.rewind(Int(to) % count)
       :move(from, to) => game.move(Int(from) % count, Int(to) % count)
+      :unpick_only(at) => if game.is_sewn(Int(at) % count) { _ = game.unpick_only(Int(at) % count) }
     }
 
     expect project.work_after(game.order[..game.done()]) == game.work()
@@ -132,5 +135,105 @@ test "a fresh deal is never solved, and never the order that it replaces" {
     fresh = game.dealt_afresh(edit rng)
     expect fresh.order != game.order and not fresh.project.is_won_by(fresh.order)
     game = fresh
+  }
+}
+
+// Does the first instruction with each of these titles that's still to do.
+fn game_after(which: Int, titles: [Text]) -> Game {
+  var game = dealt(projects[which], 1)
+  for title in titles {
+    offset = game.order[game.done()..].find_where(instruction => instruction.title == title)
+    game.move(game.done() + (offset else panic("{title} is still to do")), game.done())
+    expect game.step() is none
+  }
+
+  game
+}
+
+fn working_titles(which: Int) -> List<Text> {
+  projects[which].working_order.map(instruction => instruction.title)
+}
+
+test "a strap that's unpicked comes out of the later seam that caught it" {
+  var game = game_after(1, working_titles(1))
+  expect game.unpick_only(1)
+  expect game.work().seams.filter(seam => seam.place is :top).map(seam => seam.pieces())
+    == [[:apron_lining, :apron]]
+  expect not game.work().piles.any(pile => pile.has(:strap))
+}
+
+test "either line of a French seam can be unpicked, and the other stays" {
+  var game = game_after(2, working_titles(2))
+  (at, other) = each((2, 4), (4, 2))
+  :sewn(stays) = copy game.stages[other].effect else panic("it sews")
+  expect game.unpick_only(at)
+  expect game.work().seams.filter(seam => seam.place is :sides) == stays
+}
+
+test "a seam that later steps depend on isn't unpicked alone" {
+  (which, at, titles): (Int, Int, List<Text>) = each(
+    // Without its sides, there would have been nothing to turn.
+    (3, 1, ["Lay the fronts on the back", "Sew the sides", "Turn the back"]),
+    // The lining rolled in, since the mouth was sewn.
+    (4, 7, working_titles(4)),
+    // The handle shut the mouth, so the free arm couldn't spare the far wall.
+    (5, 1, ["Fold the outer", "Stitch on the back handle", "Close the gap"]),
+  )
+  before = game_after(which, titles)
+  var game = copy before
+  expect not game.unpick_only(at) and game == before
+}
+
+// Takes the seam ripper to the finished work, in the ticket's words. It goes by what each step
+// says that it sewed.
+fn plain_unpicking(game: Game, at: Int) -> (List<List<Layer>>, List<Seam>) {
+  var piles = game.work().piles.map(pile => copy pile.layers), seams = copy game.start.seams
+  for step, stage in game.stages {
+    if step != at and stage.effect is :sewn(sewn) { seams.extend(sewn) }
+  }
+
+  if game.order[at].action is :sew(stitching) and stitching.trim is some(trim) {
+    for edit layers in piles { layers.retain(layer => layer.piece != trim) }
+    for edit seam in seams { seam.layers.retain(layer => layer.piece != trim) }
+  }
+
+  (piles, seams)
+}
+
+fn check_unpicking(before: Game, at: Int) {
+  (order, done) = (before.order, before.done())
+  others = order[..at] + order[at + 1..done]
+  followed = before.project.work_after(others)
+  can_come_out = followed is some(work)
+    and (work.piles.map(pile => copy pile.layers), work.seams) == plain_unpicking(before, at)
+
+  var game = copy before
+  expect game.unpick_only(at) == can_come_out
+  if can_come_out {
+    expect game.order == others + order[at..=at] + order[done..] and game.done() == done - 1
+    expect game.work() == followed
+    expect game.unpicked == before.unpicked + 1 and game.hints == before.hints
+  } else {
+    // Nothing depends on a seam of the sachet, the apron or the laundry bag, or on the last step.
+    expect not projects[..3].has(game.project) and at < done - 1
+    expect game == before
+  }
+}
+
+test "in any order, a seam comes out alone just when the other steps make the rest as it is" {
+  set_time_limit(120s)
+  project = projects[each(0..projects.size)]
+  var rng = random.new(7)
+  for round in 0..100 {
+    // Orders that are nearly right get furthest, so the number of swaps varies.
+    var order = copy project.working_order
+    for _ in 0..round % 15 { order.swap(rng.below(order.size), rng.below(order.size)) }
+    var game = Game { project, order, start: Work.new(project.cloths) }
+    while not game.is_finished() and game.step() is none {
+      for at in 0..order.size {
+        expect game.is_sewn(at) == (at < game.done() and order[at].action is :sew(_))
+        if game.is_sewn(at) { check_unpicking(game, at) }
+      }
+    }
   }
 }

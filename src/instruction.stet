@@ -52,6 +52,11 @@ pub fn Action.piece(self) -> Piece {
   }
 }
 
+// The trim that this puts on, if any.
+pub fn Action.trim(self) -> Piece? {
+  if self is :sew(stitching) { stitching.trim } else { none }
+}
+
 // Whether this brings the piece to the table, as a trim.
 pub spec fn Action.adds(self, piece: Piece) -> Bool {
   self is :sew(stitching) and stitching.trim == piece

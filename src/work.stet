@@ -193,6 +193,22 @@ pub fn Work.sew(edit self, piece: Piece, place: Place, finish: Finish, bed: Bed 
   seam
 }
 
+// The work with the seams in `first..end` taken out. The trim comes off its pile, and out of any
+// other seam that caught it.
+pub fn Work.unpicked(self, first: Size, end: Size, trim: Piece?) -> Work {
+  require first <= end <= @seams.size
+
+  kept = @seams[..first] + @seams[end..]
+  Work {
+    piles: @piles.map(pile => Pile { layers: all_but(pile.layers, trim) }),
+    seams: kept.map(seam => Seam { ..seam, layers: all_but(seam.layers, trim) }),
+  }
+}
+
+fn all_but(layers: [Layer], trim: Piece?) -> List<Layer> {
+  layers.filter(layer => layer.piece != trim)
+}
+
 pub spec fn Work.under_needle(self, piece: Piece, place: Place, bed: Bed) -> [Layer] {
   @on_bed(piece, bed).layers.filter(layer => layer.piece.covers(place))
 }
