@@ -11,7 +11,7 @@ import ./words { Remark }
 // A sheet of paper that's held up over the table.
 pub type Sheet = pattern | help
 
-// A snag, or a hint with the row that it selects.
+// A snag, what u unpicked, or a hint with the row that it selects.
 data Notice { remark: Remark, hinted_row: Size? = none }
 
 pub type App {
@@ -246,6 +246,14 @@ pub fn App.do_selected(edit self) {
 
 pub fn App.unpick(edit self) {
   if @game().done() > 0 { @rewind(@game().done() - 1) }
+}
+
+// Unpicks just the selected instruction, which is then next, and so still selected.
+pub fn App.unpick_selected(edit self) {
+  if not @game().is_sewn(@cursor) { return }
+  if not @games[@current].unpick_only(@cursor) { return }
+  @settle()
+  @notice = Notice { remark: Remark { text: "Unpicked \"{@selected().title}\"." } }
 }
 
 pub fn App.rewind(edit self, count: Size) {

@@ -956,6 +956,7 @@ test "after any play, the book brings every project back as it was, and no best 
   set_time_limit(120s)
   var rng = random.new(6), player = Player.at_project(each(0, 1, 2, 4))
   keys: List<Text> = [up, down, down, " ", "\r", "\r", left, right, "a", "r", "dy", "n", escape]
+    + ["{up}u", "{up}{up}{up}u"]
   for _ in 0..150 {
     before = copy player.app.best
     player.press(if rng.below(8) == 0 { "h\r".repeat(6) } else { keys[rng.below(keys.size)] })
@@ -977,4 +978,161 @@ test "the book keeps whether a pattern was shown, but no hint, carried instructi
   expect player.message() == "The needle went through the front and back."
   for keys in [escape, "{down}\r"] { player.press(keys) }
   expect player.app.sheet == :pattern
+}
+
+// Steps count from 1, as they do on the screen.
+fn Player.select_step(edit self, step: Int) {
+  @press("{up.repeat(@app.cursor)}{down.repeat(step - 1)}")
+}
+
+// The rows of the Instructions pane, with single spaces.
+fn Player.steps(edit self) -> List<Text> {
+  @screen()
+    .lines()[2..][..@app.game().order.size]
+    .map(row => { row.split_text("│").list()[1].words().list().join(" ") })
+}
+
+fn Player.selected_step(edit self) -> Text { @steps()[@app.cursor] }
+
+// Whether the Layers pane has a row for this piece.
+fn Player.has_layer(edit self, piece: Str) -> Bool {
+  screen = @screen()
+  ["▲", "▼"].any(arrow => screen.contains("{piece.pad_end(12)}{arrow}"))
+}
+
+const sachet_closed_first: List<Text> = [
+  "Fold, right sides in",
+  "Close the gap",
+  "Sew the sides",
+  "Sew the top, leaving a gap",
+]
+
+test "u opens a gap that was closed too early, and leaves the later seams in" {
+  var player = Player.at_project(0)
+  player.follow_titles(sachet_closed_first + ["Turn the sachet"])
+  expect player.message().starts_with("Stuck.")
+  player.select_step(2)
+  player.press("u")
+  expect player.message() == `Unpicked "Close the gap".`
+  expect player.steps() == [
+    "1✓ Fold, right sides in",
+    "2✓ Sew the sides",
+    "3✓ Sew the top, leaving a gap",
+    "4▸ Close the gap",
+    "5 Turn the sachet",
+  ]
+  expect player.selected_step() == "4▸ Close the gap"
+  expect player.screen().contains("joins 2/3") and player.counts() == "hints 0 · unpicked 1"
+  expect player.openings() == ["gap"]
+  player.follow_titles(["Turn the sachet", "Close the gap"])
+  expect player.message() == "{words.praise} ★★☆ You unpicked a seam."
+}
+
+test "a hint stays after u on a fold or a step that isn't done, and goes after u on a seam" {
+  var player = Player.at_project(0)
+  player.follow_titles(sachet_closed_first)
+  player.press("h")
+  hint = player.message()
+  for step in [1, 5] {
+    player.select_step(step)
+    player.press("u")
+    expect player.message() == hint and player.app.game().done() == 4
+    expect player.counts() == "hints 1 · unpicked 0"
+  }
+
+  player.select_step(2)
+  player.press("uh")
+  expect player.counts() == "hints 2 · unpicked 1" and player.message() == nod("Turn the sachet")
+}
+
+test "u does nothing at all to a fold, a turning or a step that isn't done, even one that's carried" {
+  var player = Player.at_project(0)
+  player.follow([0, 1, 2, 3])
+  player.select_step(each(1, 4, 5))
+  player.press(each("", " "))
+  before = copy player.app
+  player.press("u")
+  expect player.app == before
+}
+
+test "u takes a pocket off and puts its instruction down, and a second u changes nothing" {
+  var player = Player.at_project(1)
+  player.follow_titles(["Sew on the pocket", "Stitch on the neck strap", "Stitch on the ties"])
+  player.select_step(1)
+  expect player.has_layer("pocket")
+  player.press(" u")
+  expect not player.has_layer("pocket") and player.has_layer("strap") and player.has_layer("ties")
+  expect player.screen().contains("joins 0/5") and player.counts() == "hints 0 · unpicked 1"
+  expect player.selected_step() == "3▸ Sew on the pocket" and not player.app.is_carrying
+
+  before = copy player.app
+  player.press("u")
+  expect player.app == before
+}
+
+test "u takes off a pocket that went through the lining, after the apron is sewn up" {
+  var player = Player.at_project(1)
+  player.follow_titles([
+    "Stitch on the neck strap",
+    "Stitch on the ties",
+    "Lay lining on the apron",
+    "Sew on the pocket",
+    "Sew the top and sides",
+    "Sew base, leaving a gap",
+  ])
+  expect player.screen().contains("1 stray · joins 4/5")
+  player.select_step(4)
+  player.press("u")
+  expect player.app.game().done() == 5 and not player.has_layer("pocket")
+  expect not player.screen().contains("stray") and player.screen().contains("joins 3/5")
+  expect player.counts() == "hints 0 · unpicked 1" and player.openings() == ["gap"]
+}
+
+test "u counts one for an instruction that made two seams, and the book keeps what's left" {
+  var player = Player.at_project(1)
+  player.follow([0, 1, 2, 3, 4, 5])
+  player.select_step(5)
+  player.press("u")
+  expect player.steps()[4..6] == ["5✓ Sew base, leaving a gap", "6▸ Sew the top and sides"]
+  expect player.screen().contains("joins 2/5") and player.counts() == "hints 0 · unpicked 1"
+  expect player.openings() == ["top", "sides", "gap"]
+
+  var again = player.restarted()
+  expect again.listed() == "Lined apron 8 steps 5/8 done"
+  again.press("\r")
+  expect again.app.game() == player.app.game()
+  expect again.screen().lines()[..21] == player.screen().lines()[..21]
+}
+
+test "u counts after a win, and the best stars stay" {
+  var player = Player.at_project(0)
+  player.follow_working_order()
+  player.select_step(5)
+  player.press("u")
+  expect player.app.game().done() == 4 and player.openings() == ["gap"]
+  expect player.screen().contains("raw edges showing")
+  player.press(right)
+  expect player.message() == "{words.praise} ★★☆ You unpicked a seam."
+  player.press(escape)
+  expect player.listed() == "✓ Lavender sachet 5 steps ★★★"
+}
+
+test "what u unpicked is named for as long as a hint would show" {
+  var player = Player.at_project(0)
+  player.follow_titles(sachet_closed_first)
+  player.select_step(2)
+  player.press("u")
+  (keys, is_gone) = each(
+    (up, false),
+    (" ", false),
+    ("p\r", false),
+    (" {down}", true),
+    ("\r", true),
+    (left, true),
+    ("r", true),
+    (escape, true),
+  )
+  player.press(keys)
+  if not player.app.is_at_table { player.press("\r") }
+  expect player.message().starts_with("Unpicked") == not is_gone
 }
