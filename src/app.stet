@@ -24,6 +24,9 @@ pub type App {
   // The selected instruction. While it's carried, it moves with the cursor.
   pub readonly cursor: Size = 0,
   pub readonly is_carrying: Bool = false,
+  // Whether u has just been refused for the selected instruction. It isn't a notice, since that
+  // would take the place of a hint or a verdict that still holds.
+  pub readonly is_unpick_refused: Bool = false,
   pub sheet: Sheet? = none,
   pub is_asking_to_deal: Bool = false,
   // Whether the terminal is too small, or was until a moment ago.
@@ -198,6 +201,7 @@ pub fn App.deal_afresh(edit self) {
 fn App.settle(edit self) {
   @notice = none
   @is_carrying = false
+  @is_unpick_refused = false
   @cursor = min(@game().done(), @game().order.size - 1)
 }
 
@@ -206,12 +210,14 @@ pub fn App.toggle_carrying(edit self) { @is_carrying = not @is_carrying }
 pub fn App.select(edit self, row: Size) {
   require row < @game().order.size
 
-  if @is_carrying and row != @cursor {
+  if row == @cursor { return }
+  if @is_carrying {
     @games[@current].move(@cursor, row)
     @notice = none
   }
 
   @cursor = row
+  @is_unpick_refused = false
 }
 
 pub fn App.step(edit self) {
@@ -251,7 +257,8 @@ pub fn App.unpick(edit self) {
 // Unpicks just the selected instruction, which is then next, and so still selected.
 pub fn App.unpick_selected(edit self) {
   if not @game().is_sewn(@cursor) { return }
-  if not @games[@current].unpick_only(@cursor) { return }
+  @is_unpick_refused = not @games[@current].unpick_only(@cursor)
+  if @is_unpick_refused { return }
   @settle()
   @notice = Notice { remark: Remark { text: "Unpicked \"{@selected().title}\"." } }
 }
@@ -278,6 +285,7 @@ pub fn App.hint(edit self) {
   if @notice?.hinted_row is none { @ask_master() }
   @cursor = @notice?.hinted_row else return
   @is_carrying = false
+  @is_unpick_refused = false
 }
 
 fn App.ask_master(edit self) {

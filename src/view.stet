@@ -107,7 +107,7 @@ fn work_table(edit app: App) {
     ui.with_size((_, rows) => panes(app, rows))
   })
 
-  ui.label(" {words.describe(app.selected().action)}", style: dim)
+  about_selected(app)
   remark = app.remark()
   ui.column(
     height: :fixed(2),
@@ -117,6 +117,14 @@ fn work_table(edit app: App) {
   table_keys(edit app)
   if app.sheet is some(sheet) and sheets.show(sheet, app.game()) { app.sheet = none }
   if app.is_asking_to_deal { ask_to_deal(edit app) }
+}
+
+fn about_selected(app: App) {
+  if app.is_unpick_refused {
+    ui.label(" {words.cannot_unpick_alone}", style: bad)
+  } else {
+    ui.label(" {words.describe(app.selected().action)}", style: dim)
+  }
 }
 
 fn ask_to_deal(edit app: App) {

@@ -1136,3 +1136,52 @@ test "what u unpicked is named for as long as a hint would show" {
   if not player.app.is_at_table { player.press("\r") }
   expect player.message().starts_with("Unpicked") == not is_gone
 }
+
+const refusal = "Later steps depend on this, so it won't come out alone. Enter unpicks them too."
+
+test "u won't take out the seam that let a waistcoat turn, and leaves the hint showing" {
+  var player = Player.at_project(3)
+  player.follow_titles(["Lay the fronts on the back", "Sew the sides", "Turn the back"])
+  player.press("h")
+  player.select_step(2)
+  (before, hint) = (copy player.app.game(), player.message())
+  player.press("u")
+  expect player.screen().contains(refusal) and player.message() == hint
+  expect player.app.game() == before and player.selected_step() == "2✓ Sew the sides"
+  player.press("\r")
+  expect player.app.game().done() == 1 and player.counts() == "hints 1 · unpicked 1"
+}
+
+test "u won't take out the seam that a lining rolled in by, and leaves the verdict showing" {
+  (which, step) = each((4, 8), (5, 10), (6, 13))
+  var player = Player.at_project(which)
+  player.follow_working_order()
+  player.select_step(step)
+  before = copy player.app.game()
+  player.press("u")
+  expect player.app.selected().title.contains("mouth") and player.screen().contains(refusal)
+  expect player.app.game() == before and player.message() == "{words.praise} ★★★"
+}
+
+test "the refusal goes once the player moves on" {
+  var player = Player.at_project(3)
+  player.follow_titles(["Lay the fronts on the back", "Sew the sides", "Turn the back"])
+  player.select_step(2)
+  player.press("u")
+  (keys, is_gone) = each(
+    ("u", false),
+    (" ", false),
+    ("p\r", false),
+    ("{up}{down}", true),
+    ("h", true),
+    ("\r", true),
+    (left, true),
+    (right, true),
+    ("dy", true),
+    (escape, true),
+  )
+  player.press(keys)
+  if not player.app.is_at_table { player.press("\r") }
+  expect player.screen().contains(refusal) == not is_gone
+  expect player.screen().contains(words.describe(player.app.selected().action)) == is_gone
+}

@@ -13,6 +13,9 @@ pub data Remark { text: Text, tone: Tone = :plain }
 
 pub const praise = "Well sewn! Every join is made, and no raw edge shows."
 
+pub const cannot_unpick_alone =
+  "Later steps depend on this, so it won't come out alone. Enter unpicks them too."
+
 // Says what an instruction does, in more detail than its title.
 pub fn describe(action: Action) -> Text {
   match action {
