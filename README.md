@@ -26,12 +26,18 @@ list of what must come first. It follows the cloth, and most projects can be mad
 | ↑ ↓ | Select an instruction |
 | Space | Pick it up, so that ↑ and ↓ move it, or put it down |
 | Enter | Do it next, or unpick it if it's done |
+| u | Unpick just that seam, and leave the other steps done |
 | → ← | Do the next step, or unpick the last |
 | a, r | Do the rest until something goes wrong, or rewind to the start |
 | h, p, ? | Show a hint, the pattern or the help |
 | d, then y | Deal the project afresh, keeping its tick and best stars |
 | n | Go on to the next project, after a win |
 | Esc, q | Go back to the projects, or quit |
+
+u takes out one instruction's stitches, with any pocket, strap, ties or handle that it put on, and
+makes that instruction the next. The work always follows from your order, so u is refused if a later
+step would have gone differently without that seam. A lining that rolled in because the mouth was
+sewn is one such case.
 
 A hint keeps as much of your work as can still win, and selects an instruction that can follow it.
 

@@ -19,6 +19,7 @@ const keys: List<(Text, Text)> = [
   ("↑ ↓", "select an instruction"),
   ("Space", "pick it up to move it, or put it down"),
   ("Enter", "do it next, or unpick it if it's done"),
+  ("u", "unpick just that seam, and leave the other steps done"),
   ("→ ←", "do the next step, or unpick the last"),
   ("a r", "do all the rest, or rewind to the start"),
   ("h p", "ask the master for a hint, or see the pattern"),
@@ -36,7 +37,6 @@ pub fn show(sheet: Sheet, game: Game) -> Bool {
       :help => help()
     }
 
-    ui.label("")
     ui.label("Press Enter to go to the table.", style: dim)
     for key in [Key.enter, :escape, :char(' '), :char('p'), :char('?')] {
       if ui.is_pressed(key) { is_put_away = true }
@@ -53,6 +53,7 @@ fn pattern(game: Game) {
   ui.label("")
   ui.label("Make these joins and no others, and hide every raw edge:", style: bold)
   joins(game)
+  ui.label("")
 }
 
 pub fn joins(game: Game) {
@@ -67,6 +68,7 @@ pub fn joins(game: Game) {
   }
 }
 
+// With its border and the line that puts it away, this takes all of 24 rows.
 fn help() {
   for rule in rules { ui.text(rule) }
   ui.label("")

@@ -946,6 +946,33 @@ test "the help explains d and the stars, and shows its last line" {
   expect not player.screen().contains("…")
 }
 
+test "the help explains u, and has room for every rule, key and mark at 80 by 24" {
+  var player = Player.at_project(0)
+  player.press("?")
+  said = player.all_words()
+  for text in [
+    "A seam joins every layer under the needle.",
+    "spares the far wall of an open bag.",
+    "side that was outermost when it was sewn.",
+    "leads to a raw edge.",
+    "ready only with its lining inside.",
+    "↑ ↓ select an instruction",
+    "Space pick it up to move it, or put it down",
+    "Enter do it next, or unpick it if it's done",
+    "u unpick just that seam, and leave the other steps done",
+    "→ ← do the next step, or unpick the last",
+    "a r do all the rest, or rewind to the start",
+    "h p ask the master for a hint, or see the pattern",
+    "d deal this project afresh, with both counts at zero",
+    "Esc q go back to the projects, or quit",
+    "▲▼ the way a right side faces ┳┻ a seam ╮╯ a fold ╳ a stray seam",
+    "≈ a raw edge that shows █ right side ░ wrong side",
+    "Press Enter to go to the table.",
+  ] {
+    expect said.contains(text)
+  }
+}
+
 // Quits, and starts again from the book's bytes.
 fn Player.restarted(self) -> Player {
   book = Book.from_bytes(@app.book().to_bytes())
