@@ -106,6 +106,12 @@ The proofs say nothing of a call that panics or never ends.
   in order, and unpicks only from the earlier of its two positions. A step is refused only if its
   instruction can't be followed. The work is always what comes of following the order as it now
   stands, and rewinding restores exactly the earlier work.
+- **Unpicking one seam.** u takes out just the seams that the selected instruction sewed, and takes
+  its trim out of the piles and the other seams. The rest of the work is as it was, and follows from
+  the new order. The other instructions keep their order, and those that were done stay done. The
+  unpicked one is next, selected and not carried, it counts one, and no hint is left showing. u is
+  refused only if no game could be like that, and then changes no order, work, count or hint. On a
+  step that isn't done or doesn't sew, it changes nothing. Its messages are only tested.
 - **Hints.** There's a hint just when the game isn't won. The steps that it keeps, then the
   instruction that it picks, then some order of the rest, always win. Asking for one changes no
   order and no work. That it keeps all that can win, which instruction it picks, and putting it into
@@ -134,6 +140,8 @@ Each shuffle is checked as it's dealt, so that it doesn't already win.
   and a lining that's free is drawn out. Nothing that's sewn into a tube is said to lie flat.
 - Over the same orders, the pane has a line for each place that's open, and a gap that the pattern
   ticks is never listed, unless there's a stray seam.
+- Over hundreds of orders, u agrees with a plain model at every step. In those, it's never refused
+  for the last step that's done, or in the sachet, the apron or the laundry bag.
 - The screens, the messages and the keys. Every layer is shown, at heights from 24 to 42 rows.
 - Every screen gives way to the notice on a small terminal, takes no key but q and Ctrl-C under it,
   and comes back as it was.

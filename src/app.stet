@@ -256,6 +256,19 @@ pub fn App.unpick(edit self) {
 
 // Unpicks just the selected instruction, which is then next, and so still selected.
 pub fn App.unpick_selected(edit self) {
+  claim @best == old @best and @games.without(@current) == (old @games).without(@current)
+  claim if not (old self).game().is_sewn(old @cursor) {
+    identical(self, old self)
+  } else if @is_unpick_refused {
+    identical(self, App { ..old self, is_unpick_refused: true })
+  } else {
+    @game().is_unpicked((old self).game(), old @cursor)
+      and @selected() == (old self).selected()
+      and @cursor == @game().done()
+      and not @is_carrying
+      and @notice?.hinted_row is none
+  }
+
   if not @game().is_sewn(@cursor) { return }
   @is_unpick_refused = not @games[@current].unpick_only(@cursor)
   if @is_unpick_refused { return }

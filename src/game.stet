@@ -16,6 +16,12 @@ pub type Stage {
   pub readonly effect: Effect,
 }
   claim @instruction.follow(@before) == :done(@after, @effect)
+  claim (@effect is :sewn(_)) == (@instruction.action is :sew(_))
+  claim if @effect is :sewn(sewn) {
+    @after.seams == @before.seams + sewn
+  } else {
+    @after.seams == @before.seams
+  }
 
 pub type Game {
   pub readonly project: Project,
@@ -49,6 +55,17 @@ pub type Game {
   }
 
 spec fn count_sewn(stages: [Stage]) -> Int { stages.count(stage => stage.effect is :sewn(_)) }
+
+proof fn sew_as_often(stages: [Stage], others: [Stage]) {
+  require stages.size == others.size
+  require every at, stage in stages { stage.instruction == others[at].instruction }
+
+  claim count_sewn(stages) == count_sewn(others)
+
+  if not stages.is_empty() {
+    sew_as_often(stages[..stages.size - 1], others[..others.size - 1])
+  }
+}
 
 // Shuffles the instructions until they no longer win.
 pub fn Game.deal(take project: Project, edit rng: random.Rng) -> Game {
@@ -225,12 +242,23 @@ pub fn Game.move(edit self, from: Size, to: Size) {
 }
 
 // Whether the instruction at this position is done, and sews.
-pub fn Game.is_sewn(self, at: Size) -> Bool { at < @done() and @stages[at].effect is :sewn(_) }
+pub fn Game.is_sewn(self, at: Size) -> Bool {
+  claim result == (at < @stages.size and @order[at].action is :sew(_))
+
+  at < @done() and @stages[at].effect is :sewn(_)
+}
 
 // Takes out the stitches of just this instruction, and makes it the next. The work has to follow
 // from the order, so this returns false if the other steps wouldn't make the rest of it as it is.
 pub fn Game.unpick_only(edit self, at: Size) -> Bool {
   require @is_sewn(at)
+
+  claim if result { @is_unpicked(old self, at) } else { self == old self }
+
+  // It's refused only if no game could be as that asks.
+  claim every wanted: Game {
+    if wanted.is_unpicked(old self, at) { result }
+  }
 
   kept = @done() - 1
   var order = copy @order
@@ -238,14 +266,44 @@ pub fn Game.unpick_only(edit self, at: Size) -> Bool {
   order.insert(kept, instruction)
   again = Game.resume(@project, order, kept, @hints, @unpicked + 1) else return false
   if again.work() != @work_without(at) { return false }
+  proof sew_as_often(again.stages, @stages.without(at))
   self = again
   true
 }
 
+// Whether this is `before` with just the step at `at` unpicked and counted. That one is next, and
+// the others keep their order.
+pub spec fn Game.is_unpicked(self, before: Game, at: Size) -> Bool {
+  @project == before.project
+    and at < before.stages.size
+    and @stages.size == before.stages.size - 1
+    and @order[@stages.size] == before.order[at]
+    and @order.without(@stages.size) == before.order.without(at)
+    and @hints == before.hints
+    and @unpicked == before.unpicked + 1
+    and @work() == before.work_without(at)
+}
+
 // The work as it lies now, less the seams and the trim of the step at this position.
 fn Game.work_without(self, at: Size) -> Work {
+  claim if @stages[at].effect is :sewn(sewn) {
+    first = @stages[at].before.seams.size
+    @work().seams[first..first + sewn.size] == sewn
+      and result == @work().unpicked(first, first + sewn.size, @order[at].action.trim())
+  }
+
   stage = @stages[at]
+  proof seams_stay(self, at, @stages.size - 1)
   @work().unpicked(stage.before.seams.size, stage.after.seams.size, stage.instruction.action.trim())
+}
+
+proof fn seams_stay(game: Game, at: Int, later: Int) {
+  require 0 <= at <= later < game.stages.size
+
+  spec sewn = game.stages[at].after.seams
+  claim game.stages[later].after.seams.first_items(sewn.size) == sewn
+
+  if at < later { seams_stay(game, at, later - 1) }
 }
 
 pub fn Game.count_hint(edit self) { @hints += 1 }

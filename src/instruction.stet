@@ -54,6 +54,8 @@ pub fn Action.piece(self) -> Piece {
 
 // The trim that this puts on, if any.
 pub fn Action.trim(self) -> Piece? {
+  claim every piece: Piece { (result == piece) == @adds(piece) }
+
   if self is :sew(stitching) { stitching.trim } else { none }
 }
 
