@@ -532,7 +532,6 @@ fn Work.bag_of(self, piece: Piece) -> Bag? {
   (front, back) = try @innermost_fold(found)
   pile = if found.depth_of(front) < found.depth_of(back) { found } else { found.flipped() }
   mouth = pile.cut_beside(pile.layers[pile.depth_of(front)].lower())
-  proof lies_at_one_depth(@pile_of(piece), front)
   proof lies_at_one_depth(@pile_of(piece), back)
   proof lies_at_one_depth(pile, front)
   prove if are_two_walls(@pile_of(piece), front, back) {
