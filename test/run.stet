@@ -2,7 +2,8 @@
 //
 // It makes the first project and the largest, by following the hints, whatever the shuffle was.
 // Between the two, it shrinks the terminal and enlarges it again. Then it starts again from the
-// book, tries a second game beside that one, and kills it.
+// book, tries a second game beside that one, and kills it. Last, it unpicks single seams of the
+// largest.
 import exec
 import net
 import settings
@@ -107,8 +108,27 @@ fn check_nothing_was_lost() {
   expect_exit(child, terminal, 0)
 }
 
+// The satchel's mouth is step 13, and its pocket is step 1.
+fn unpick_single_seams() {
+  child = start()
+  terminal = Exec.stream(child, :input) else panic("it has no terminal")
+  var screen = tui.Pane.new(80, 24, 0)
+  wait_for(terminal, edit screen, "13/16 done")
+  terminal.add("\ra".bytes)
+  wait_for(terminal, edit screen, "Well sewn!")
+  terminal.add("{"\x1b[A".repeat(3)}u".bytes)
+  wait_for(terminal, edit screen, "won't come out alone")
+  terminal.add("{"\x1b[A".repeat(12)}u".bytes)
+  wait_for(terminal, edit screen, `Unpicked "Sew a pocket on the lining".`)
+  wait_for(terminal, edit screen, "16▸ Sew a pocket on the lining")
+  wait_for(terminal, edit screen, "hints 16 · unpicked 2")
+  terminal.add("q".bytes)
+  expect_exit(child, terminal, 0)
+}
+
 fn main() {
   make_two_projects()
   unpick_and_be_killed()
   check_nothing_was_lost()
+  unpick_single_seams()
 }
