@@ -35,9 +35,9 @@ list of what must come first. It follows the cloth, and most projects can be mad
 | Esc, q | Go back to the projects, or quit |
 
 u takes out one instruction's stitches, with any pocket, strap, ties or handle that it put on, and
-makes that instruction the next. The work always follows from your order, so u is refused if a later
-step would have gone differently without that seam. A lining that rolled in because the mouth was
-sewn is one such case.
+makes that instruction the next. The work always follows from your order, so u is refused if the
+later steps wouldn't have made the same work without that seam. A lining that rolled in because the
+mouth was sewn is one such case.
 
 A hint keeps as much of your work as can still win, and selects an instruction that can follow it.
 
