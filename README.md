@@ -57,65 +57,74 @@ and `╯` are a fold, and `≈` is a raw edge that can still be reached.
     └lining back ▲≈┻━━━≈━┻━━━━━━╯━━━≈━━━━━┻━━━━━
 
 ## What's proved
-The proofs say nothing of a call that panics or never ends.
+These rules are proved of the code that handles the cloth, the order and the book. The proofs say
+nothing of a crash or a hang, and they leave three things to the tests:
+
+- That each key, and each instruction to fold, turn or nest, does the job that it names.
+- Finding the openings, the raw edges that show, and the sides that can be reached from outside. The
+  rules below take those as they're found.
+- What's drawn on the screen, and the wording of the messages.
+
+The rules:
 
 - **Seams.** A seam on the flat bed joins every layer of its pile that has cloth at that place, and
-  no other. On the free arm it joins just those on the piece's side of the mouth, which is just
-  inside the front of the innermost fold, so it never joins that fold's two halves. The arm is a
-  flat bed if there's no fold, the mouth is sewn shut or the pile is sewn to another.
-- **Instructions.** One that sews catches each of its pieces at each of its places where that piece
-  has cloth, and sews no other seam. No instruction changes an earlier seam, and only sewing adds
-  one.
+  no other. The free arm goes into one folded cloth, just behind its front, and the seam joins only
+  the layers on one side of the arm. So it never joins that cloth's front to its back. It picks the
+  cloth with the fewest layers inside it, which can be the wrong one if two bags lie side by side in
+  a pile (see REVIEWS.md). The arm is a flat bed if there's no fold, the mouth is sewn shut or the
+  pile is sewn to another.
+- **Instructions.** One that sews catches each piece that it names, at each place that it names where
+  that piece has cloth, and sews no other seam. No instruction changes an earlier seam, and only
+  sewing adds one.
 - **Pieces.** No fold, turning, nesting or seam loses or doubles a piece. In any order, the table
-  has just the pieces that were cut out and the trims that have been put on. That each project calls
-  for a piece only once, and folds no trim, is only tested. So are when a fold is refused, the order
-  in which a fold or a nesting leaves the layers, and where a trim goes.
-- **When a bag or a trim goes in.** One bag goes into another just when both have open mouths, and
-  no stitches through the middle of a piece hold the outer one's walls together, or those of one
-  that has to roll in. A trim goes on just when its piece's right side can be reached.
+  has just the pieces that were cut out, and the trims (pockets, straps, ties and handles) that have
+  been put on. That each project calls for a piece only once, and folds no trim, is only tested. So
+  are when a fold is refused, the order in which a fold or a nesting leaves the layers, and where a
+  trim goes.
+- **When a bag or a trim goes in.** One bag goes into another just when they lie apart, both have
+  open mouths, and no stitches through the middle of a piece hold the outer one's walls together. If
+  the two are sewn together, the inner one has to roll in, so its walls must be free too. A trim goes
+  on just when its piece's right side can be reached.
 - **When the work turns.** A turning goes through just when the piece has a hidden side that can be
   reached from outside, its pile has a listed opening and isn't sewn to another, and no stitches
   through the middle of a piece hold the walls together. A flap or other short piece on the outside
-  hides nothing until it's sewn down at the sides. Finding the openings, and the passages between
-  layers, is only tested. The search is proved to get just where those passages lead.
-- **What a turning does.** It cuts the pile like a pack of cards, beside the hidden side and its
-  trims, and moves no other pile. The pile then comes apart only where no seam but one along the top
-  holds it, and a flap never falls off by itself. That a lining is drawn out when it should be is
-  only tested. A refused turning changes nothing.
+  hides nothing until it's sewn down at the sides.
+- **What a turning does.** It cuts the pile like a pack of cards, so that the hidden side and its
+  trims come to the outside, and moves no other pile. The pile then comes apart only where no seam
+  but one along the top holds it, and a flap never falls off by itself. That a lining is drawn out
+  when it should be is only tested. A refused turning changes nothing.
 - **What a turning says.** Each opening that it reports going through was on the list of openings
-  just before it. It's refused as having no opening left only if that list is empty. Putting the
-  list and the refusal into words is only tested.
+  just before it. It's refused as having no opening left only if that list is empty.
 - **Winning.** A game is won just when every instruction has been followed, every required join is
-  made, no seam joins anything else and no raw edge is found. Finding the raw edges is only tested.
-  A won game's verdict begins "Well sewn!", and any other finished game's "It won't pass". In play,
-  a project gets its tick just when it's won, and keeps it. Drawing the verdict and the tick is only
-  tested.
+  made, no seam joins anything else and no raw edge shows. A won game's verdict begins "Well sewn!",
+  and any other finished game's "It won't pass". In play, a project gets its tick just when it's won,
+  and keeps it.
 - **Counts and stars.** Taking steps back counts just those that sewed, and no count goes down in an
   attempt. Asking for a hint counts one just when the game isn't won and no hint is showing. A win
   earns a star each for no hints, no unpicked seams and being ready. In play, a project's best is
   at least the stars of each win, and changes only by going up to those of a win. A fresh deal has
   another order, nothing done and both counts at zero, and changes no best and no other project.
-  When a hint stops showing, whether a bag is ready, and putting the stars into words are only
-  tested.
+  When a hint stops showing, and whether a bag is ready, are only tested.
 - **The book.** The game accepts any book that it made, and each project comes back with the same
   order, work, counts, tick and best stars, and its pattern shown or not. The same one is selected.
-  A book's bytes read back as that book. No book gives an order that loses or doubles an
-  instruction, or steps that can't be followed. Getting the bytes to the disk and back, noticing
-  damage and keeping a second game out are only tested.
+  No book gives an order that loses or doubles an instruction, or steps that can't be followed.
+  Getting the book to the disk and back, noticing damage and keeping a second game out are only
+  tested.
 - **The order.** No instruction is lost or doubled by a shuffle or a move. A move keeps the others
   in order, and unpicks only from the earlier of its two positions. A step is refused only if its
   instruction can't be followed. The work is always what comes of following the order as it now
   stands, and rewinding restores exactly the earlier work.
-- **Unpicking one seam.** u takes out just the seams that the selected instruction sewed, and takes
-  its trim out of the piles and the other seams. The rest of the work is as it was, and follows from
-  the new order. The other instructions keep their order, and those that were done stay done. The
-  unpicked one is next, selected and not carried, it counts one, and no hint is left showing. u is
-  refused only if no game could be like that, and then changes no order, work, count or hint. On a
-  step that isn't done or doesn't sew, it changes nothing. Its messages are only tested.
-- **Hints.** There's a hint just when the game isn't won. The steps that it keeps, then the
-  instruction that it picks, then some order of the rest, always win. Asking for one changes no
-  order and no work. That it keeps all that can win, which instruction it picks, and putting it into
-  words are only tested.
+- **Unpicking one seam.** Unless it's refused, u takes out just the selected instruction's seams and
+  trim, and the rest of the work is as it was. The other instructions keep their order, and those
+  that were done stay done. The unpicked one is next, selected and not carried, it counts one, and
+  any hint goes. On a step that isn't done or doesn't sew, u changes nothing.
+- **When u is refused.** A seam is kept in only if the other done steps, followed without it, would
+  get stuck or make different work. That the key refuses nothing else is only tested. A refusal
+  changes no order, work, count or hint.
+- **Hints.** The steps that a hint keeps, then the instruction that it picks, then some order of the
+  rest, always win. There's no hint once the game is won, and asking for one changes no order and no
+  work. That a hint is always found is checked each time that you ask. That it keeps all that can
+  win, and which instruction it picks and selects, are only tested.
 
 Each shuffle is checked as it's dealt, so that it doesn't already win.
 
