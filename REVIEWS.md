@@ -48,3 +48,41 @@ Each begins with no book. Do each named instruction by selecting it and pressing
 - **A book that's put back while the game runs is overwritten without a word.** Start with no book,
   copy one that has ★★★ over the new file, and press q at the list. It exits with 0, and the stars
   are gone. Rule 12 allows that, but a player who restores a backup or syncs a home folder loses it.
+
+## 2027-01-09, second review, at 2f936ce
+One small bug, in what's printed on quitting. It loses nothing. The code hasn't changed since the
+review above, so its two bugs stand.
+
+### What I tried
+- A book, lock or folder that the player may not write or read, and one that's mended during play.
+  I ran the built program without root's right to ignore file modes.
+- Writes that fail part of the way through, and a disk whose syncs are held for 0.3 to 4 s, each
+  ended by a key or a signal. No key waited for the disk, no book was spoiled, and q lost nothing on
+  the slow disk. Ctrl-Z straight after a step, and then closing the terminal, lost nothing either.
+- Pasted text, modified keys, the keypad, three projects typed ahead in one burst, and the wheel and
+  clicks while carrying or under a sheet or d's question. Terminals from 1 by 1 to 1,000 by 500, odd
+  TERM and locale settings, and piped input. 35 runs of 300 random keys and mouse events, with resizes.
+- Every step from every work that has no stray seam, in all seven projects. I read an example of each
+  kind of refusal, and of many turnings, against the layers, and compared "Facing out" with the walls.
+
+### Bugs
+1. **Quitting says that a save was denied, even when everything has been saved since.**
+   - As a user who isn't root, run `tmp/main --book DIR/book` and press q. Run `chmod 555 DIR`, start
+     again, and press ↓, so that "Not saved" shows. Run `chmod 755 DIR` in another terminal, and press
+     ↓, so that it goes. Press q.
+   - Right: it prints nothing. NOTES.md has the game report a failed write on quitting only if the
+     last try fails, and then "in one line". The folder is writable, and the book is up to date.
+   - It exited with 0, but printed "A save was denied, because the file's folder isn't writable. The
+     new contents have to be written there before they replace the old. (said once an hour)".
+   - If the folder stays unwritable, it prints that line and then "sewn: couldn't save the book: …",
+     which makes two lines.
+
+### For the owner to decide
+- **A lock that the player may not write stops every save, in every run, until it's removed or
+  mended.** README.md says that it "never needs removing". The game makes it for its owner alone, so
+  a second user of a shared book would meet this. With `chmod 000` on the lock, and the book and its
+  folder writable, a ★★★ win was lost in each of two runs, and kept once the lock was removed. The
+  game does show "Not saved", and names the lock on quitting.
+- **On a very slow disk, a kill loses more than NOTES.md's "last second's play", with no warning.**
+  With each sync held for 2 s, I won the sachet in a first run, waited 3 s and sent SIGKILL. "Not
+  saved" never showed, and the win was gone. With syncs of 0.3 s, a kill after 1.1 s lost nothing.
