@@ -309,3 +309,58 @@ test "a book that can't be locked is played, and saved once it can be" with scen
     expect refusal("").ends_with("is in use by another running game")
   })
 }
+
+fn win_sachet(game: HostProcess) {
+  press(game, "\r\r")
+  for step in projects[0].working_order { follow(game, step.title) }
+}
+
+fn quit_from_changed_book(game: HostProcess) {
+  game.type_text("q")
+  expect game.wait_for_exit(5s) == 1
+  expect game.stderr().trim()
+    == "sewn: couldn't save the book: it was changed while the game was running"
+}
+
+test "a book that's put back while the game runs is left alone, as is any other file"
+    with scenarios {
+  at_home(() => {
+    first = start()
+    win_sachet(first)
+    quit(first)
+    backup = read_file_bytes(home_book) else panic("it was saved")
+    remove_file(home_book)
+
+    game = start()
+    wait(1s)
+    put_back = each(copy backup, copy "hello".bytes, [], List.filled(max_bytes + 1, u8(0)))
+    write_file(home_book, put_back)
+    if each(false, true) {
+      press(game, down)
+      expect shows(game, "Not saved")
+      press(game, "\r\rh\r")
+      expect shows(game, "1✓") and shows(game, "Not saved")
+    }
+
+    quit_from_changed_book(game)
+    expect read_file_bytes(home_book) == put_back
+    if put_back == backup { expect shows(start(), "Lavender sachet 5 steps ★★★") }
+  })
+}
+
+test "a book that's removed, or replaced by a copy of itself, hasn't changed" with scenarios {
+  at_home(() => {
+    game = start()
+    win_sachet(game)
+    wait(1s)
+    same = read_file_bytes(home_book) else panic("it was saved")
+    remove_file(home_book)
+    if each(false, true) {
+      write_file(home_book, same)
+      for keys in [escape, down] { press(game, keys) }
+    }
+
+    quit(game)
+    expect shows(start(), "Lavender sachet 5 steps ★★★")
+  })
+}
