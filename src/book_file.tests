@@ -4,6 +4,7 @@ import server/scenarios {
   HostProcess, becomes_true, main_host, read_file_bytes, remove_file, set_disk_fault, start_command,
   wait, write_file,
 }
+import system { FakeDisk }
 import ./app { App }
 import ./catalog { projects }
 import ./main
@@ -363,4 +364,78 @@ test "a book that's removed, or replaced by a copy of itself, hasn't changed" wi
     quit(game)
     expect shows(start(), "Lavender sachet 5 steps ★★★")
   })
+}
+
+// There are only a few books, so that one that's put back is often one that the game has had.
+type Few = Size where it < 3
+
+// `failing` is how many of the save's changes to the disk work before one fails.
+type Happening = save(Few, failing: Failing?) | put_back(Few) | scribble(List<u8>) | remove
+type Failing = Size where it < 8
+
+fn small_book(selected: Few) -> Book { Book { pages: [], selected } }
+
+test "whatever else writes the book, a save works just when it holds what the game left, or is gone" (
+  happenings: List<Happening>,
+) with Fs, Disk, FileInfo, FileControl = FakeDisk.new() {
+  var file = BookFile.open("book"), left_there: List<u8>? = none
+  for happening in happenings {
+    match happening {
+      :put_back(which) => Fs.write_file("book", small_book(which).to_bytes())
+      :scribble(junk) => Fs.write_file("book", junk)
+      :remove => io.remove("book")
+      :save(which, failing) => {
+        (book, before) = (small_book(which), contents("book"))
+        if failing is some(count) { Fs.failing_changes = [count] }
+        var has_worked = true
+        file.save(book) catch _ { has_worked = false }
+        Fs.failing_changes = []
+
+        after = contents("book")
+        if before is not none and before != left_there {
+          expect not has_worked and after == before
+        } else {
+          expect has_worked or failing is not none
+          expect after == book.to_bytes() or not has_worked and after == before
+          if after is not none { left_there = after }
+        }
+      }
+    }
+  }
+}
+
+test "a book that's put back or removed while a slow disk holds up a save is noticed"
+    with scenarios {
+  at_home(() => {
+    backup = App.new(2).book().to_bytes()
+    game = start()
+    set_disk_fault(:slow(200ms))
+    game.type_text(down)
+    wait(each(50ms, 150ms, 250ms, 350ms, 450ms))
+    if each(true, false) {
+      write_file(home_book, backup)
+      quit_from_changed_book(game)
+      expect read_file_bytes(home_book) == backup
+    } else {
+      remove_file(home_book)
+      game.type_text("q")
+      expect game.wait_for_exit(5s) == 0
+      expect Book.from_bytes(read_file_bytes(home_book) else []).selected == 1
+    }
+  })
+}
+
+test "a book that's put in place of a link is the book from then on"
+    with Fs, Disk, FileInfo, FileControl = FakeDisk.new() {
+  file_details.make_symlink("elsewhere", "book")
+  var file = BookFile.open("book")
+  file.save(small_book(0))
+  put_back = each(0, 1)
+  io.remove("book")
+  io.save("book", small_book(put_back).to_bytes())
+
+  var has_worked = true
+  file.save(small_book(2)) catch _ { has_worked = false }
+  expect has_worked == (put_back == 0)
+  expect contents("book") == small_book(if has_worked { 2 } else { put_back }).to_bytes()
 }
