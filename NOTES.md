@@ -22,6 +22,8 @@
 12. When I quit and start again, every project is exactly as I left it, unless the game told me that
     it couldn't save.
 13. A project's best stars are the most that one of my own wins has earned, and never go down.
+14. The game never overwrites a book that something else has changed, unless that change comes in the
+    very instant of a save, as README.md says.
 
 ## Other rules
 - Every instruction has to be followed before the work is judged.
@@ -100,8 +102,12 @@
   that its project doesn't allow, or is in use by another running game. It says why in one line,
   exits with 1, and touches neither the book nor the screen. A killed game doesn't keep it in use.
 - A game that couldn't take the book's lock, or whose lock file was removed, tries for it at each
-  write. If another game has it, or has changed the book since, the write counts as failed, and the
-  other game's book stays. So two games can both start on a book whose folder can't be written.
+  write. If another game has it, the write counts as failed. So two games can both start on a book
+  whose folder can't be written.
+- The book has changed if it holds anything but what this game last read or wrote there, even a book
+  from earlier in the run, or the very one that's being saved. Saves fail for as long as it does, and
+  work again if it's removed or put back as it was. The book is whatever its name leads to at each
+  save, so a file that takes the place of a link counts.
 - A book that can be read but not written isn't refused. After a failed write, "Not saved" shows on
   the list and the table until one succeeds. The game tries again at each change, and on quitting.
   If that last try fails, it says so in one line once the terminal is put back, and exits with 1,

@@ -15,6 +15,12 @@ It keeps your place in `.sewn-book` in your home folder, or in the file that fol
 writes that as you play. An empty file beside it, whose name ends in `.lock`, keeps a second game
 out while one is running. It never needs removing.
 
+If something else changes the book while the game runs, as when you put a backup back, the game
+leaves that file alone. It shows "Not saved" from your next change, and on quitting says that the
+book was changed, and exits with 1. Start it again to play from that book. A book that's removed is
+written again. The game looks at the book just before each save takes its place, so a change in the
+instant between the two can still be lost. To be sure, quit before you put a backup back.
+
 ## How to play
 A seam joins every layer under the needle, so a pocket that's sewn too late goes through both walls.
 The work turns only through an opening, so closing the gap too early traps it inside out. Any order
@@ -108,8 +114,8 @@ The rules:
 - **The book.** The game accepts any book that it made, and each project comes back with the same
   order, work, counts, tick and best stars, and its pattern shown or not. The same one is selected.
   No book gives an order that loses or doubles an instruction, or steps that can't be followed.
-  Getting the book to the disk and back, noticing damage and keeping a second game out are only
-  tested.
+  Getting the book to the disk and back, noticing damage, leaving a changed book alone and keeping a
+  second game out are only tested.
 - **The order.** No instruction is lost or doubled by a shuffle or a move. A move keeps the others
   in order, and unpicks only from the earlier of its two positions. A step is refused only if its
   instruction can't be followed. The work is always what comes of following the order as it now
@@ -160,6 +166,9 @@ Each shuffle is checked as it's dealt, so that it doesn't already win.
 - On a simulated machine, a kill, a power cut or a failing disk at any write leaves a good book, and
   an exit with 0 has lost nothing. "Not saved" comes and goes with failed writes. The built program
   is also killed and started again. That keys don't wait for a slow disk isn't tested.
+- In drawn mixes of saves, failed writes, removals and other programs' writes, a save works just when
+  the book holds what the game left there, or is gone. A backup is also put back, and the book
+  removed, before each file operation of a save.
 
 A slower script checks the laws and the model after every step of every order. Past a satchel's
 first stray seam, it follows only 400,000 shuffled orders. It takes a few minutes, and isn't part of

@@ -9,12 +9,21 @@ const max_bytes = 1 << 20
 // Another running game has the book.
 pub data InUse {}
 
+// Something else has changed what the book holds.
+pub data Changed {}
+
+Changed is Shown {
+  fn text(self) -> LogLine { "it was changed while the game was running" }
+}
+
 pub type BookFile {
   path: Path,
   // This is none while the folder can't be written.
   lock: io.Lock? = none,
   // What this game last read or wrote, or none if there was no book.
   known: List<u8>? = none,
+  // What a write has begun to put in its place, until it's seen whether that got there.
+  on_its_way: List<u8>? = none,
   has_failed: Bool = false,
 }
 
@@ -31,38 +40,64 @@ pub fn BookFile.open(path: Path) -> BookFile {
     none  // The game can be played without saving, and each save tries for the lock again.
   }
 
-  BookFile { path: real_path, lock, known: contents(real_path) }
+  BookFile { path, lock, known: contents(real_path) }
 }
 
 // Returns none if the book isn't there yet.
 pub fn BookFile.book(self) -> Book? { Book.from_bytes(try @known) }
 
+// Leaves the file alone, and fails, if it holds anything but what this game left there.
 pub fn BookFile.save(edit self, book: Book) {
   wanted = book.to_bytes()
-  if not @has_failed and contents(@path) == wanted { return }
+  if @read_own() == wanted and not @has_failed { return }
 
   // A write that fails may read back, and still be lost in a power cut.
   @has_failed = true
-  if not @is_locked() { @lock_again() }
-  io.save(@path, wanted)
-  @known = wanted
+  real_path = file_details.resolve_link(@path)
+  if not @is_locked(real_path) {
+    @lock = none
+    @lock = take_lock(real_path)
+  }
+
+  // This looks at the file again once the new one is synced, which can take a while.
+  io.update(real_path, max_bytes, f: found => {
+    @check_own(found)
+    @on_its_way = wanted
+    wanted
+  }) catch e {
+    _ = @read_own()
+    fail e
+  }
+
+  (@known, @on_its_way) = (wanted, none)
   @has_failed = false
 }
 
-// A lock keeps nobody out once its file has been removed.
-fn BookFile.is_locked(self) -> Bool {
-  @lock is some(lock)
-    and io.stat(lock_path(@path)) is some(named)
-    and Disk.stat_file(lock.file) is :ok(held)
-    and named.is_same_file(held)
+// What the file holds, which has to be this game's own if it's there.
+fn BookFile.read_own(edit self) -> List<u8>? {
+  found = contents(@path) catch io.Error { reason: :too_large | :is_folder | :not_file, .. } {
+    fail Changed {}
+  }
+
+  @check_own(found)
+  found
 }
 
-// Another game may have saved while this one had no lock, and that play mustn't be overwritten.
-fn BookFile.lock_again(edit self) {
-  @lock = none
-  lock = take_lock(@path)
-  if contents(@path) is some(found) and found != @known { fail io.error(@path, :changed) }
-  @lock = lock
+fn BookFile.check_own(edit self, found: [u8]?) {
+  written = @on_its_way.take()
+  if found is none or found == @known { return }
+
+  // A write that failed or was cut short may have got there all the same.
+  if found != written { fail Changed {} }
+  @known = written
+}
+
+// A lock keeps nobody out once its file has been removed.
+fn BookFile.is_locked(self, real_path: Path) -> Bool {
+  @lock is some(lock)
+    and io.stat(lock_path(real_path)) is some(named)
+    and Disk.stat_file(lock.file) is :ok(held)
+    and named.is_same_file(held)
 }
 
 // The book itself can't be locked, since each save puts a new file in its place.

@@ -4,6 +4,7 @@ import server/scenarios {
   HostProcess, becomes_true, main_host, read_file_bytes, remove_file, set_disk_fault, start_command,
   wait, write_file,
 }
+import sim
 import system { FakeDisk }
 import ./app { App }
 import ./catalog { projects }
@@ -404,8 +405,7 @@ test "whatever else writes the book, a save works just when it holds what the ga
   }
 }
 
-test "a book that's put back or removed while a slow disk holds up a save is noticed"
-    with scenarios {
+test "a book that's put back or removed is noticed on a slow disk too" with scenarios {
   at_home(() => {
     backup = App.new(2).book().to_bytes()
     game = start()
@@ -422,6 +422,70 @@ test "a book that's put back or removed while a slow disk holds up a save is not
       expect game.wait_for_exit(5s) == 0
       expect Book.from_bytes(read_file_bytes(home_book) else []).selected == 1
     }
+  })
+}
+
+// Runs `meddle` just before this file operation of a save. Returns how many writes and syncs the
+// save had made by then, or none if it has fewer operations.
+fn during_save(game: HostProcess, operation: Int, meddle: concurrent fn()) -> Int? {
+  wait(1s)
+  before = main_host().edit_disk(disk => disk.changes_tried)
+  sim.pause_at_file_operation(
+    operation,
+    1m,
+    () => press(game, down),
+    _ => {
+      made = main_host().edit_disk(disk => disk.changes_tried) - before
+      meddle()
+      made
+    },
+  ).1
+}
+
+test "a book that's put back during a save is lost only in an instant with no write or sync in it"
+    with scenarios {
+  at_home(() => {
+    backup = App.new(2).book().to_bytes()
+    var operation = 1, lost_after = Set<Int>()
+    loop {
+      game = start()
+      made = during_save(game, operation, () => write_file(home_book, backup)) else break
+      wait(1s)
+      if read_file_bytes(home_book) == backup {
+        quit_from_changed_book(game)
+      } else {
+        lost_after.add(made)
+        quit(game)
+      }
+
+      remove_file(home_book)
+      operation += 1
+    }
+
+    expect operation > 5 and lost_after.size <= 1
+  })
+}
+
+// Unlike `remove_file`, this leaves the contents to whoever has the file open, as a real disk does.
+fn unlink_book() {
+  io.remove("/home/ann/.sewn-book") catch e { panic("{e}") }
+  expect read_file_bytes(home_book) is none
+}
+
+test "a book that's removed during a save is written again" with scenarios {
+  at_home(() => {
+    var operation = 1
+    loop {
+      game = start()
+      _ = during_save(game, operation, unlink_book) else break
+      expect not screen(game).contains("Not saved")
+      quit(game)
+      expect Book.from_bytes(read_file_bytes(home_book) else []).selected == 1
+      remove_file(home_book)
+      operation += 1
+    }
+
+    expect operation > 5
   })
 }
 
