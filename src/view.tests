@@ -1212,3 +1212,43 @@ test "the refusal goes once the player moves on" {
   expect player.screen().contains(refusal) == not is_gone
   expect player.screen().contains(words.describe(player.app.selected().action)) == is_gone
 }
+
+test "a pocket doesn't send the free arm into a bag that lies beside the tote, and u takes it off" {
+  var player = Player.at_project(5)
+  player.follow_titles([
+    "Sew a pocket on the outer",
+    "Fold the outer",
+    "Fold the lining",
+    "Put outer inside lining",
+    "Sew the lining's sides",
+    "Turn the lining",
+    "Close the gap",
+  ])
+  expect player.message() == "The needle went through the outer front alone."
+  expect player.screen().contains("1 stray · joins 3/6")
+  player.select_step(1)
+  player.press("u")
+  expect not player.has_layer("pocket") and player.app.game().done() == 6
+  expect player.screen().contains("1 stray · joins 2/6")
+  expect player.counts() == "hints 0 · unpicked 1"
+}
+
+test "nor does a flap or a strap send it into a bag that lies beside the satchel" {
+  (first, piece): (Text, Str) =
+    each(("Lay the flap on the back", "flap"), ("Stitch strap on the back", "strap"))
+  var player = Player.at_project(6)
+  player.follow_titles([
+    first,
+    "Fold the outer",
+    "Fold the lining",
+    "Put outer inside lining",
+    "Sew lining, leaving a gap",
+    "Turn the lining",
+    "Sew round the mouth",
+  ])
+  :sewn(seams) = copy player.app.game().stages[6].effect else panic("it sews")
+  expect seams.all(seam => seam.place is :top)
+  expect seams.map(seam => words.pieces(seam.pieces()))
+    == ["outer front", "{piece}, outer back, lining back and lining front"]
+  expect player.screen().contains("2 stray")
+}
