@@ -178,8 +178,58 @@ fn Ring.shows_raw(self, edge: Edge, spaces: [Int]) -> Bool? {
   @reaches(walls[0].upper(), spaces) or @reaches(walls[walls.size - 1].lower(), spaces)
 }
 
+// The walls that lie on the free arm with `named`, which is one half of a cloth. `walls` are those
+// of its pile, in order. No project has more than two bags.
+fn on_arm(seams: [Seam], walls: [Piece], named: Piece) -> List<Piece> {
+  is_sewn_to_another_pile = seams.any(seam => {
+    sewn = walls_of(seam.layers).map(layer => layer.piece)
+    sewn.any(piece => walls.has(piece)) and sewn.any(piece => not walls.has(piece))
+  })
+
+  if is_sewn_to_another_pile { return walls }
+  halves = walls.filter(wall => is_half(seams, wall))
+  are_nested = halves.size == 4 and halves[0].part == halves[3].part
+  entered = if are_nested { halves[1].part } else { named.part }
+  [upper, lower] = halves.filter(half => half.part == entered) else panic("a bag has two walls")
+
+  // The arm goes in just behind the front.
+  mouth = if upper.title.ends_with("front") {
+    (walls.find(upper) else panic("it's in the pile")) + 1
+  } else {
+    walls.find(lower) else panic("it's in the pile")
+  }
+
+  (above, below) = (walls[..mouth], walls[mouth..])
+  is_shut = seams.any(seam => {
+    seam.place is :top and above.any(wall => seam.has(wall)) and below.any(wall => seam.has(wall))
+  })
+
+  if is_shut { walls } else if above.has(named) { above } else { below }
+}
+
+fn is_half(seams: [Seam], piece: Piece) -> Bool {
+  seams.any(seam => seam.finish is :crease and seam.has(piece))
+}
+
+// Tries the free arm on each wall of each bag, at the top, where every wall has cloth.
+fn arm_disagreement(work: Work) -> Text? {
+  for pile in work.piles {
+    walls = walls_of(pile.layers).map(layer => layer.piece)
+    for named in walls.filter(wall => is_half(work.seams, wall)) {
+      var tried = copy work
+      seam = tried.sew(named, :top, :plain, :arm)
+      if walls.filter(wall => seam.has(wall)) != on_arm(work.seams, walls, named) {
+        return "the free arm sews {seam.pieces()} when it's given {named}"
+      }
+    }
+  }
+
+  none
+}
+
 // Says where the game and the model differ about this work, if they do.
 pub fn disagreement(work: Work) -> Text? {
+  if arm_disagreement(work) is some(why) { return why }
   (air, listed) = (work.air(), work.openings())
   for ring in rings(work) {
     spaces = ring.reachable_spaces()
