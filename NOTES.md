@@ -24,6 +24,8 @@
 13. A project's best stars are the most that one of my own wins has earned, and never go down.
 14. The game never overwrites a book that something else has changed, unless that change comes in the
     very instant of a save, as README.md says.
+15. The free arm never sews the named bag's front to its back while the mouth that it goes into is
+    open, unless that pile is sewn to another.
 
 ## Other rules
 - Every instruction has to be followed before the work is judged.

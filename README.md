@@ -74,11 +74,11 @@ nothing of a crash or a hang, and they leave three things to the tests:
 The rules:
 
 - **Seams.** A seam on the flat bed joins every layer of its pile that has cloth at that place, and
-  no other. The free arm goes into one folded cloth, just behind its front, and the seam joins only
-  the layers on one side of the arm. So it never joins that cloth's front to its back. It picks the
-  cloth with the fewest layers inside it, which can be the wrong one if two bags lie side by side in
-  a pile (see REVIEWS.md). The arm is a flat bed if there's no fold, the mouth is sewn shut or the
-  pile is sewn to another.
+  no other. The free arm goes into the bag that the instruction names, or into the one inside that,
+  and never into one that only lies beside it. It goes in just behind the front, and the seam joins
+  only the layers on one side of the arm. So it never joins the front of either bag to its own back.
+  The arm is a flat bed just if the named cloth isn't folded, the mouth that it would go into is sewn
+  shut or the pile is sewn to another.
 - **Instructions.** One that sews catches each piece that it names, at each place that it names where
   that piece has cloth, and sews no other seam. No instruction changes an earlier seam, and only
   sewing adds one.
@@ -146,6 +146,7 @@ Each shuffle is checked as it's dealt, so that it doesn't already win.
 - Over thousands of orders, the game agrees with a separate, plain model, in test/model.stet, even
   where two piles are sewn together:
   - The same spaces can be reached.
+  - The free arm catches the same walls, whichever wall of a bag it's given.
   - Each opening that's listed is open, and each that's open is listed. A mouth may be listed by the
     edge of another wall, and a closed gap by the hem or mouth that it's part of.
   - The same raw edges show. The model leaves out trims, and plain seams that meet a second seam at

@@ -244,17 +244,24 @@ fn Work.on_bed(self, piece: Piece, bed: Bed) -> Pile {
     }
   }
 
-  // So the arm never stitches the front of an open bag to its back.
-  claim if bed is :arm and @innermost_fold(@pile_of(piece)) is some((front, back)) {
+  // So the arm never stitches the front of the bag that it's in to its back, or that of the piece's
+  // own bag, while the mouth is open.
+  claim if bed is :arm and @innermost_fold(piece) is some((front, back)) {
     whole = @pile_of(piece)
     if @bag_of(piece) is not none and not @is_joined(whole) and are_two_walls(whole, front, back) {
       not (result.has(front) and result.has(back))
+        and if @fold_of(piece) is some(named) and are_two_walls(whole, named.0, named.1) {
+          not (result.has(named.0) and result.has(named.1))
+        }
     }
   }
 
   pile = @pile_of(piece)
   if bed is :flat or @seams.any(seam => seam.leaves(pile)) { return pile }
   bag = @bag_of(piece) else return pile
+  spec named = @fold_of(piece) else (piece, piece)
+  proof lies_at_one_depth(bag.pile, named.0)
+  proof lies_at_one_depth(bag.pile, named.1)
   front = bag.pile.above(bag.mouth)
   if front.has(piece) { front } else { bag.pile.below(bag.mouth) }
 }
@@ -443,9 +450,7 @@ fn Work.parting(self, pile: Pile) -> Size? {
       and @holds_only_at_top(pile.layers[..cut], pile.layers[cut..])
   }
 
-  (front, back) = try @folds_in(pile).first_where(((front, _)) => front.part is :lining)
-  first = min(pile.depth_of(front), pile.depth_of(back))
-  last = max(pile.depth_of(front), pile.depth_of(back))
+  (first, last) = span(pile, try @folds_in(pile).first_where(((front, _)) => front.part is :lining))
 
   // The cuts nearest the lining come first, so that it takes no more with it than it has to.
   var cuts = List<Size>()
@@ -477,21 +482,56 @@ fn Work.folds_in(self, pile: Pile) -> List<(Piece, Piece)> {
     .map(seam => (seam.layers[0].piece, seam.layers[1].piece))
 }
 
-// The fold whose two halves have the fewest layers between them.
-fn Work.innermost_fold(self, pile: Pile) -> (Piece, Piece)? {
-  claim (result is none) == @folds_in(pile).is_empty()
-  claim if result is some(fold) {
-    @folds_in(pile).has(fold)
-      and every other in @folds_in(pile) { thickness(pile, fold) <= thickness(pile, other) }
+// The front and back of the cloth that the piece is a half of, if that's folded.
+fn Work.fold_of(self, piece: Piece) -> (Piece, Piece)? {
+  claim match result {
+    some(fold) => @folds_in(@pile_of(piece)).has(fold) and (fold.0 == piece or fold.1 == piece)
+    none => every fold in @folds_in(@pile_of(piece)) { fold.0 != piece and fold.1 != piece }
   }
 
-  @folds_in(pile).min_by(((front, back)) => (pile.depth_of(front) - pile.depth_of(back)).abs())
+  @folds_in(@pile_of(piece)).first_where(((front, back)) => front == piece or back == piece)
+}
+
+// The piece's own fold, or the innermost of those inside it. It's never one that lies beside it.
+fn Work.innermost_fold(self, piece: Piece) -> (Piece, Piece)? {
+  claim if @fold_of(piece) is some(named) {
+    pile = @pile_of(piece)
+    result is some(fold)
+      and @folds_in(pile).has(fold)
+      and lies_within(pile, fold, named)
+      and every other in @folds_in(pile) {
+        if lies_within(pile, other, named) { thickness(pile, fold) <= thickness(pile, other) }
+      }
+  } else {
+    result is none
+  }
+
+  pile = @pile_of(piece)
+  (first, last) = span(pile, try @fold_of(piece))
+  @folds_in(pile)
+    .filter(fold => first <= span(pile, fold).0 and span(pile, fold).1 <= last)
+    .min_by(fold => span(pile, fold).1 - span(pile, fold).0)
+}
+
+// The depths of the fold's upper and lower halves.
+fn span(pile: Pile, fold: (Piece, Piece)) -> (Size, Size) {
+  (front, back) = (pile.depth_of(fold.0), pile.depth_of(fold.1))
+  (min(front, back), max(front, back))
+}
+
+spec fn depths(pile: Pile, fold: (Piece, Piece)) -> (Int, Int) {
+  front = pile.layers.find_where(layer => layer.piece == fold.0) else 0
+  back = pile.layers.find_where(layer => layer.piece == fold.1) else 0
+  (min(front, back), max(front, back))
 }
 
 spec fn thickness(pile: Pile, fold: (Piece, Piece)) -> Int {
-  front = pile.layers.find_where(layer => layer.piece == fold.0) else 0
-  back = pile.layers.find_where(layer => layer.piece == fold.1) else 0
-  max(front, back) - min(front, back)
+  depths(pile, fold).1 - depths(pile, fold).0
+}
+
+// Whether neither half of `inner` lies outside those of `outer`. So a fold lies within itself.
+spec fn lies_within(pile: Pile, inner: (Piece, Piece), outer: (Piece, Piece)) -> Bool {
+  depths(pile, outer).0 <= depths(pile, inner).0 and depths(pile, inner).1 <= depths(pile, outer).1
 }
 
 // This holds for the halves of each project's cloths, since no piece is ever doubled.
@@ -499,7 +539,7 @@ spec fn are_two_walls(pile: Pile, front: Piece, back: Piece) -> Bool {
   front != back and not back.is_trim() and pile.copies(front) == 1 and pile.copies(back) == 1
 }
 
-// The mouth is that of the innermost fold.
+// The mouth is that of the piece's own fold, or of the innermost one inside that.
 fn Work.bag_of(self, piece: Piece) -> Bag? {
   claim if result is some(bag) {
     every other: Piece { bag.pile.copies(other) == @pile_of(piece).copies(other) }
@@ -507,7 +547,7 @@ fn Work.bag_of(self, piece: Piece) -> Bag? {
 
   // The pile is held front uppermost, and the mouth is just under that front. It's a bag unless a
   // seam at the top holds a wall above the mouth to one below.
-  claim if @innermost_fold(@pile_of(piece)) is some((front, back)) {
+  claim if @innermost_fold(piece) is some((front, back)) {
     lying = @pile_of(piece)
     held = if lying.depth_of(front) < lying.depth_of(back) { lying } else { lying.flipped() }
     cut = held.cut_beside(held.layers[held.depth_of(front)].lower())
@@ -520,7 +560,7 @@ fn Work.bag_of(self, piece: Piece) -> Bag? {
     result is none
   }
 
-  claim if result is some(bag) and @innermost_fold(@pile_of(piece)) is some((front, back)) {
+  claim if result is some(bag) and @innermost_fold(piece) is some((front, back)) {
     if are_two_walls(@pile_of(piece), front, back) {
       every depth, layer in bag.pile.layers {
         (layer.piece != front or depth < bag.mouth) and (layer.piece != back or depth >= bag.mouth)
@@ -528,8 +568,18 @@ fn Work.bag_of(self, piece: Piece) -> Bag? {
     }
   }
 
+  // The mouth parts the walls of the piece's own bag too.
+  claim if result is some(bag) and @innermost_fold(piece) is some((front, back)) {
+    lying = @pile_of(piece)
+    if @fold_of(piece) is some(named)
+        and are_two_walls(lying, front, back)
+        and are_two_walls(lying, named.0, named.1) {
+      (bag.pile.depth_of(named.0) < bag.mouth) != (bag.pile.depth_of(named.1) < bag.mouth)
+    }
+  }
+
   found = @pile_of(piece)
-  (front, back) = try @innermost_fold(found)
+  (front, back) = try @innermost_fold(piece)
   pile = if found.depth_of(front) < found.depth_of(back) { found } else { found.flipped() }
   mouth = pile.cut_beside(pile.layers[pile.depth_of(front)].lower())
   proof lies_at_one_depth(@pile_of(piece), back)
