@@ -103,6 +103,9 @@
 - The game refuses a book that has no folder, can't be read, is damaged, holds an order or steps
   that its project doesn't allow, or is in use by another running game. It says why in one line,
   exits with 1, and touches neither the book nor the screen. A killed game doesn't keep it in use.
+- A book from before the free arm kept to the named bag still opens. If the arm was used on two bags
+  side by side, that seam is sewn by today's rule. Should a later step then be stuck, the work stops
+  there, and nothing is counted as unpicked.
 - A game that couldn't take the book's lock, or whose lock file was removed, tries for it at each
   write. If another game has it, the write counts as failed. So two games can both start on a book
   whose folder can't be written.

@@ -65,3 +65,26 @@ test "a book from the first version still opens" {
     expect game.hints == 5 and game.order[..game.done()] == game.project.working_order[..5]
   }
 }
+
+// While the free arm could go into a bag beside the named one, this satchel's pocket went on as its
+// step 13. Now the lining is sewn shut by then.
+test "an older book opens, though the free arm now leaves one of its steps stuck" {
+  var book = good_book()
+  order: List<Size> = [9, 13, 5, 6, 11, 4, 10, 8, 12, 7, 14, 3, 0, 1, 2, 15]
+  book.pages[6] = Page { order, done: 13, hints: 2, unpicked: 3, best: 1, is_begun: true }
+  app = App.resume(book, 2)
+  book.pages[6].done = 12
+  expect app.book() == book
+
+  book.pages[6].done = 17
+  expect App.resume(book, 2) fails BadBook.not_allowed("Satchel with a flap")
+}
+
+test "steps that are stuck after the free arm went into a bag by itself still aren't allowed" {
+  var book = good_book()
+
+  // The tote's gap is closed before it's turned.
+  book.pages[5].order = [0, 1, 2, 3, 4, 5, 6, 7, 8, 9, 12, 10, 11]
+  book.pages[5].done = 12
+  expect App.resume(book, 2) fails BadBook.not_allowed("Reversible tote")
+}

@@ -126,6 +126,15 @@ pub fn Game.resume(
   game
 }
 
+// Whether a step that's done used the free arm while two bags lay side by side.
+pub fn Game.has_used_arm_beside_bag(self) -> Bool {
+  @stages.any(stage => {
+    stage.instruction.action is :sew(stitching)
+      and stitching.bed is :arm
+      and stage.before.has_bag_beside(stitching.through[0])
+  })
+}
+
 spec fn Game.is_at(
   self,
   project: Project,

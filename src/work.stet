@@ -513,6 +513,13 @@ fn Work.innermost_fold(self, piece: Piece) -> (Piece, Piece)? {
     .min_by(fold => span(pile, fold).1 - span(pile, fold).0)
 }
 
+// Whether the piece's bag shares its pile with one that's neither inside it nor round it.
+pub fn Work.has_bag_beside(self, piece: Piece) -> Bool {
+  pile = @pile_of(piece)
+  (first, last) = span(pile, @fold_of(piece) else return false)
+  @folds_in(pile).any(fold => span(pile, fold).1 < first or last < span(pile, fold).0)
+}
+
 // The depths of the fold's upper and lower halves.
 fn span(pile: Pile, fold: (Piece, Piece)) -> (Size, Size) {
   (front, back) = (pile.depth_of(fold.0), pile.depth_of(fold.1))
