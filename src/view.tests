@@ -1252,3 +1252,30 @@ test "nor does a flap or a strap send it into a bag that lies beside the satchel
     == ["outer front", "{piece}, outer back, lining back and lining front"]
   expect player.screen().contains("2 stray")
 }
+
+const unpick_the_gap = `The master ponders. "I'd unpick step 2, and try 'Sew the sides' there."`
+
+test "a hint selects the step that it says to unpick, so that u takes out that one" {
+  var player = Player.at_project(0)
+  player.follow_titles(sachet_closed_first)
+  player.press("h")
+  expect player.message() == unpick_the_gap and player.selected_step() == "2✓ Close the gap"
+  player.press("u")
+  expect player.message() == `Unpicked "Close the gap".`
+  expect player.steps()[..4] == [
+    "1✓ Fold, right sides in",
+    "2✓ Sew the sides",
+    "3✓ Sew the top, leaving a gap",
+    "4▸ Close the gap",
+  ]
+}
+
+test "h and Enter, five times over, free a trapped sachet and win" {
+  var player = Player.at_project(0)
+  player.follow_titles(sachet_closed_first)
+  player.press("h\r")
+  expect player.app.game().done() == 1 and player.steps()[0] == "1✓ Fold, right sides in"
+  player.press("h\r".repeat(4))
+  expect player.counts() == "hints 5 · unpicked 3"
+  expect player.message() == "{words.praise} ★☆☆ You took a hint. You unpicked a seam."
+}
