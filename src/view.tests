@@ -1279,3 +1279,36 @@ test "h and Enter, five times over, free a trapped sachet and win" {
   expect player.counts() == "hints 5 · unpicked 3"
   expect player.message() == "{words.praise} ★☆☆ You took a hint. You unpicked a seam."
 }
+
+// Presses h, and checks that it selects what the master's words tell the player to act on.
+fn Player.take_hint(edit self) {
+  @press("h")
+  said = @message()
+  if said.cut_text("unpick step ").1 is some(rest) {
+    expect @selected_step().starts_with("{rest.cut(',').0}✓")
+  } else {
+    expect said == nod(@app.selected().title) and not @selected_step().contains("✓")
+  }
+}
+
+test "from any start, each hint selects the step that it names, and h and Enter win" (
+  which: u8,
+  picks: List<u8>,
+) {
+  set_time_limit(120s)
+  var player = Player.at_project(Int(which) % projects.size)
+  count = player.app.game().order.size
+  for pick in picks.first_items(20) {
+    left_to_do = count - player.app.game().done()
+    if left_to_do > 0 { player.press("{down.repeat(Int(pick) % left_to_do)}\r") }
+  }
+
+  // One round unpicks, and each of the others does a step.
+  for _ in 0..=count {
+    if player.app.game().is_won() { break }
+    player.take_hint()
+    player.press("\r")
+  }
+
+  expect player.message().starts_with(words.praise)
+}
