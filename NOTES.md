@@ -17,7 +17,7 @@
 7. What the Openings pane lists is really open, and it lists every real opening.
 8. No message says that no opening is left while the pane lists one.
 9. A hint never tells me to unpick work that can still win, and never nods at work that can't.
-10. Following the hints wins, from any start.
+10. Pressing h and then Enter, over and over, wins from any start.
 11. Resizing the terminal never changes my order or my work.
 12. When I quit and start again, every project is exactly as I left it, unless the game told me that
     it couldn't save.
@@ -74,8 +74,8 @@
   part as the one to unpick, and an instruction that can take its place in a winning order.
 - If several instructions would do, a hint names the earliest in the project's working order. Where
   one appears twice there, a kept copy counts as the first of the two.
-- A hint only selects the instruction, and does nothing after a win. It appears within about a
-  second, on any start of any project, and doesn't slow the start of the game or the other keys.
+- A hint only selects a row, and does nothing after a win. It appears within about a second, on any
+  start of any project, and doesn't slow the start of the game or the other keys.
 - While the terminal has fewer than 80 columns or 24 rows, every screen gives way to a notice with
   the real size. It wraps, and a tiny terminal shows what fits. q and Ctrl-C quit as usual, and
   other keys, even Ctrl-Z, do nothing, then or later. Once the terminal is large enough, everything

@@ -45,7 +45,8 @@ makes that instruction the next. The work always follows from your order, so u i
 later steps wouldn't have made the same work without that seam. A lining that rolled in because the
 mouth was sewn is one such case.
 
-A hint keeps as much of your work as can still win, and selects an instruction that can follow it.
+A hint keeps as much of your work as can still win. If that's all of it, the hint selects an
+instruction that can come next. Otherwise it selects the step that it says to unpick.
 
 The table counts the hints and unpicked seams of each attempt. A win earns up to three stars: for no
 hints, for no unpicked seams, and for being ready to use. A shoe bag or a satchel is ready only if
@@ -135,7 +136,8 @@ The rules:
 Each shuffle is checked as it's dealt, so that it doesn't already win.
 
 ## What's only tested
-- Every project's working order wins, and following the hints wins.
+- Every project's working order wins. From drawn starts, each hint selects the step that its words
+  name, and pressing h and then Enter, over and over, wins.
 - In all seven projects, a hint keeps every start that can win, and names the earliest instruction
   that can follow it. After any wrong step from such a start, it unpicks just that step. Each of
   those hints takes under a second. For the sachet and the laundry bag, the hint after every start,

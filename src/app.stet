@@ -317,12 +317,12 @@ pub fn App.hint(edit self) {
 fn App.ask_master(edit self) {
   hint = @game().hint() else return
   title = @game().order[hint.next].title
-  text = if hint.kept == @game().done() {
-    "The master nods. \"{title}\" could come next."
+  (row, text) = if hint.kept == @game().done() {
+    (hint.next, "The master nods. \"{title}\" could come next.")
   } else {
-    "The master ponders. \"I'd unpick step {hint.kept + 1}, and try '{title}' there.\""
+    (hint.kept, "The master ponders. \"I'd unpick step {hint.kept + 1}, and try '{title}' there.\"")
   }
 
   @games[@current].count_hint()
-  @notice = Notice { remark: Remark { text }, hinted_row: hint.next }
+  @notice = Notice { remark: Remark { text }, hinted_row: row }
 }

@@ -169,8 +169,8 @@ fn Player.hint_after(edit self, titles: [Text]) -> Text {
   expect @app.game().done() == titles.size
   var counted = copy @app.game()
   counted.count_hint()
-  @press("h")
-  expect @app.game() == counted and @message().contains(@app.selected().title)
+  @take_hint()
+  expect @app.game() == counted
   @message()
 }
 
