@@ -1312,3 +1312,19 @@ test "from any start, each hint selects the step that it names, and h and Enter 
 
   expect player.message().starts_with(words.praise)
 }
+
+test "h brings back the hint that Stuck took the place of, and counts nothing" {
+  var player = Player.at_project(0)
+  player.follow_titles(sachet_closed_first)
+  player.press("h")
+  for refused in [right, "a", "{down.repeat(3)}\r"] {
+    player.press(refused)
+    expect player.message().starts_with("Stuck.")
+    player.press("h")
+    expect player.message() == unpick_the_gap and player.selected_step() == "2✓ Close the gap"
+    expect player.counts() == "hints 1 · unpicked 0"
+  }
+
+  player.press("{left}h")
+  expect player.counts() == "hints 2 · unpicked 1"
+}
