@@ -1328,3 +1328,31 @@ test "h brings back the hint that Stuck took the place of, and counts nothing" {
   player.press("{left}h")
   expect player.counts() == "hints 2 · unpicked 1"
 }
+
+test "whatever keys come between, h counts just if the order or work changed, or I rewound or left" {
+  set_time_limit(120s)
+
+  // The laundry bag has instructions that are alike, which can swap and leave the order as it was.
+  var rng = random.new(8), player = Player.at_project(each(0, 1, 2, 4))
+  keys: List<Text> = ["h", "h", "h", up, down, down, " ", "\r", right, right, "a", "u"]
+    + [left, "r", "p\r", "dx", escape]
+  var paid_for: (Text, Text)? = none
+  for _ in 0..1000 {
+    (key, before) = (keys[rng.below(keys.size)], copy player.app.game())
+    player.press(key)
+    if not player.app.is_at_table { player.press("\r") }
+
+    game = copy player.app.game()
+    is_hint = key == "h" and not game.is_won()
+    expect (key, game.hints) == (key, before.hints + Int(is_hint and paid_for is none))
+    if is_hint {
+      given = (player.message(), player.selected_step())
+      expect given.0.starts_with("The master") and given == (paid_for else given)
+      paid_for = given
+    }
+
+    if game.order != before.order or game.stages != before.stages or key is "r" | "\x1b" {
+      paid_for = none
+    }
+  }
+}
