@@ -83,8 +83,9 @@
 - An Esc within 10 ms after the notice goes counts as pressed under it, since a key and a resize
   can be heard in either order.
 - On a tall terminal the pattern stays on the screen, but is cut short if the layers need the room.
-- Each h that gives a hint counts one, unless a hint is already showing. A hint shows until the
-  order or the work changes, or the player rewinds or leaves the table.
+- Each h that gives a new hint counts one. A hint shows until the order or the work changes, or the
+  player rewinds or leaves the table. "Stuck." takes its place, but until then h brings it back, and
+  counts nothing. Moving an instruction past one that's just like it doesn't change the order.
 - Each done instruction that sews counts one when it's unpicked, by any key and even after a win,
   however many seams it made. Folds, turnings and refused steps are free. Only a fresh deal lowers
   the counts.

@@ -107,11 +107,12 @@ The rules:
   and any other finished game's "It won't pass". In play, a project gets its tick just when it's won,
   and keeps it.
 - **Counts and stars.** Taking steps back counts just those that sewed, and no count goes down in an
-  attempt. Asking for a hint counts one just when the game isn't won and no hint is showing. A win
-  earns a star each for no hints, no unpicked seams and being ready. In play, a project's best is
-  at least the stars of each win, and changes only by going up to those of a win. A fresh deal has
-  another order, nothing done and both counts at zero, and changes no best and no other project.
-  When a hint stops showing, and whether a bag is ready, are only tested.
+  attempt. Asking for a hint counts one just when the game isn't won and there's no hint to bring
+  back. A refused step keeps that hint, and one that's done uses it up. A win earns a star each for
+  no hints, no unpicked seams and being ready. In play, a project's best is at least the stars of
+  each win, and changes only by going up to those of a win. A fresh deal has another order, nothing
+  done and both counts at zero, and changes no best and no other project. What else keeps a hint or
+  uses it up, and whether a bag is ready, are only tested.
 - **The book.** The game accepts any book that it made, and each project comes back with the same
   order, work, counts, tick and best stars, and its pattern shown or not. The same one is selected.
   No book gives an order that loses or doubles an instruction, or steps that can't be followed.
@@ -129,15 +130,18 @@ The rules:
   get stuck or make different work. That the key refuses nothing else is only tested. A refusal
   changes no order, work, count or hint.
 - **Hints.** The steps that a hint keeps, then the instruction that it picks, then some order of the
-  rest, always win. There's no hint once the game is won, and asking for one changes no order and no
-  work. That a hint is always found is checked each time that you ask. That it keeps all that can
-  win, and which instruction it picks and selects, are only tested.
+  rest, always win, even when the hint is brought back. It selects the first done step that it
+  doesn't keep, or the instruction that it picks if it keeps them all. There's no hint once the game
+  is won, and asking for one changes no order and no work. That a hint is always found is checked each
+  time that you ask. That it keeps all that can win, and which instruction it picks, are only tested.
 
 Each shuffle is checked as it's dealt, so that it doesn't already win.
 
 ## What's only tested
 - Every project's working order wins. From drawn starts, each hint selects the step that its words
   name, and pressing h and then Enter, over and over, wins.
+- Over thousands of drawn keys, h counts just when the order or the work has changed since the last
+  hint, or the player has rewound or left the table.
 - In all seven projects, a hint keeps every start that can win, and names the earliest instruction
   that can follow it. After any wrong step from such a start, it unpicks just that step. Each of
   those hints takes under a second. For the sachet and the laundry bag, the hint after every start,

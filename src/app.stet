@@ -2,7 +2,7 @@
 import random
 import ./book { BadBook, Book, Page }
 import ./catalog { projects }
-import ./game { Game }
+import ./game { Game, Hint }
 import ./instruction { Instruction }
 import ./marks { Stars }
 import ./project { Project }
@@ -10,9 +10,6 @@ import ./words { Remark }
 
 // A sheet of paper that's held up over the table.
 pub type Sheet = pattern | help
-
-// A snag, what u unpicked, or a hint with the row that it selects.
-data Notice { remark: Remark, hinted_row: Size? = none }
 
 pub type App {
   // Each project keeps its own attempt, so the player can leave one and come back.
@@ -35,8 +32,10 @@ pub type App {
   pub is_unsaved: Bool = false,
   // The projects whose pattern has been shown.
   begun: Set<Size> = Set(),
-  // This lasts until the order or the work changes.
-  notice: Notice? = none,
+  // A snag, what u unpicked, or a hint's words. This lasts until the order or the work changes.
+  notice: Remark? = none,
+  // The hint that's been counted. It lasts as long, even if a snag takes the place of its words.
+  given_hint: Hint? = none,
   // For the next shuffle.
   seed: u64,
 }
@@ -58,7 +57,11 @@ pub type App {
   }
   // A notice never passes for a win, and never hides the verdict on one.
   claim if @notice is some(notice) {
-    notice.remark.tone is not :good and not @games[@current].has_passed()
+    notice.tone is not :good and not @games[@current].has_passed()
+  }
+  // A hint that can be brought back still leads to a win.
+  claim if @given_hint is some(hint) {
+    @games[@current].can_win_by(hint) and not @games[@current].has_passed()
   }
 
 pub fn App.new(seed: u64) -> App {
@@ -175,20 +178,21 @@ pub fn App.remark(self) -> Remark {
   claim (result.tone is :good) == @game().has_passed()
   claim if @game().has_passed() { result.text == words.praise_with(@game().flaws()) }
 
-  @notice?.remark else words.progress(@game())
+  @notice else words.progress(@game())
 }
 
 pub fn App.choose(edit self, project: Size) {
   require project < @games.size
 
+  @forget_notice_and_hint()
   @current = project
-  @notice = none
 }
 
 pub fn App.sit_down(edit self) {
   @is_at_table = true
   if not @begun.has(@current) { @sheet = :pattern }
   @begun.add(@current)
+  @forget_notice_and_hint()
   @settle()
 }
 
@@ -204,15 +208,20 @@ pub fn App.next_project(edit self) {
 pub fn App.deal_afresh(edit self) {
   claim @best == old @best and @games.without(@current) == (old @games).without(@current)
 
+  @forget_notice_and_hint()
   var rng = random.new(@seed)
   @games[@current] = @games[@current].dealt_afresh(edit rng)
   @seed = rng.next()
   @settle()
 }
 
+fn App.forget_notice_and_hint(edit self) {
+  @notice = none
+  @given_hint = none
+}
+
 // Puts down what's carried, and selects the instruction that's next.
 fn App.settle(edit self) {
-  @notice = none
   @is_carrying = false
   @is_unpick_refused = false
   @cursor = min(@game().done(), @game().order.size - 1)
@@ -224,18 +233,28 @@ pub fn App.select(edit self, row: Size) {
   require row < @game().order.size
 
   if row == @cursor { return }
-  if @is_carrying {
-    @games[@current].move(@cursor, row)
-    @notice = none
-  }
-
+  if @is_carrying { @move_selected(row) }
   @cursor = row
   @is_unpick_refused = false
 }
 
+// A move to where it is, or past one that's just like it, may leave the game as it was.
+fn App.move_selected(edit self, row: Size) {
+  var moved = copy @game()
+  moved.move(@cursor, row)
+  if moved == @game() { return }
+  @forget_notice_and_hint()
+  @games[@current] = moved
+}
+
 pub fn App.step(edit self) {
+  // A step that's refused doesn't use up a hint, and one that's done does.
+  claim @given_hint
+    == if @game().stages.size == (old self).game().stages.size { old @given_hint } else { none }
+
   if @game().is_finished() { return }
-  @notice = none
+  hint = @given_hint
+  @forget_notice_and_hint()
   snag = @games[@current].step()
   if @games[@current].is_won() {
     @best[@current] = max(@best[@current] else 0, @games[@current].flaws().stars())
@@ -243,7 +262,8 @@ pub fn App.step(edit self) {
 
   @settle()
   if snag is some(reason) {
-    @notice = Notice { remark: Remark { text: "Stuck. {words.explain(reason)}", tone: :bad } }
+    @notice = Remark { text: "Stuck. {words.explain(reason)}", tone: :bad }
+    @given_hint = hint
   }
 }
 
@@ -259,7 +279,7 @@ pub fn App.run(edit self) {
 pub fn App.do_selected(edit self) {
   done = @game().done()
   if @cursor < done { return @rewind(@cursor) }
-  @games[@current].move(@cursor, done)
+  @move_selected(done)
   @step()
 }
 
@@ -279,17 +299,19 @@ pub fn App.unpick_selected(edit self) {
       and @selected() == (old self).selected()
       and @cursor == @game().done()
       and not @is_carrying
-      and @notice?.hinted_row is none
+      and @given_hint is none
   }
 
   if not @game().is_sewn(@cursor) { return }
   @is_unpick_refused = not @games[@current].unpick_only(@cursor)
   if @is_unpick_refused { return }
+  @given_hint = none
   @settle()
-  @notice = Notice { remark: Remark { text: "Unpicked \"{@selected().title}\"." } }
+  @notice = Remark { text: "Unpicked \"{@selected().title}\"." }
 }
 
 pub fn App.rewind(edit self, count: Size) {
+  @forget_notice_and_hint()
   @games[@current].rewind(count)
   @settle()
 }
@@ -300,22 +322,23 @@ pub fn App.hint(edit self) {
     game.order == (old @games)[at].order and game.stages == (old @games)[at].stages
   }
 
-  // It counts one just when it gives a hint, and none is showing.
+  // It counts one just when it gives a hint, and has none to bring back.
   claim every at, game in @games {
-    is_new = at == @current and not game.has_passed() and (old @notice)?.hinted_row is none
+    is_new = at == @current and not game.has_passed() and old @given_hint is none
     game.hints == (old @games)[at].hints + Int(is_new)
       and game.unpicked == (old @games)[at].unpicked
   }
 
-  // One that's showing isn't searched for again, or holding h down would keep the book waiting.
-  if @notice?.hinted_row is none { @ask_master() }
-  @cursor = @notice?.hinted_row else return
-  @is_carrying = false
-  @is_unpick_refused = false
-}
+  claim if old @given_hint is not none { @given_hint == old @given_hint }
 
-fn App.ask_master(edit self) {
-  hint = @game().hint() else return
+  // It selects the first step that the hint doesn't keep, or else the instruction that it picks.
+  claim @game().has_passed()
+    or @given_hint is some(hint)
+      and @cursor == if hint.kept < @game().stages.size { hint.kept } else { hint.next }
+
+  // One that's been given isn't searched for again, or holding h down would keep the book waiting.
+  if @given_hint is none { @ask_master() }
+  hint = @given_hint else return
   title = @game().order[hint.next].title
   (row, text) = if hint.kept == @game().done() {
     (hint.next, "The master nods. \"{title}\" could come next.")
@@ -323,6 +346,14 @@ fn App.ask_master(edit self) {
     (hint.kept, "The master ponders. \"I'd unpick step {hint.kept + 1}, and try '{title}' there.\"")
   }
 
+  @notice = Remark { text }
+  @cursor = row
+  @is_carrying = false
+  @is_unpick_refused = false
+}
+
+fn App.ask_master(edit self) {
+  if @game().is_won() { return }
   @games[@current].count_hint()
-  @notice = Notice { remark: Remark { text }, hinted_row: row }
+  @given_hint = @game().hint()
 }

@@ -339,7 +339,7 @@ pub fn Game.hint(self) -> Hint? {
 }
 
 // Some order of the instructions that aren't kept begins with the hinted one, and wins.
-spec fn Game.can_win_by(self, hint: Hint) -> Bool {
+pub spec fn Game.can_win_by(self, hint: Hint) -> Bool {
   hint.kept <= @stages.size and hint.kept <= hint.next < @order.size and any ending: [Instruction] {
     is_permutation(@order[..hint.kept] + ending, @order)
       and ending.first() == @order[hint.next]
