@@ -6,3 +6,9 @@ limits src/main.stet
   // The book's lock lies beside it, in whatever folder --book names.
   may edit anything
   only src/book_file may use files
+
+// This script changes the modes of the book and its folder, to have saves denied.
+limits test/quitting.stet
+  may run anything
+  may edit .
+  only test/quitting may use files

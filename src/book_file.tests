@@ -503,3 +503,24 @@ test "a book that's put in place of a link is the book from then on"
   expect has_worked == (put_back == 0)
   expect contents("book") == small_book(if has_worked { 2 } else { put_back }).to_bytes()
 }
+
+test "quitting prints nothing once an unwritable folder is mended, and one line if it isn't"
+    with scenarios {
+  at_home(() => {
+    quit(start())
+    file_details.chmod("/home/ann", 0o555)
+    game = start()
+    press(game, down)
+    expect shows(game, "Not saved")
+    if each(true, false) {
+      file_details.chmod("/home/ann", 0o755)
+      press(game, down)
+      expect not screen(game).contains("Not saved")
+      quit(game)
+    } else {
+      game.type_text("q")
+      expect game.wait_for_exit(1s) == 1 and game.stderr().lines().size == 1
+      expect game.stderr().starts_with("sewn: couldn't save the book")
+    }
+  })
+}

@@ -9,14 +9,7 @@ import net
 import settings
 import tasks
 import extra/tui
-
-// Plays the program's output on `screen`, which is a terminal emulator, until that shows `text`.
-fn wait_for(terminal: net.Conn, edit screen: tui.Pane, text: Str) {
-  while not screen.frame(0).text().contains(text) {
-    output = tasks.limit_waits(10s, () => terminal.next()) catch _ { none }
-    _ = screen.push(output else panic("it didn't show {text}, but {screen.frame(0).text()}"))
-  }
-}
+import ./driver { start_on_terminal, wait_for }
 
 // Opens the selected project, and wins it.
 fn make(terminal: net.Conn, edit screen: tui.Pane, title: Str, steps: Int) {
@@ -38,21 +31,8 @@ fn resize(terminal: net.Conn, edit screen: tui.Pane, rows: tui.Dimension) {
   if Exec.resize(terminal, rows, 80) is not :done { panic("the terminal wasn't resized") }
 }
 
-// The book goes in the script's own folder, and never in the real home folder.
 fn start() -> exec.Child {
-  program = settings.program("PROGRAM") else panic("PROGRAM isn't set")
-  options = exec.Start {
-    input: :terminal,
-    output: :terminal,
-    error: :terminal,
-    rows: 24,
-    columns: 80,
-    settings: [exec.EnvVar { name: "HOME", value: "." }],
-    input_permit: exec.any_input(),
-  }
-
-  :started(child) = exec.start(program, options) else panic("it didn't start")
-  child
+  start_on_terminal(settings.program("PROGRAM") else panic("PROGRAM isn't set"))
 }
 
 fn expect_exit(child: exec.Child, terminal: net.Conn, code: Int) {

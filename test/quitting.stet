@@ -1,0 +1,62 @@
+// Checks all that the built program prints on quitting, after saves were denied. The runtime has
+// lines of its own for some of those, which a simulated machine doesn't print.
+import exec
+import file_details
+import io
+import net
+import settings
+import tasks
+import unix
+import extra/tui
+import ./driver { start_on_terminal, wait_for }
+
+const down = "\x1b[B"
+
+// File modes don't bind root, until it gives up the rights that let it ignore them.
+fn bound_program() -> exec.Command {
+  program = settings.program("PROGRAM") else panic("PROGRAM isn't set")
+  if Process.user() != 0 { return program }
+  path = exec.any_argument(program.words()[0])
+  "setpriv --bounding-set=-all --inh-caps=-all -- {path}"
+}
+
+// Starts the game, plays, and quits. Returns the exit code, and the lines that follow the screen.
+fn run<E>(play: fn(net.Conn, edit tui.Pane) fails E) -> (Int, List<Text>) {
+  child = start_on_terminal(bound_program())
+  terminal = Exec.stream(child, :input) else panic("it has no terminal")
+  var screen = tui.Pane.new(200, 24, 0)
+  wait_for(terminal, edit screen, "Stars:")
+  play(terminal, edit screen)
+  terminal.add("q".bytes)
+  while tasks.limit_waits(10s, () => terminal.next()) is some(output) { _ = screen.push(output) }
+  :exited(code) = exec.wait_for_end(child) else panic("it was killed")
+  shown = screen.frame(0).text()
+  (code, shown.lines().filter(line => not line.is_blank()).map(line => copy line))
+}
+
+fn check(is_mended: Bool) {
+  _ = run((_, edit _screen) => {})
+  file_details.chmod(".", 0o555)
+  (code, lines) = run((terminal, edit screen) => {
+    terminal.add(down.bytes)
+    wait_for(terminal, edit screen, "Not saved")
+    if is_mended {
+      file_details.chmod(".", 0o755)
+      terminal.add(down.bytes)
+    }
+  })
+
+  is_right = if is_mended {
+    code == 0 and lines.is_empty()
+  } else {
+    code == 1 and lines.size == 1 and lines[0].starts_with("sewn: couldn't save the book")
+  }
+
+  file_details.chmod(".", 0o755)
+  io.remove(".sewn-book")
+  if not is_right { panic("it exited with {code}, and printed {lines}") }
+}
+
+fn main() {
+  for is_mended in [true, false] { check(is_mended) }
+}
