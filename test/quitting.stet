@@ -11,6 +11,7 @@ import extra/tui
 import ./driver { start_on_terminal, wait_for }
 
 const down = "\x1b[B"
+const other_group = 54321
 
 // File modes don't bind root, until it gives up the rights that let it ignore them.
 fn bound_program() -> exec.Command {
@@ -34,14 +35,31 @@ fn run<E>(play: fn(net.Conn, edit tui.Pane) fails E) -> (Int, List<Text>) {
   (code, shown.lines().filter(line => not line.is_blank()).map(line => copy line))
 }
 
-fn check(is_mended: Bool) {
+// Each way to have a save denied, while the book can still be read.
+type Denial = folder | book | lock | group
+
+fn set_denied(denial: Denial, is_denied: Bool) {
+  match denial {
+    :folder => file_details.chmod(".", if is_denied { 0o555 } else { 0o755 })
+    :book => file_details.chmod(".sewn-book", if is_denied { 0o444 } else { 0o644 })
+    :lock => file_details.chmod(".sewn-book.lock", if is_denied { 0o000 } else { 0o600 })
+
+    // The book's group has rights of its own, and the player can't give a new file to that group.
+    :group => {
+      file_details.chmod(".sewn-book", 0o660)
+      file_details.chown(".sewn-book", none, if is_denied { other_group } else { Process.group() })
+    }
+  }
+}
+
+fn check(denial: Denial, is_mended: Bool) {
   _ = run((_, edit _screen) => {})
-  file_details.chmod(".", 0o555)
+  set_denied(denial, true)
   (code, lines) = run((terminal, edit screen) => {
     terminal.add(down.bytes)
     wait_for(terminal, edit screen, "Not saved")
     if is_mended {
-      file_details.chmod(".", 0o755)
+      set_denied(denial, false)
       terminal.add(down.bytes)
     }
   })
@@ -52,11 +70,17 @@ fn check(is_mended: Bool) {
     code == 1 and lines.size == 1 and lines[0].starts_with("sewn: couldn't save the book")
   }
 
-  file_details.chmod(".", 0o755)
+  set_denied(denial, false)
   io.remove(".sewn-book")
-  if not is_right { panic("it exited with {code}, and printed {lines}") }
+  if not is_right {
+    panic("denied by the {denial}, it exited with {code}, and printed {lines}")
+  }
 }
 
 fn main() {
-  for is_mended in [true, false] { check(is_mended) }
+  for denial in Denial.all {
+    // Only root can give the book to a group that it isn't in.
+    if denial is :group and Process.user() != 0 { continue }
+    for is_mended in [true, false] { check(denial, is_mended) }
+  }
 }
