@@ -117,4 +117,5 @@
 - A book that can be read but not written isn't refused. After a failed write, "Not saved" shows on
   the list and the table until one succeeds. The game tries again at each change, and on quitting.
   If that last try fails, it says so in one line once the terminal is put back, and exits with 1,
-  even after Ctrl-C. If a signal stopped it, it says the same, and ends by that signal.
+  even after Ctrl-C. If a signal stopped it, it says the same, and ends by that signal. If the last
+  try works, it prints nothing, whatever failed before.

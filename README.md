@@ -176,6 +176,8 @@ Each shuffle is checked as it's dealt, so that it doesn't already win.
 - In drawn mixes of saves, failed writes, removals and other programs' writes, a save works just when
   the book holds what the game left there, or is gone. A backup is also put back, and the book
   removed, before each file operation of a save.
+- After the folder, the book, its lock or its group has denied a save, the built program prints
+  nothing on quitting if that's been mended, and one line if it hasn't.
 
 A slower script checks the laws and the model after every step of every order. Past a satchel's
 first stray seam, it follows only 400,000 shuffled orders. It takes a few minutes, and isn't part of

@@ -1,6 +1,8 @@
 // The book on the disk, which only one running game may use.
+import file_changes
 import file_details
 import io
+import unix
 import ./book { Book }
 
 // A book takes a few hundred bytes. This only keeps some other, huge file from being read whole.
@@ -59,6 +61,8 @@ pub fn BookFile.save(edit self, book: Book) {
     @lock = take_lock(real_path)
   }
 
+  if is_sure_to_be_denied(real_path) { fail io.error(real_path, :denied) }
+
   // This looks at the file again once the new one is synced, which can take a while.
   io.update(real_path, max_bytes, f: found => {
     @check_own(found)
@@ -90,6 +94,21 @@ fn BookFile.check_own(edit self, found: [u8]?) {
   // A write that failed or was cut short may have got there all the same.
   if found != written { fail Changed {} }
   @known = written
+}
+
+// The runtime prints a line of its own, which would show on quitting, if a save finds that the
+// folder can't be written or the book's group can't be kept. Any other trouble is left for the save
+// to find.
+fn is_sure_to_be_denied(path: Path) -> Bool {
+  folder = path.parent() else "."
+  if FileInfo.check_access(folder, :write) is :failed(:denied) { return true }
+  {
+    book = file_details.open_regular_file(path)
+    file_details.metadata_of(book).group != Process.group()
+      and not file_details.copy_permissions(book, file_changes.create_unnamed(folder))
+  } catch _ {
+    false
+  }
 }
 
 // A lock keeps nobody out once its file has been removed.

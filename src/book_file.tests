@@ -6,6 +6,7 @@ import server/scenarios {
 }
 import sim
 import system { FakeDisk }
+import unix { FakeProcess }
 import ./app { App }
 import ./catalog { projects }
 import ./main
@@ -378,7 +379,7 @@ fn small_book(selected: Few) -> Book { Book { pages: [], selected } }
 
 test "whatever else writes the book, a save works just when it holds what the game left, or is gone" (
   happenings: List<Happening>,
-) with Fs, Disk, FileInfo, FileControl = FakeDisk.new() {
+) with Fs, Disk, FileInfo, FileControl = FakeDisk.new(), Process = FakeProcess.new() {
   var file = BookFile.open("book"), left_there: List<u8>? = none
   for happening in happenings {
     match happening {
@@ -490,7 +491,7 @@ test "a book that's removed during a save is written again" with scenarios {
 }
 
 test "a book that's put in place of a link is the book from then on"
-    with Fs, Disk, FileInfo, FileControl = FakeDisk.new() {
+    with Fs, Disk, FileInfo, FileControl = FakeDisk.new(), Process = FakeProcess.new() {
   file_details.make_symlink("elsewhere", "book")
   var file = BookFile.open("book")
   file.save(small_book(0))
