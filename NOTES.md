@@ -1,11 +1,9 @@
 # Notes
 
 ## Open questions about the spec
-- What should u do when later steps depend on the seam? The ticket wants them left done, and the rest
-  of the work as it was, but that work wouldn't follow from the new order (rules 1, 2, 5 and 12). A
-  waistcoat with no back lining may turn only because its sides are sewn, and a finished shoe bag's
-  lining rolled in only because its mouth was. For now u refuses there. It could instead follow the
-  later steps again, as far as they go, and let the work change.
+- Should the game say so when an older book's work comes back changed? A book keeps only the order, so
+  a seam that the free arm sewed on two bags side by side is sewn again by today's rule (rules 5 and
+  15, against rule 12). Such work already has a stray seam. For now it opens without a word.
 
 ## Rules that must always hold
 1. A seam joins every layer that's under the needle at that step, and no other.
@@ -100,7 +98,7 @@
   has been shown, and which project was selected last. A hint, a carried instruction or an open
   sheet isn't kept. The game starts at the list.
 - Writing the book never holds up a key. Closing the terminal or killing the game loses at most the
-  last second's play, and never spoils the book.
+  last second's play, and on a slow disk whatever was still being written. It never spoils the book.
 - The game refuses a book that has no folder, can't be read, is damaged, holds an order or steps
   that its project doesn't allow, or is in use by another running game. It says why in one line,
   exits with 1, and touches neither the book nor the screen. A killed game doesn't keep it in use.

@@ -13,7 +13,8 @@ enlarged.
 
 It keeps your place in `.sewn-book` in your home folder, or in the file that follows `--book`, and
 writes that as you play. An empty file beside it, whose name ends in `.lock`, keeps a second game
-out while one is running. It never needs removing.
+out while one is running. If you may not write that file, every save fails, so remove it. Otherwise
+it never needs removing.
 
 If something else changes the book while the game runs, as when you put a backup back, the game
 leaves that file alone. It shows "Not saved" from your next change, and on quitting says that the
