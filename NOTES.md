@@ -82,8 +82,9 @@
   can be heard in either order.
 - On a tall terminal the pattern stays on the screen, but is cut short if the layers need the room.
 - Each h that gives a new hint counts one. A hint shows until the order or the work changes, or the
-  player rewinds or leaves the table. "Stuck." takes its place, but until then h brings it back, and
-  counts nothing. Moving an instruction past one that's just like it doesn't change the order.
+  player rewinds or leaves the table. If "Stuck." takes its place before any of those, h brings it
+  back, and counts nothing. Moving an instruction past one that's just like it doesn't change the
+  order.
 - Each done instruction that sews counts one when it's unpicked, by any key and even after a win,
   however many seams it made. Folds, turnings and refused steps are free. Only a fresh deal lowers
   the counts.

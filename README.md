@@ -117,8 +117,8 @@ The rules:
 - **The book.** The game accepts any book that it made, and each project comes back with the same
   order, work, counts, tick and best stars, and its pattern shown or not. The same one is selected.
   No book gives an order that loses or doubles an instruction, or steps that can't be followed.
-  Getting the book to the disk and back, noticing damage, leaving a changed book alone and keeping a
-  second game out are only tested.
+  Opening an earlier version's book, getting the book to the disk and back, noticing damage, leaving
+  a changed book alone and keeping a second game out are only tested.
 - **The order.** No instruction is lost or doubled by a shuffle or a move. A move keeps the others
   in order, and unpicks only from the earlier of its two positions. A step is refused only if its
   instruction can't be followed. The work is always what comes of following the order as it now
@@ -178,7 +178,8 @@ Each shuffle is checked as it's dealt, so that it doesn't already win.
   the book holds what the game left there, or is gone. A backup is also put back, and the book
   removed, before each file operation of a save.
 - After the folder, the book, its lock or its group has denied a save, the built program prints
-  nothing on quitting if that's been mended, and one line if it hasn't.
+  nothing on quitting if that's been mended, and one line if it hasn't. Under root, that script needs
+  `setpriv`, to give up the right to ignore file modes.
 
 A slower script checks the laws and the model after every step of every order. Past a satchel's
 first stray seam, it follows only 400,000 shuffled orders. It takes a few minutes, and isn't part of
