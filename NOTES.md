@@ -1,10 +1,5 @@
 # Notes
 
-## Open questions about the spec
-- Should the game say so when an older book's work comes back changed? A book keeps only the order, so
-  a seam that the free arm sewed on two bags side by side is sewn again by today's rule (rules 5 and
-  15, against rule 12). Such work already has a stray seam. For now it opens without a word.
-
 ## Rules that must always hold
 1. A seam joins every layer that's under the needle at that step, and no other.
 2. The work is turned only through an opening that's still there, which the pane listed just before.
@@ -18,7 +13,7 @@
 10. Pressing h and then Enter, over and over, wins from any start.
 11. Resizing the terminal never changes my order or my work.
 12. When I quit and start again, every project is exactly as I left it, unless the game told me that
-    it couldn't save.
+    it couldn't save, or the book is from before the free arm kept to the named bag (see below).
 13. A project's best stars are the most that one of my own wins has earned, and never go down.
 14. The game never overwrites a book that something else has changed, unless that change comes in the
     very instant of a save, as README.md says.
@@ -103,9 +98,9 @@
 - The game refuses a book that has no folder, can't be read, is damaged, holds an order or steps
   that its project doesn't allow, or is in use by another running game. It says why in one line,
   exits with 1, and touches neither the book nor the screen. A killed game doesn't keep it in use.
-- A book from before the free arm kept to the named bag still opens. If the arm was used on two bags
-  side by side, that seam is sewn by today's rule. Should a later step then be stuck, the work stops
-  there, and nothing is counted as unpicked.
+- A book from before the free arm kept to the named bag opens without a word. If the arm was used on
+  two bags side by side, that seam is sewn by today's rule. Should a later step then be stuck, the
+  work stops there, and nothing is counted as unpicked.
 - A game that couldn't take the book's lock, or whose lock file was removed, tries for it at each
   write. If another game has it, the write counts as failed. So two games can both start on a book
   whose folder can't be written.
