@@ -10,12 +10,7 @@ import unix { FakeProcess }
 import ./app { App }
 import ./catalog { projects }
 import ./main
-
-const up = "\x1b[A"
-const down = "\x1b[B"
-const right = "\x1b[C"
-const left = "\x1b[D"
-const escape = "\x1b"
+import /test/keys { ctrl_c, down, escape, left, right, up }
 
 const home_book = "/home/ann/.sewn-book"
 
@@ -168,7 +163,7 @@ test "Ctrl-C and a hangup lose nothing" with scenarios {
   at_home(() => {
     game = start()
     press(game, "\r\rh\r")
-    if each(true, false) { game.type_text("\x03") } else { game.signal(:hup) }
+    if each(true, false) { game.type_text(ctrl_c) } else { game.signal(:hup) }
     expect game.wait_for_exit(1s) is not none
     expect shows(start(), "1/5 done")
   })
@@ -233,7 +228,7 @@ test "it tries again on quitting, and says so in one line if that fails too" wit
       quit(game)
       expect shows(start(), "1/5 done")
     } else {
-      game.type_text(each("q", "\x03"))
+      game.type_text(each("q", ctrl_c))
       expect game.wait_for_exit(1s) == 1 and game.stderr().lines().size == 1
       (_, some(after)) = game.terminal_output().cut_text("\x1b[?1049l") else panic("it's put back")
       expect after.contains("couldn't save the book")

@@ -2,6 +2,7 @@
 import sockets { FakeSignals }
 import system { FakeDisk, FakeEnv, FakeLog, FakeStdin, FakeStdout }
 import unix { FakeProcess, FakeTerminal }
+import /test/keys { ctrl_c, escape }
 
 with Env = FakeEnv { vars: Map(), arguments: ["--book", "book"] },
   Fs, Disk, FileInfo, FileControl = FakeDisk.new(),
@@ -22,14 +23,14 @@ test "q quits, and the terminal is put back" {
 
 test "Ctrl-C isn't a success" {
   run_as_written()
-  Stdin.after(1s, "\x03")
+  Stdin.after(1s, ctrl_c)
   expect main() == 130
 }
 
 test "Ctrl-C quits from the question that d asks" {
   run_as_written()
   Stdin.after(1s, "\r\rd")
-  Stdin.after(2s, "\x03")
+  Stdin.after(2s, ctrl_c)
   expect main() == 130 and Stdout.out.contains("afresh?")
 }
 
@@ -68,7 +69,7 @@ test "the notice comes and goes with the terminal's size, and q quits from it" {
 test "Ctrl-C quits from the notice" {
   run_as_written()
   Terminal.rows = 23
-  Stdin.after(1s, "\x03")
+  Stdin.after(1s, ctrl_c)
   expect main() == 130 and Terminal.mode is :normal
 }
 
@@ -77,7 +78,7 @@ test "Esc counts only if it's pressed once the notice has gone, however close th
   pressed = each(2900ms, 2951ms, 2980ms, 2999ms, 3000ms, 3020ms, 3100ms)
   Stdin.after(1s, "\r\r")
   resize_after(2s, 80, 23)
-  Stdin.after(pressed, "\x1b")
+  Stdin.after(pressed, escape)
   resize_after(3s, 80, 24)
   Stdin.after(4s, "q")
   expect main() == 0

@@ -3,12 +3,7 @@ import random
 import ./book { Book }
 import ./catalog { projects }
 import ./game { Game }
-
-const up = "\x1b[A"
-const down = "\x1b[B"
-const right = "\x1b[C"
-const left = "\x1b[D"
-const escape = "\x1b"
+import /test/keys { click, ctrl_z, down, escape, left, right, up, wheel_up }
 
 type Player { app: App, session: ui.Session }
 
@@ -921,7 +916,7 @@ test "any other key only cancels the question" {
   player.press("h ")
   (before, look) = (copy player.app, player.look())
   player.press("d")
-  player.press(each(left, right, up, "\r", " ", escape, "\t", "a", "r", "h", "d", "?", "Y", "\x1a"))
+  player.press(each(left, right, up, "\r", " ", escape, "\t", "a", "r", "h", "d", "?", "Y", ctrl_z))
   expect player.app == before and player.look() == look and not player.session.has_quit()
 }
 
@@ -930,7 +925,7 @@ test "the mouse moves nothing under the question, and q quits from it" {
   player.follow([0, 1])
   player.press(" d")
   before = copy player.app
-  player.press("\x1b[<64;5;3M\x1b[<0;5;3M\x1b[<0;5;3m")  // The wheel, and a click on step 1.
+  player.press(wheel_up(5, 3) + click(5, 3))  // Both are on step 1.
   expect player.app == before
   player.press("q")
   expect player.session.has_quit() and player.app.games == before.games
@@ -1351,7 +1346,7 @@ test "whatever keys come between, h counts just if the order or work changed, or
       paid_for = given
     }
 
-    if game.order != before.order or game.stages != before.stages or key is "r" | "\x1b" {
+    if game.order != before.order or game.stages != before.stages or key == "r" or key == escape {
       paid_for = none
     }
   }

@@ -9,8 +9,8 @@ import tasks
 import unix
 import extra/tui
 import ./driver { start_on_terminal, wait_for }
+import ./keys { down }
 
-const down = "\x1b[B"
 const other_group = 54321
 
 // File modes don't bind root, until it gives up the rights that let it ignore them.

@@ -10,6 +10,7 @@ import settings
 import tasks
 import extra/tui
 import ./driver { start_on_terminal, wait_for }
+import ./keys { down, escape, left, up }
 
 // Opens the selected project, and wins it.
 fn make(terminal: net.Conn, edit screen: tui.Pane, title: Str, steps: Int) {
@@ -22,7 +23,7 @@ fn make(terminal: net.Conn, edit screen: tui.Pane, title: Str, steps: Int) {
   }
 
   wait_for(terminal, edit screen, "Well sewn!")
-  terminal.add("\x1b".bytes)
+  terminal.add(escape.bytes)
   wait_for(terminal, edit screen, "✓ {title}")
 }
 
@@ -51,7 +52,7 @@ fn make_two_projects() {
   wait_for(terminal, edit screen, "the terminal is 80 by 23")
   resize(terminal, edit screen, 24)
   wait_for(terminal, edit screen, "✓ Lavender sachet")
-  terminal.add("\x1b[B".repeat(6).bytes)
+  terminal.add(down.repeat(6).bytes)
   make(terminal, edit screen, "Satchel with a flap", 16)
   terminal.add("q".bytes)
   expect_exit(child, terminal, 0)
@@ -70,7 +71,7 @@ fn unpick_and_be_killed() {
   terminal = Exec.stream(child, :input) else panic("it has no terminal")
   var screen = tui.Pane.new(80, 24, 0)
   wait_for(terminal, edit screen, "Stars: 4 of 21")
-  terminal.add("\r\x1b[D\x1b[D\x1b[D".bytes)
+  terminal.add("\r{left.repeat(3)}".bytes)
   wait_for(terminal, edit screen, "hints 16 · unpicked 1")
   check_book_is_in_use()
   _ = tasks.sleep(2s)
@@ -96,9 +97,9 @@ fn unpick_single_seams() {
   wait_for(terminal, edit screen, "13/16 done")
   terminal.add("\ra".bytes)
   wait_for(terminal, edit screen, "Well sewn!")
-  terminal.add("{"\x1b[A".repeat(3)}u".bytes)
+  terminal.add("{up.repeat(3)}u".bytes)
   wait_for(terminal, edit screen, "won't come out alone")
-  terminal.add("{"\x1b[A".repeat(12)}u".bytes)
+  terminal.add("{up.repeat(12)}u".bytes)
   wait_for(terminal, edit screen, `Unpicked "Sew a pocket on the lining".`)
   wait_for(terminal, edit screen, "16▸ Sew a pocket on the lining")
   wait_for(terminal, edit screen, "hints 16 · unpicked 2")
