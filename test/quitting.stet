@@ -3,36 +3,28 @@
 import exec
 import file_details
 import io
-import net
-import settings
-import tasks
 import unix
-import extra/tui
-import ./driver { start_on_terminal, wait_for }
+import ./driver { Running, built_program }
 import ./keys { down }
 
 const other_group = 54321
 
 // File modes don't bind root, until it gives up the rights that let it ignore them.
 fn bound_program() -> exec.Command {
-  program = settings.program("PROGRAM") else panic("PROGRAM isn't set")
+  program = built_program()
   if Process.user() != 0 { return program }
   path = exec.any_argument(program.words()[0])
   "setpriv --bounding-set=-all --inh-caps=-all -- {path}"
 }
 
 // Starts the game, plays, and quits. Returns the exit code, and the lines that follow the screen.
-fn run<E>(play: fn(net.Conn, edit tui.Pane) fails E) -> (Int, List<Text>) {
-  child = start_on_terminal(bound_program())
-  terminal = Exec.stream(child, :input) else panic("it has no terminal")
-  var screen = tui.Pane.new(200, 24, 0)
-  wait_for(terminal, edit screen, "Stars:")
-  play(terminal, edit screen)
-  terminal.add("q".bytes)
-  while tasks.limit_waits(10s, () => terminal.next()) is some(output) { _ = screen.push(output) }
-  :exited(code) = exec.wait_for_end(child) else panic("it was killed")
-  shown = screen.frame(0).text()
-  (code, shown.lines().filter(line => not line.is_blank()).map(line => copy line))
+fn run<E>(play: fn(edit Running) fails E) -> (Int, List<Text>) {
+  var game = Running.start(bound_program(), screen_columns: 200)
+  game.wait_for("Stars:")
+  play(edit game)
+  game.press("q")
+  code = game.wait_for_exit()
+  (code, game.shown().lines().filter(line => not line.is_blank()).map(line => copy line))
 }
 
 // Each way to have a save denied, while the book can still be read.
@@ -53,14 +45,14 @@ fn set_denied(denial: Denial, is_denied: Bool) {
 }
 
 fn check(denial: Denial, is_mended: Bool) {
-  _ = run((_, edit _screen) => {})
+  _ = run((edit _game) => {})
   set_denied(denial, true)
-  (code, lines) = run((terminal, edit screen) => {
-    terminal.add(down.bytes)
-    wait_for(terminal, edit screen, "Not saved")
+  (code, lines) = run((edit game) => {
+    game.press(down)
+    game.wait_for("Not saved")
     if is_mended {
       set_denied(denial, false)
-      terminal.add(down.bytes)
+      game.press(down)
     }
   })
 
