@@ -9,6 +9,7 @@ import /src/work { Work }
 import /test/laws
 import /test/model
 import /test/search { Cutoff }
+import /test/steps { follow_first_possible }
 
 // The satchel can go wrong in too many ways to follow every order past a stray seam, so it gets
 // shuffled ones too.
@@ -24,8 +25,7 @@ fn fault_in(work: Work) -> Text? {
 fn fault_in_shuffle(project: Project, seed: u64) -> Text? {
   var rng = random.new(seed), left = copy project.working_order, work = Work.new(project.cloths)
   rng.shuffle(edit left)
-  while left.find_where(instruction => instruction.follow(work) is :done(_, _)) is some(at) {
-    :done(after, _) = left.remove(at).follow(work) else panic("it could be followed a moment ago")
+  while follow_first_possible(edit left, work) is some((_, after)) {
     if fault_in(after) is some(why) { return why }
     work = after
   }
@@ -41,10 +41,10 @@ fn stop_at_first(project: Project, faults: [Text?]) {
 
 fn main() {
   for project in projects {
-    steps = project.working_order.size
-    cutoff: Cutoff = if steps <= most_steps_in_full { :nowhere } else { :stray_seam }
+    count = project.working_order.size
+    cutoff: Cutoff = if count <= most_steps_in_full { :nowhere } else { :stray_seam }
     var level = search.start(project), compared = 0
-    for _ in 0..steps {
+    for _ in 0..count {
       level = search.next_level(project, level, cutoff)
       stop_at_first(project, parallel.map(level, reached => fault_in(reached.work)))
       compared += level.size

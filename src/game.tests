@@ -1,11 +1,7 @@
 import ./catalog { projects }
 import ./pile { Layer }
 import ./seam { Seam }
-
-fn dealt(project: Project, seed: u64) -> Game {
-  var rng = random.new(seed)
-  Game.deal(project, edit rng)
-}
+import /test/steps { after_swaps, dealt, game_after, working_titles }
 
 // The sachet's instructions, at these positions of its working order.
 fn sachet_in(positions: [Int]) -> Game {
@@ -138,24 +134,8 @@ test "a fresh deal is never solved, and never the order that it replaces" {
   }
 }
 
-// Does the first instruction with each of these titles that's still to do.
-fn game_after(which: Int, titles: [Text]) -> Game {
-  var game = dealt(projects[which], 1)
-  for title in titles {
-    offset = game.order[game.done()..].find_where(instruction => instruction.title == title)
-    game.move(game.done() + (offset else panic("{title} is still to do")), game.done())
-    expect game.step() is none
-  }
-
-  game
-}
-
-fn working_titles(which: Int) -> List<Text> {
-  projects[which].working_order.map(instruction => instruction.title)
-}
-
 test "a strap that's unpicked comes out of the later seam that caught it" {
-  var game = game_after(1, working_titles(1))
+  var game = game_after(projects[1], working_titles(projects[1]))
   expect game.unpick_only(1)
   expect game.work().seams.filter(seam => seam.place is :top).map(seam => seam.pieces())
     == [[:apron_lining, :apron]]
@@ -163,7 +143,7 @@ test "a strap that's unpicked comes out of the later seam that caught it" {
 }
 
 test "either line of a French seam can be unpicked, and the other stays" {
-  var game = game_after(2, working_titles(2))
+  var game = game_after(projects[2], working_titles(projects[2]))
   (at, other) = each((2, 4), (4, 2))
   :sewn(stays) = copy game.stages[other].effect else panic("it sews")
   expect game.unpick_only(at)
@@ -175,17 +155,17 @@ test "a seam that later steps depend on isn't unpicked alone" {
     // Without its sides, there would have been nothing to turn.
     (3, 1, ["Lay the fronts on the back", "Sew the sides", "Turn the back"]),
     // The lining rolled in, since the mouth was sewn.
-    (4, 7, working_titles(4)),
+    (4, 7, working_titles(projects[4])),
     // The handle shut the mouth, so the free arm couldn't spare the far wall.
     (5, 1, ["Fold the outer", "Stitch on the back handle", "Close the gap"]),
   )
-  before = game_after(which, titles)
+  before = game_after(projects[which], titles)
   var game = copy before
   expect not game.unpick_only(at) and game == before
 }
 
-// Takes the seam ripper to the finished work, in the ticket's words. It goes by what each step
-// says that it sewed.
+// Takes the seam ripper to the finished work, as a sewer would: the step's stitches come out, and
+// its trim comes off. It goes by what each step says that it sewed.
 fn plain_unpicking(game: Game, at: Int) -> (List<List<Layer>>, List<Seam>) {
   var piles = game.work().piles.map(pile => copy pile.layers), seams = copy game.start.seams
   for step, stage in game.stages {
@@ -225,9 +205,7 @@ test "in any order, a seam comes out alone just when the other steps make the re
   project = projects[each(0..projects.size)]
   var rng = random.new(7)
   for round in 0..100 {
-    // Orders that are nearly right get furthest, so the number of swaps varies.
-    var order = copy project.working_order
-    for _ in 0..round % 15 { order.swap(rng.below(order.size), rng.below(order.size)) }
+    order = after_swaps(project, round % 15, edit rng)
     var game = Game { project, order, start: Work.new(project.cloths) }
     while not game.is_finished() and game.step() is none {
       for at in 0..order.size {

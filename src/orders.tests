@@ -9,6 +9,7 @@ import ./work { Work }
 import /test/laws
 import /test/model
 import /test/search { pieces_in }
+import /test/steps { after_swaps, follow_first_possible }
 
 // A turning needs an opening that the player is shown. It's never refused for want of one if there
 // is one, and both faces of the piece can be reached. No refusal contradicts the panes.
@@ -95,12 +96,8 @@ test "in any order, the cloth behaves as the model says" {
   project = projects[each(0..projects.size)]
   var rng = random.new(1)
   for round in 0..300 {
-    // Orders that are nearly right get furthest, so the number of swaps varies.
-    var left = copy project.working_order, work = Work.new(project.cloths)
-    for _ in 0..round % 15 { left.swap(rng.below(left.size), rng.below(left.size)) }
-    while left.find_where(instruction => instruction.follow(work) is :done(_, _)) is some(at) {
-      instruction = left.remove(at)
-      :done(after, _) = instruction.follow(work) else panic("it could be followed a moment ago")
+    var left = after_swaps(project, round % 15, edit rng), work = Work.new(project.cloths)
+    while follow_first_possible(edit left, work) is some((instruction, after)) {
       check_step(work, instruction, after)
       expect (after, laws.broken_by(after)) == (after, none)
       expect (after, model.disagreement(after)) == (after, none)

@@ -1,15 +1,13 @@
-import random
 import ./catalog { projects }
+import /test/steps { dealt, do_next }
 
 // What's said after following the instructions at these positions of a project's working order.
 fn said_after(project: Int, positions: [Int]) -> Remark {
-  var rng = random.new(1)
-  var game = Game.deal(projects[project], edit rng)
+  var game = dealt(projects[project])
   for at in positions {
-    wanted = game.project.working_order[at]
-    offset = game.order[game.done()..].find(wanted) else panic("it's still to do")
-    game.move(game.done() + offset, game.done())
-    if game.step() is some(snag) { return Remark { text: explain(snag), tone: :bad } }
+    if do_next(edit game, projects[project].working_order[at]) is some(snag) {
+      return Remark { text: explain(snag), tone: :bad }
+    }
   }
 
   progress(game)

@@ -6,7 +6,6 @@
 // another or to a win, he never nods at one that can't.
 import cores
 import error
-import random
 import tasks
 import /src/catalog { projects }
 import /src/game { Game }
@@ -15,6 +14,7 @@ import /src/pile { Pile }
 import /src/project { Project }
 import /src/seam { Seam }
 import ./search
+import ./steps { dealt, do_next, titles_of }
 
 // This counts the processor's time, since other scripts run beside this one.
 const hint_limits = tasks.Limits { cpu: :total(1s) }
@@ -32,14 +32,11 @@ fn advice(game: Game) -> (Size, Text)? {
   (hint.kept, game.order[hint.next].title)
 }
 
-fn titles(game: Game) -> List<Text> { game.order[..game.done()].map(step => step.title) }
+fn titles(game: Game) -> List<Text> { titles_of(game.order[..game.done()]) }
 
 fn one_step_on(start: Start, instruction: Instruction) -> Start? {
   var next = copy start
-  done = start.game.done()
-  offset = start.game.order[done..].find(instruction) else panic("it's still to do")
-  next.game.move(done + offset, done)
-  if next.game.step() is not none { return none }
+  if do_next(edit next.game, instruction) is not none { return none }
   _ = next.left.remove(start.left.find(instruction) else panic("it's still to do"))
   next
 }
@@ -68,14 +65,11 @@ fn good_steps_from(start: Start) -> List<Start> {
 }
 
 fn count_wins(project: Project) -> Int {
-  var rng = random.new(1)
-  var level: List<Start> = [
-    Start { game: Game.deal(project, edit rng), left: project.working_order, orders: 1 },
-  ]
+  var level: List<Start> = [Start { game: dealt(project), left: project.working_order, orders: 1 }]
   for _ in project.working_order {
     var merged = Map<(List<Instruction>, List<Pile>, List<Seam>), Start>()
-    for steps in cores.map(level, start => good_steps_from(start)) {
-      for next in steps {
+    for good in cores.map(level, start => good_steps_from(start)) {
+      for next in good {
         work = next.game.work()
         key = (next.left, work.piles, work.seams)
         merged.get_or_insert_by(key, () => Start { ..next, orders: 0 }).orders += next.orders
