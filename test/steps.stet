@@ -1,9 +1,15 @@
 // Ways to pick a project's instructions and follow them, for the tests and the scripts to share.
 import random
+import /src/catalog { projects }
 import /src/game { Game }
 import /src/instruction { Instruction }
 import /src/project { Project }
 import /src/work { Snag, Work }
+
+// Where the project is in the list, and in the book.
+pub fn index_of(project: Project) -> Size {
+  projects.find(project) else panic("it's in the catalog")
+}
 
 pub fn dealt(project: Project, seed: u64 = 1) -> Game {
   var rng = random.new(seed)
@@ -21,6 +27,19 @@ pub fn named(project: Project, titles: [Text]) -> List<Instruction> {
 pub fn titles_of(order: [Instruction]) -> List<Text> { order.map(instruction => instruction.title) }
 
 pub fn working_titles(project: Project) -> List<Text> { titles_of(project.working_order) }
+
+// The working order, up to and including the first step with this title.
+pub fn as_far_as(project: Project, last: Str) -> List<Text> {
+  titles = working_titles(project)
+  at = titles.find_where(title => title == last)
+    else panic("the {project.title} has no instruction {last}")
+  titles[..=at]
+}
+
+// The working order, with this step put off until the end.
+pub fn put_last(project: Project, last: Str) -> List<Text> {
+  working_titles(project).filter(title => title != last) + [copy last]
+}
 
 // The first position that has this instruction, of those that aren't done.
 pub fn position_to_do(game: Game, instruction: Instruction) -> Size {

@@ -1,0 +1,36 @@
+// Orders, and starts of orders, that more than one file of tests follows.
+
+// The sides are sewn before there's a second layer to join.
+pub const sachet_folded_late: List<Text> = [
+  "Sew the sides",
+  "Fold, right sides in",
+  "Sew the top, leaving a gap",
+  "Turn the sachet",
+  "Close the gap",
+]
+
+// The top is sewn from the right side, so its raw edges show.
+pub const sachet_turned_early: List<Text> = [
+  "Fold, right sides in",
+  "Sew the sides",
+  "Turn the sachet",
+  "Sew the top, leaving a gap",
+  "Close the gap",
+]
+
+// This wins.
+pub const tote_lining_outermost: List<Text> = [
+  "Sew a pocket on the outer",
+  "Stitch on the front handle",
+  "Stitch on the back handle",
+  "Fold the outer",
+  "Sew the outer's sides",
+  "Fold the lining",
+  "Sew the lining's sides",
+  "Turn the lining",
+  "Put lining inside outer",
+  "Sew mouth, leaving a gap",
+  "Turn the outer",
+  "Put outer inside lining",
+  "Close the gap",
+]
