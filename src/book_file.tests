@@ -8,9 +8,10 @@ import sim
 import system { FakeDisk }
 import unix { FakeProcess }
 import ./app { App }
-import ./catalog { projects }
+import ./catalog { apron, sachet, satchel }
 import ./main
 import /test/keys { ctrl_c, down, escape, left, right, up }
+import /test/steps { as_far_as, index_of }
 
 const home_book = "/home/ann/.sewn-book"
 
@@ -53,6 +54,16 @@ fn follow(game: HostProcess, title: Str) {
   press(game, "{up.repeat(16)}{down.repeat(row)}\r")
 }
 
+fn win_sachet(game: HostProcess) {
+  press(game, "\r\r")
+  for step in sachet.working_order { follow(game, step.title) }
+}
+
+// The rows of the Instructions pane.
+fn instructions(game: HostProcess) -> List<Text> {
+  screen(game).lines()[2..18].map(row => copy row.split_text("│").list()[1])
+}
+
 fn quit(game: HostProcess) {
   game.type_text("q")
   expect game.wait_for_exit(1s) == 0 and game.stderr() == ""
@@ -70,8 +81,7 @@ fn refusal(arguments: Str) -> Text {
 test "a sachet keeps its work, its verdict and its stars from one run to the next" with scenarios {
   at_home(() => {
     first = start()
-    press(first, "\r\r")
-    for step in projects[0].working_order { follow(first, step.title) }
+    win_sachet(first)
     expect shows(first, "Well sewn! Every join is made, and no raw edge shows. ★★★")
     table = screen(first)
     quit(first)
@@ -92,7 +102,8 @@ test "a book that's damaged or not allowed is refused, and left as it is" with s
   at_home(() => {
     good = App.new(1).book()
     var doubled = copy good
-    doubled.pages[1].order[0] = doubled.pages[1].order[1]
+    edit order = doubled.pages[index_of(apron)].order
+    order[0] = order[1]
     saved = good.to_bytes()
     cases: List<(List<u8>, Text)> = [
       ([], "is damaged"),
@@ -172,8 +183,8 @@ test "Ctrl-C and a hangup lose nothing" with scenarios {
 test "a killed game keeps its satchel, and doesn't keep the book in use" with scenarios {
   at_home(() => {
     first = start()
-    press(first, "{down.repeat(6)}\r\r")
-    for step in projects[6].working_order[..13] { follow(first, step.title) }
+    press(first, "{down.repeat(index_of(satchel))}\r\r")
+    for title in as_far_as(satchel, "Sew round the mouth") { follow(first, title) }
     press(first, "h{up.repeat(16)}{down.repeat(14)} {down} ")
     order = instructions(first)
     wait(2s)
@@ -190,11 +201,6 @@ test "a killed game keeps its satchel, and doesn't keep the book in use" with sc
     press(second, left)
     expect screen(second) == table
   })
-}
-
-// The rows of the Instructions pane.
-fn instructions(game: HostProcess) -> List<Text> {
-  screen(game).lines()[2..18].map(row => copy row.split_text("│").list()[1])
 }
 
 test "Not saved shows from a failed write until one succeeds" with scenarios {
@@ -306,11 +312,6 @@ test "a book that can't be locked is played, and saved once it can be" with scen
     expect not screen(game).contains("Not saved")
     expect refusal("").ends_with("is in use by another running game")
   })
-}
-
-fn win_sachet(game: HostProcess) {
-  press(game, "\r\r")
-  for step in projects[0].working_order { follow(game, step.title) }
 }
 
 fn quit_from_changed_book(game: HostProcess) {

@@ -1,18 +1,18 @@
-import ./catalog { projects }
+import ./catalog { apron, laundry_bag, projects, sachet, shoe_bag, tote, waistcoat }
 import ./pile { Layer }
 import ./seam { Seam }
-import /test/steps { after_swaps, dealt, game_after, working_titles }
+import /test/steps { after_swaps, dealt, game_after, named, put_last, working_titles }
 
-// The sachet's instructions, at these positions of its working order.
-fn sachet_in(positions: [Int]) -> Game {
-  require positions.sorted() == [0, 1, 2, 3, 4]
+// A sachet that's been dealt in this order.
+fn sachet_in(titles: [Text]) -> Game {
+  require titles.sorted() == working_titles(sachet).sorted()
 
-  project = projects[0]
-  Game {
-    project,
-    order: positions.map(at => project.working_order[at]),
-    start: Work.new(project.cloths),
-  }
+  Game { project: sachet, order: named(sachet, titles), start: Work.new(sachet.cloths) }
+}
+
+// Where the first instruction with this title is in the order.
+fn Game.position_of(self, title: Str) -> Size {
+  @order.find_where(instruction => instruction.title == title) else panic("it's in the order")
 }
 
 fn Game.step_to_end(edit self) -> Snag? {
@@ -24,23 +24,35 @@ fn Game.step_to_end(edit self) -> Snag? {
 }
 
 test "the game is won only once the last instruction is followed" {
-  var game = sachet_in([0, 2, 1, 3, 4])
+  var game = sachet_in([
+    "Fold, right sides in",
+    "Sew the top, leaving a gap",
+    "Sew the sides",
+    "Turn the sachet",
+    "Close the gap",
+  ])
   for _ in 0..5 { expect not game.is_won() and game.step() is none }
   expect game.is_won() and game.hint() is none
 }
 
 test "a trapped sachet stops at the turning, and rewinding frees it" {
-  var game = sachet_in([0, 1, 2, 4, 3])
+  var game = sachet_in(put_last(sachet, "Turn the sachet"))
   expect game.step_to_end() == :no_opening and game.done() == 4
-  game.move(4, 3)
+  game.move(game.position_of("Turn the sachet"), game.position_of("Close the gap"))
   expect game.done() == 3 and not game.work().openings().is_empty()
   expect game.step_to_end() is none and game.is_won()
 }
 
 test "a hint keeps a good start, even one that isn't the working order's" {
-  var game = sachet_in([0, 2, 4, 3, 1])
+  var game = sachet_in([
+    "Fold, right sides in",
+    "Sew the top, leaving a gap",
+    "Close the gap",
+    "Turn the sachet",
+    "Sew the sides",
+  ])
   _ = game.step_to_end()
-  expect game.hint() == Hint { kept: 2, next: 4 }
+  expect game.hint() == Hint { kept: 2, next: game.position_of("Sew the sides") }
 }
 
 // Every order of `left` that can be followed after `start`, and wins. This takes no short cuts.
@@ -86,7 +98,7 @@ fn check_hints_from(game: Game, winners: [List<Instruction>]) {
 
 test "the hint is right after every start of a sachet or a laundry bag, however wrong" {
   set_time_limit(120s)
-  project = projects[each(0, 2)]
+  project = each(sachet, laundry_bag)
   check_hints_from(dealt(project, 1), plain_winners(project, [], project.working_order))
 }
 
@@ -126,7 +138,7 @@ test "after any moves, the work is what a fresh start gives, and hints lead to a
 }
 
 test "a fresh deal is never solved, and never the order that it replaces" {
-  var rng = random.new(5), game = dealt(projects[0], 5)
+  var rng = random.new(5), game = dealt(sachet, 5)
   for _ in 0..1000 {
     fresh = game.dealt_afresh(edit rng)
     expect fresh.order != game.order and not fresh.project.is_won_by(fresh.order)
@@ -135,33 +147,38 @@ test "a fresh deal is never solved, and never the order that it replaces" {
 }
 
 test "a strap that's unpicked comes out of the later seam that caught it" {
-  var game = game_after(projects[1], working_titles(projects[1]))
-  expect game.unpick_only(1)
+  var game = game_after(apron, working_titles(apron))
+  expect game.unpick_only(game.position_of("Stitch on the neck strap"))
   expect game.work().seams.filter(seam => seam.place is :top).map(seam => seam.pieces())
     == [[:apron_lining, :apron]]
   expect not game.work().piles.any(pile => pile.has(:strap))
 }
 
 test "either line of a French seam can be unpicked, and the other stays" {
-  var game = game_after(projects[2], working_titles(projects[2]))
-  (at, other) = each((2, 4), (4, 2))
+  var game = game_after(laundry_bag, working_titles(laundry_bag))
+  (first, second) = (2, 4)  // Both of these steps are "Sew the sides".
+  (at, other) = each((first, second), (second, first))
   :sewn(stays) = copy game.stages[other].effect else panic("it sews")
   expect game.unpick_only(at)
   expect game.work().seams.filter(seam => seam.place is :sides) == stays
 }
 
 test "a seam that later steps depend on isn't unpicked alone" {
-  (which, at, titles): (Int, Int, List<Text>) = each(
+  (project, seam, titles): (Project, Str, List<Text>) = each(
     // Without its sides, there would have been nothing to turn.
-    (3, 1, ["Lay the fronts on the back", "Sew the sides", "Turn the back"]),
+    (waistcoat, "Sew the sides", ["Lay the fronts on the back", "Sew the sides", "Turn the back"]),
     // The lining rolled in, since the mouth was sewn.
-    (4, 7, working_titles(projects[4])),
+    (shoe_bag, "Sew round the mouth", working_titles(shoe_bag)),
     // The handle shut the mouth, so the free arm couldn't spare the far wall.
-    (5, 1, ["Fold the outer", "Stitch on the back handle", "Close the gap"]),
+    (
+      tote,
+      "Stitch on the back handle",
+      ["Fold the outer", "Stitch on the back handle", "Close the gap"],
+    ),
   )
-  before = game_after(projects[which], titles)
+  before = game_after(project, titles)
   var game = copy before
-  expect not game.unpick_only(at) and game == before
+  expect not game.unpick_only(game.position_of(seam)) and game == before
 }
 
 // Takes the seam ripper to the finished work, as a sewer would: the step's stitches come out, and
@@ -194,8 +211,8 @@ fn check_unpicking(before: Game, at: Int) {
     expect game.work() == followed
     expect game.unpicked == before.unpicked + 1 and game.hints == before.hints
   } else {
-    // Nothing depends on a seam of the sachet, the apron or the laundry bag, or on the last step.
-    expect not projects[..3].has(game.project) and at < done - 1
+    // Nothing depends on a seam of these three projects, or on the last step.
+    expect not [sachet, apron, laundry_bag].has(game.project) and at < done - 1
     expect game == before
   }
 }

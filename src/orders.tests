@@ -1,6 +1,6 @@
 // Tries orders by the thousand, and looks for work that couldn't be real or shouldn't have won.
 import random
-import ./catalog { projects }
+import ./catalog { apron, laundry_bag, projects, sachet, shoe_bag, waistcoat }
 import ./instruction { Instruction }
 import ./pieces { Edge, Face, Piece, Place, Side }
 import ./project { Project }
@@ -9,7 +9,7 @@ import ./work { Work }
 import /test/laws
 import /test/model
 import /test/search { pieces_in }
-import /test/steps { after_swaps, follow_first_possible }
+import /test/steps { after_swaps, follow_first_possible, index_of }
 
 // A turning needs an opening that the player is shown. It's never refused for want of one if there
 // is one, and both faces of the piece can be reached. No refusal contradicts the panes.
@@ -84,10 +84,9 @@ fn check_step(before: Work, instruction: Instruction, after: Work) {
 // This gives up on fewer orders than test/winning_orders.stet, which does all seven projects.
 test "every winning order of the five smaller projects makes a sound thing" {
   set_time_limit(240s)
-  which = each(0..5)
-  project = projects[which]
+  project = each(sachet, apron, laundry_bag, waistcoat, shoe_bag)
   winners = search.winners(project, :stray_seam)
-  expect winners.sum(winner => winner.orders) == search.winning_orders[which]
+  expect winners.sum(winner => winner.orders) == search.winning_orders[index_of(project)]
   for winner in winners { expect search.complaint(winner.work) is none }
 }
 
