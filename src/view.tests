@@ -1,63 +1,9 @@
-// A Session runs the view with no terminal.
 import random
-import ./book { Book }
-import ./catalog { projects }
-import ./game { Game }
+import ./catalog { apron, laundry_bag, projects, sachet, satchel, shoe_bag, tote, waistcoat }
+import ./play/player { Player, nod }
 import /test/keys { click, ctrl_z, down, escape, left, right, up, wheel_up }
-
-type Player { app: App, session: ui.Session }
-
-fn Player.new(size: (Int, Int) = (80, 24)) -> Player {
-  Player { app: App.new(1), session: ui.Session.new(size) }
-}
-
-fn Player.at_project(project: Int, size: (Int, Int) = (80, 24)) -> Player {
-  var player = Player.new(size)
-  player.press("{down.repeat(project)}\r\r")  // The second Enter puts the pattern away.
-  player
-}
-
-fn Player.screen(edit self) -> Text {
-  @session.render((edit provider) => with ui.View = edit provider { show(edit @app) }).text()
-}
-
-fn Player.press(edit self, keys: Str) {
-  @session.send_keys(keys)
-  _ = @screen()
-}
-
-fn Player.resize(edit self, columns: Int, rows: Int) {
-  @session.resize((columns, rows))
-  _ = @screen()
-}
-
-// Selects and follows the instructions at these positions of the working order.
-fn Player.follow(edit self, positions: [Int]) {
-  for at in positions {
-    game = copy @app.game()
-    offset =
-      game.order[game.done()..].find(game.project.working_order[at]) else panic("it's still to do")
-    @press("{down.repeat(offset)}\r")
-  }
-}
-
-// The same, for instructions that are given by their titles.
-fn Player.follow_titles(edit self, titles: [Text]) {
-  for wanted in titles {
-    at = @app.game().project.working_order.find_where(instruction => instruction.title == wanted)
-    @follow([at else panic("the project has no instruction {wanted}")])
-  }
-}
-
-// The lines that are written in the Openings pane.
-fn Player.openings(edit self) -> List<Text> {
-  screen = @screen()
-  rows = screen.lines()
-  heading = rows.find_where(row => row.contains("Openings")) else panic("the pane is shown")
-  rows[heading + 1..][..facing_pane.picture_height]
-    .map(row => copy row.split_text("│").list()[3].trim())
-    .filter(line => not line.is_empty())
-}
+import /test/starts { sachet_turned_early, tote_lining_outermost }
+import /test/steps { as_far_as, index_of, put_last, working_titles }
 
 test "the workshop lists every project" {
   var player = Player.new()
@@ -65,28 +11,28 @@ test "the workshop lists every project" {
 }
 
 test "every project can be won from the keyboard, with nothing cut off on the way" {
-  which = each(0..projects.size)
-  var player = Player.at_project(which)
-  for at in 0..projects[which].working_order.size {
+  project = projects[each(0..projects.size)]
+  var player = Player.at_project(project)
+  for step in project.working_order {
     expect not player.screen().contains("…")
-    expect player.screen().contains("patch") == (which > 0)
-    player.follow([at])
+    expect player.screen().contains("patch") == (project != sachet)
+    player.follow([step.title])
   }
 
   expect player.screen().contains("Well sewn!") and player.screen().contains("raw edges hidden")
   player.press(escape)
-  expect player.screen().contains("✓ {projects[which].title}")
+  expect player.screen().contains("✓ {project.title}")
 }
 
 test "the workshop ticks only a project that's been won, and keeps the tick once it's unpicked" {
-  var player = Player.at_project(0)
-  player.follow([0, 1, 3, 2, 4])
+  var player = Player.at_project(sachet)
+  player.follow(sachet_turned_early)
   expect player.message().starts_with("It won't pass.")
   player.press(escape)
   expect not player.screen().contains("✓")
 
   player.press("\rr")
-  player.follow([0, 1, 2, 3, 4])
+  player.follow_working_order()
   expect player.message()
     == "Well sewn! Every join is made, and no raw edge shows. ★★☆ You unpicked a seam."
   player.press("r")
@@ -96,7 +42,7 @@ test "the workshop ticks only a project that's been won, and keeps the tick once
 }
 
 test "Space picks an instruction up, and the arrows carry it" {
-  var player = Player.at_project(0)
+  var player = Player.at_project(sachet)
   before = copy player.app.game().order
   player.press(" {down}{down} {down}")
   expect player.app.game().order == [before[1], before[2], before[0], before[3], before[4]]
@@ -104,15 +50,15 @@ test "Space picks an instruction up, and the arrows carry it" {
 }
 
 test "carrying an instruction into what's done unpicks that far" {
-  var player = Player.at_project(0)
-  player.follow([0, 1, 2])
+  var player = Player.at_project(sachet)
+  player.follow(as_far_as(sachet, "Sew the top, leaving a gap"))
   player.press(" {up}{up}")
   expect player.app.game().done() == 1
 }
 
 test "a snag is explained, and unpicking restores the screen" {
-  var player = Player.at_project(0)
-  player.follow([0, 1, 2, 4])
+  var player = Player.at_project(sachet)
+  player.follow(as_far_as(sachet, "Sew the top, leaving a gap") + ["Close the gap"])
   player.press(left)
   before = player.screen()
   player.press("{right}{right}")
@@ -122,8 +68,8 @@ test "a snag is explained, and unpicking restores the screen" {
 }
 
 test "Enter on a step that's done unpicks back to it, and keys past the end change nothing" {
-  var player = Player.at_project(0)
-  player.follow([0, 1, 2, 3, 4])
+  var player = Player.at_project(sachet)
+  player.follow_working_order()
   won = player.screen()
   player.press("{right}ah")
   expect player.screen() == won
@@ -135,8 +81,8 @@ test "Enter on a step that's done unpicks back to it, and keys past the end chan
 }
 
 test "r rewinds to the start, and a runs on until something goes wrong" {
-  var player = Player.at_project(2)
-  player.follow([1, 0, 2])
+  var player = Player.at_project(laundry_bag)
+  player.follow(["Fold, wrong sides in", "Sew on the pocket", "Sew the sides"])
   player.press("r")
   expect player.app.game().done() == 0
   player.press("a")
@@ -144,23 +90,23 @@ test "r rewinds to the start, and a runs on until something goes wrong" {
 }
 
 test "hints lead to a win, and n goes on only after one" {
-  var player = Player.at_project(0)
+  var player = Player.at_project(sachet)
   player.press("n")
-  expect player.app.current == 0
+  expect player.app.current == index_of(sachet)
   player.press("h\r".repeat(5))
   player.press("n")
-  expect player.app.current == 1 and player.app.best[0] == 2
+  expect player.app.current == index_of(apron) and player.app.best[index_of(sachet)] == 2
 }
 
 test "a hint says which step to unpick, and unpicks nothing itself" {
-  var player = Player.at_project(0)
-  player.follow([0, 1, 2, 4])
+  var player = Player.at_project(sachet)
+  player.follow(as_far_as(sachet, "Sew the top, leaving a gap") + ["Close the gap"])
   player.press("h")
   expect player.screen().contains("unpick step 4") and player.app.game().done() == 4
 }
 
 fn Player.hint_after(edit self, titles: [Text]) -> Text {
-  @follow_titles(titles)
+  @follow(titles)
   expect @app.game().done() == titles.size
   var counted = copy @app.game()
   counted.count_hint()
@@ -169,17 +115,15 @@ fn Player.hint_after(edit self, titles: [Text]) -> Text {
   @message()
 }
 
-fn nod(next: Str) -> Text { "The master nods. \"{next}\" could come next." }
-
 test "a hint keeps a laundry bag that's turned early, and names the earliest step that would do" {
-  var player = Player.at_project(2)
+  var player = Player.at_project(laundry_bag)
   expect player.hint_after(["Sew on the pocket", "Fold, wrong sides in", "Turn the bag"])
     == nod("Sew the sides")
 }
 
 test "hints finish a tote that's begun with its lining" {
-  var player = Player.at_project(5)
-  player.follow_titles([
+  var player = Player.at_project(tote)
+  player.follow([
     "Sew a pocket on the outer",
     "Fold the lining",
     "Sew the lining's sides",
@@ -205,7 +149,7 @@ test "hints finish a tote that's begun with its lining" {
 }
 
 test "a hint keeps a satchel whose outer is folded before its flap is on" {
-  var player = Player.at_project(6)
+  var player = Player.at_project(satchel)
   said = player.hint_after([
     "Stitch strap on the back",
     "Fold the outer",
@@ -217,7 +161,7 @@ test "a hint keeps a satchel whose outer is folded before its flap is on" {
 }
 
 test "a hint unpicks only the shoe bag's last step, when the rest can win" {
-  var player = Player.at_project(4)
+  var player = Player.at_project(shoe_bag)
   said = player.hint_after([
     "Sew a pocket on the lining",
     "Fold the lining",
@@ -231,7 +175,7 @@ test "a hint unpicks only the shoe bag's last step, when the rest can win" {
 }
 
 test "a hint unpicks a satchel that can't win, though no seam is stray" {
-  var player = Player.at_project(6)
+  var player = Player.at_project(satchel)
   expect player.hint_after(["Sew the outer's sides"])
     == `The master ponders. "I'd unpick step 1, and try 'Sew a pocket on the lining' there."`
   expect not player.screen().contains("stray")
@@ -243,7 +187,7 @@ test "no keys or clicks break a screen of any size" (
   rows: u8,
   choices: List<u8>,
 ) {
-  var player = Player.at_project(Int(which) % projects.size)
+  var player = Player.at_project(projects[Int(which) % projects.size])
 
   // Most of the sizes that are drawn get only the notice, so each is tried with room to play too.
   (more_columns, more_rows) = each((0, 0), (80, 24))
@@ -258,8 +202,8 @@ test "no keys or clicks break a screen of any size" (
 }
 
 test "the layers pane shows which layers each seam caught" {
-  var player = Player.at_project(4)
-  player.follow([0, 1, 2, 3, 4, 5, 6, 7])
+  var player = Player.at_project(shoe_bag)
+  player.follow(as_far_as(shoe_bag, "Sew round the mouth"))
   for line in [
     "              top  sides  base  gap  patch",
     "┌lining front▼≈┳━━━≈━┳━━━━━━╮━━━≈━━━━━━━━━━━",
@@ -273,94 +217,114 @@ test "the layers pane shows which layers each seam caught" {
 }
 
 test "a stray seam is marked in the layers pane" {
-  var player = Player.at_project(2)
-  player.follow([1, 0])
+  var player = Player.at_project(laundry_bag)
+  player.follow(["Fold, wrong sides in", "Sew on the pocket"])
   expect player.screen().count("╳") == 3 and player.screen().contains("1 stray")
 }
 
 test "the panes follow the openings, and which side faces out" {
-  var player = Player.at_project(0)
+  var player = Player.at_project(sachet)
   expect player.screen().contains("It all lies") and player.screen().contains("out: one of each")
-  player.follow([0, 1, 2])
+  player.follow(as_far_as(sachet, "Sew the top, leaving a gap"))
   expect player.screen().contains("│gap   ") and player.screen().contains("out: wrong side")
   expect player.screen().contains("╌╌╌╌≈≈≈╌╌╌╌")
-  player.follow([3])
+  player.follow(["Turn the sachet"])
   expect player.screen().contains("out: right side") and player.screen().contains("████≈≈≈████")
-  player.follow([4])
+  player.follow(["Close the gap"])
   expect player.screen().contains("None left") and player.screen().contains("████╌╌╌████")
 }
 
 test "a finished satchel's only opening is its mouth" {
-  var player = Player.at_project(6)
-  player.follow(List.filled_by(16, at => at))
+  var player = Player.at_project(satchel)
+  player.follow_working_order()
   expect words.openings(player.app.game().work()) == ["top (lining)"]
 }
 
 test "a satchel whose flap lies in its sewn mouth isn't sewn shut, and turns through it" {
-  var player = Player.at_project(6)
-  player.follow([0, 2, 3, 4, 5, 6, 9, 13, 14, 7, 10, 11, 12])
+  var player = Player.at_project(satchel)
+  player.follow([
+    "Sew a pocket on the lining",
+    "Lay lining on the flap",
+    "Sew the flap's curve",
+    "Turn the flap",
+    "Lay the flap on the back",
+    "Fold the outer",
+    "Fold the lining",
+    "Turn the lining",
+    "Close the gap",
+    "Sew the outer's sides",
+    "Sew lining, leaving a gap",
+    "Put outer inside lining",
+    "Sew round the mouth",
+  ])
   expect player.openings() == ["top"]
-  player.follow_titles(["Turn the outer"])
+  player.follow(["Turn the outer"])
   expect player.message() == "Turned through the opening at the top."
 }
 
 test "a sewn mouth is listed though only the outermost bag has its sides sewn" {
-  var player = Player.at_project(4)
-  player.follow([4, 5, 1, 6, 7])
+  var player = Player.at_project(shoe_bag)
+  player.follow([
+    "Fold the lining",
+    "Sew lining, leaving a gap",
+    "Fold the outer",
+    "Put outer inside lining",
+    "Sew round the mouth",
+  ])
   expect player.openings() == ["top (outer)", "sides (outer)", "gap (lining)"]
 }
 
 // These leave the waistcoat inside out, with only its hem to sew.
-const waistcoat_start: List<Text> = [
-  "Sew on the pockets",
-  "Lay lining on the fronts",
-  "Sew the fronts' curves",
-  "Turn the fronts",
-  "Lay the fronts on the back",
-  "Lay the linings together",
-  "Sew the shoulders",
-  "Sew the sides",
-]
+const waistcoat_start = as_far_as(waistcoat, "Sew the sides")
 
 fn unhemmed_waistcoat() -> Player {
-  var player = Player.at_project(3)
-  player.follow_titles(waistcoat_start)
+  var player = Player.at_project(waistcoat)
+  player.follow(waistcoat_start)
   player
 }
 
 test "the waistcoat's sewn curves aren't an opening while they're buried in it" {
   var player = unhemmed_waistcoat()
   expect player.openings() == ["base", "gap"]
-  player.follow_titles(["Sew the hem, leaving a gap"])
+  player.follow(["Sew the hem, leaving a gap"])
   expect player.openings() == ["gap"]
 }
 
 test "a waistcoat that's sewn up with no back lining can be turned" {
-  var player = Player.at_project(3)
-  player.follow_titles(waistcoat_start.filter(step => step != "Lay the linings together"))
-  player.follow_titles(["Turn the back"])
+  var player = Player.at_project(waistcoat)
+  player.follow(waistcoat_start.filter(step => step != "Lay the linings together"))
+  player.follow(["Turn the back"])
   expect player.message() == "Turned through the opening at the base and gap."
   expect player.app.game().pile_in_hand().layers[0].upper().piece == :coat_back
 }
 
 test "curves that are sewn down to the back are still buried by it" {
-  var player = Player.at_project(3)
-  player.follow([0, 1, 3, 4, 2, 5, 6, 7])
+  var player = Player.at_project(waistcoat)
+  player.follow([
+    "Sew on the pockets",
+    "Lay lining on the fronts",
+    "Turn the fronts",
+    "Lay the fronts on the back",
+    "Sew the fronts' curves",
+    "Lay the linings together",
+    "Sew the shoulders",
+    "Sew the sides",
+  ])
   expect player.openings() == ["base", "gap"]
 }
 
 test "loose curves are listed, though they're buried" {
-  var player = Player.at_project(3)
-  player.follow_titles(waistcoat_start.filter(step => step != "Sew the fronts' curves"))
-  player.follow_titles(["Sew the hem, leaving a gap"])
+  var player = Player.at_project(waistcoat)
+  player.follow(waistcoat_start.filter(step => step != "Sew the fronts' curves"))
+  player.follow(["Sew the hem, leaving a gap"])
   expect player.openings() == ["gap", "curve"]
 }
 
 test "a closed gap is just part of the waistcoat's hem, until it's unpicked" {
   var player = unhemmed_waistcoat()
-  player.follow_titles(["Sew the hem, leaving a gap", "Turn the back"])
+  player.follow(["Sew the hem, leaving a gap", "Turn the back"])
   expect player.openings() == ["base (lining)", "gap", "curve (lining)"]
-  player.follow_titles(["Close the gap"])
+  player.follow(["Close the gap"])
   expect player.app.game().is_won()
   expect player.openings() == ["base (lining)", "curve (lining)"]
   player.press(left)
@@ -368,59 +332,31 @@ test "a closed gap is just part of the waistcoat's hem, until it's unpicked" {
 }
 
 test "a closed gap is just part of the tote's mouth, even with the handles inside" {
-  var player = Player.at_project(5)
-  player.follow([0, 1, 2, 3, 4, 6, 7, 10, 11, 9, 5, 8, 12])
+  var player = Player.at_project(tote)
+  player.follow(tote_lining_outermost)
   expect player.app.game().is_won()
   expect player.openings() == ["top (outer)"]
 }
 
-// The two rows under the panes that say how the last step went, as one line.
-fn Player.message(edit self) -> Text {
-  screen = @screen()
-  rows = screen.lines()
-  rows[rows.size - 3..][..2].map(row => row.trim()).join(" ").trim()
-}
-
 test "a waistcoat that's sewn shut has no opening left" {
   var player = unhemmed_waistcoat()
-  player.follow_titles(["Sew the hem, leaving a gap", "Close the gap", "Turn the back"])
+  player.follow(["Sew the hem, leaving a gap", "Close the gap", "Turn the back"])
   expect player.openings().join(" ") == "None left. It's sewn shut."
   expect player.message()
     == "Stuck. No opening is left to turn it through. You've sewn yourself into a corner!"
 }
 
-const shoe_bag_closed_early: List<Text> = [
-  "Sew a pocket on the lining",
-  "Fold the outer",
-  "Sew the outer's sides",
-  "Turn the outer",
-  "Fold the lining",
-  "Sew lining, leaving a gap",
-  "Close the gap",
-  "Put outer inside lining",
-  "Sew round the mouth",
-  "Turn the lining",
-]
-
-const tote_closed_early: List<Text> = [
-  "Sew a pocket on the outer",
-  "Stitch on the front handle",
-  "Stitch on the back handle",
-  "Fold the outer",
-  "Sew the outer's sides",
-  "Turn the outer",
-  "Fold the lining",
-  "Sew the lining's sides",
-  "Put outer inside lining",
-  "Sew mouth, leaving a gap",
-  "Close the gap",
-  "Turn the lining",
-]
-
 test "a bag whose gap is closed too early is told why its open mouth won't do" {
-  (project, steps) = each((4, shoe_bag_closed_early), (5, tote_closed_early))
+  (project, steps) = each(
+    (
+      shoe_bag,
+      as_far_as(shoe_bag, "Sew lining, leaving a gap")
+        + ["Close the gap", "Put outer inside lining", "Sew round the mouth", "Turn the lining"],
+    ),
+    (tote, as_far_as(tote, "Sew mouth, leaving a gap") + ["Close the gap", "Turn the lining"]),
+  )
   var player = Player.at_project(project)
-  player.follow_titles(steps)
+  player.follow(steps)
   expect player.app.game().done() == steps.size - 1
   expect player.openings() == ["top (outer)"]
   expect player.message()
@@ -428,9 +364,9 @@ test "a bag whose gap is closed too early is told why its open mouth won't do" {
 }
 
 test "a shoe bag's loose gap is listed while the lining is inside" {
-  var player = Player.at_project(4)
-  player.follow_titles(shoe_bag_closed_early.filter(step => step != "Close the gap"))
-  player.follow_titles(["Put lining inside outer"])
+  var player = Player.at_project(shoe_bag)
+  player.follow(as_far_as(shoe_bag, "Turn the lining"))
+  player.follow(["Put lining inside outer"])
   expect player.openings() == ["top (lining)", "gap (lining)"]
 }
 
@@ -443,26 +379,26 @@ const nesting: List<Text> = [
 ]
 
 test "a tote's lining is drawn out though the gap in its mouth is closed" {
-  var player = Player.at_project(5)
-  player.follow_titles(nesting + ["Sew mouth, leaving a gap", "Close the gap", "Turn the lining"])
+  var player = Player.at_project(tote)
+  player.follow(nesting + ["Sew mouth, leaving a gap", "Close the gap", "Turn the lining"])
   expect not player.app.game().work().pile_of(:outer_back).has(:tote_lining_back)
-  player.follow_titles(["Put lining inside outer"])
+  player.follow(["Put lining inside outer"])
   expect player.message() == "That makes a pile of 4 layers."
 }
 
 test "a satchel that's turned at its flap draws out the lining, and not just the flap" {
-  var player = Player.at_project(6)
-  player.follow_titles(["Lay the flap on the back"])
-  player.follow_titles(nesting + ["Turn the flap"])
+  var player = Player.at_project(satchel)
+  player.follow(["Lay the flap on the back"])
+  player.follow(nesting + ["Turn the flap"])
   expect not player.app.game().work().pile_of(:outer_back).has(:lining_back)
-  player.follow_titles(["Put lining inside outer"])
+  player.follow(["Put lining inside outer"])
   expect player.message() == "That makes a pile of 5 layers."
 }
 
 test "a lining is drawn out along with a flap that's been stitched to it" {
-  var player = Player.at_project(6)
-  player.follow_titles(["Lay the flap on the back"])
-  player.follow_titles(
+  var player = Player.at_project(satchel)
+  player.follow(["Lay the flap on the back"])
+  player.follow(
     nesting
       + ["Turn the flap", "Sew the flap's curve", "Put lining inside outer", "Turn the lining"]
   )
@@ -471,8 +407,8 @@ test "a lining is drawn out along with a flap that's been stitched to it" {
 }
 
 test "no pocket can be slipped into a tote that's sewn shut" {
-  var player = Player.at_project(5)
-  player.follow_titles([
+  var player = Player.at_project(tote)
+  player.follow([
     "Fold the outer",
     "Sew the outer's sides",
     "Stitch on the front handle",
@@ -485,8 +421,8 @@ test "no pocket can be slipped into a tote that's sewn shut" {
 }
 
 test "no bag goes into one whose pocket is sewn through both walls" {
-  var player = Player.at_project(4)
-  player.follow_titles([
+  var player = Player.at_project(shoe_bag)
+  player.follow([
     "Fold the lining",
     "Sew a pocket on the lining",
     "Fold the outer",
@@ -498,8 +434,8 @@ test "no bag goes into one whose pocket is sewn through both walls" {
 }
 
 test "a drawn-out lining whose pocket is sewn through both walls can't be rolled back in" {
-  var player = Player.at_project(4)
-  player.follow_titles(
+  var player = Player.at_project(shoe_bag)
+  player.follow(
     nesting + [
       "Sew round the mouth",
       "Turn the lining",
@@ -513,11 +449,11 @@ test "a drawn-out lining whose pocket is sewn through both walls can't be rolled
 }
 
 test "a project's pattern is shown in full when it's first opened" {
-  which = each(0..projects.size)
+  project = projects[each(0..projects.size)]
   var player = Player.new()
-  player.press("{down.repeat(which)}\r")
+  player.press("{down.repeat(index_of(project))}\r")
   screen = player.screen()
-  for join in projects[which].joins { expect screen.contains(words.pieces(join.pieces)) }
+  for join in project.joins { expect screen.contains(words.pieces(join.pieces)) }
   expect screen.contains("Press Enter")
 
   for key in ["\r", escape, "\r"] { player.press(key) }
@@ -525,15 +461,15 @@ test "a project's pattern is shown in full when it's first opened" {
 }
 
 test "the pattern ticks the joins that are made, and shows a stray one" {
-  var player = Player.at_project(2)
-  player.follow([1, 2, 0])
+  var player = Player.at_project(laundry_bag)
+  player.follow(["Fold, wrong sides in", "Sew the sides", "Sew on the pocket"])
   player.press("p")
   expect player.screen().contains("✓ sides  front and back")
   expect player.screen().contains("╳ patch  pocket, front and back")
 }
 
 test "the help fits the screen, and keeps keys from the work" {
-  var player = Player.at_project(0)
+  var player = Player.at_project(sachet)
   before = copy player.app.game()
   player.press("?{right}a")
   expect player.screen().contains("Press Enter") and player.app.game() == before
@@ -542,14 +478,14 @@ test "the help fits the screen, and keeps keys from the work" {
 }
 
 test "a tall terminal keeps the pattern on the screen" {
-  var player = Player.at_project(0, (80, 36))
+  var player = Player.at_project(sachet, (80, 36))
   expect player.screen().contains("· gap    front and back")
 }
 
 test "the pattern doesn't push a satchel's last layer off a tall terminal" {
-  var player = Player.at_project(6, (80, 36))
-  player.follow([0, 1, 2, 3, 4, 5])
-  player.follow_titles(nesting + ["Sew the outer's sides"])
+  var player = Player.at_project(satchel, (80, 36))
+  player.follow(as_far_as(satchel, "Lay the flap on the back"))
+  player.follow(nesting + ["Sew the outer's sides"])
   expect player.screen().contains("· gap    lining front and lining back")
   expect player.screen().contains("└lining back ▲")
 }
@@ -557,18 +493,16 @@ test "the pattern doesn't push a satchel's last layer off a tall terminal" {
 test "nothing is cut off at 80 by 24, however badly the work goes" {
   set_time_limit(120s)
   var rng = random.new(3)
-  for which in 0..projects.size {
-    var player = Player.at_project(which)
+  for project in projects {
+    var player = Player.at_project(project)
     player.app.is_unsaved = true  // This leaves the heading the least room.
     for _ in 0..200 {
-      left_to_do = player.app.game().order.size - player.app.game().done()
-      player.press(
-        if left_to_do == 0 or rng.below(40) == 0 {
-          "r"
-        } else {
-          "{down.repeat(rng.below(left_to_do))}\r"
-        }
-      )
+      if player.left_to_do() == 0 or rng.below(40) == 0 {
+        player.press("r")
+      } else {
+        player.follow_by_offset(rng.below(player.left_to_do()))
+      }
+
       expect not player.screen().contains("…")
     }
   }
@@ -576,29 +510,17 @@ test "nothing is cut off at 80 by 24, however badly the work goes" {
 
 test "every layer and every place is shown, on a terminal of any height from 24 rows" {
   set_time_limit(120s)
-  which = each(0..projects.size)
-  var rng = random.new(4), player = Player.at_project(which)
+  project = projects[each(0..projects.size)]
+  var rng = random.new(4), player = Player.at_project(project)
   for _ in 0..5 {
     player.press("r")
     for _ in 0..40 {
-      left_to_do = player.app.game().order.size - player.app.game().done()
-      if left_to_do > 0 { player.press("{down.repeat(rng.below(left_to_do))}\r") }
+      if player.left_to_do() > 0 { player.follow_by_offset(rng.below(player.left_to_do())) }
     }
 
     for rows in 24..=42 {
       player.session.resize((80, rows))
-      check_layers_pane(player.screen(), player.app.game())
-    }
-  }
-}
-
-fn check_layers_pane(screen: Str, game: Game) {
-  headings = screen.lines()[2]
-  for join in game.project.joins { expect headings.contains(join.place.name) }
-  for pile in game.work().piles {
-    for layer in pile.layers {
-      label = "{layer.piece.title.pad_end(12)}{if layer.up is :right { "▲" } else { "▼" }}"
-      expect (label, screen.contains(label)) == (label, true)
+      player.check_layers_pane()
     }
   }
 }
@@ -607,18 +529,9 @@ fn notice(columns: Int, rows: Int) -> Text {
   "This game needs 80 by 24, and the terminal is {columns} by {rows}. Enlarge it, or press q to quit."
 }
 
-// All that's on the screen, as one line.
-fn Player.all_words(edit self) -> Text { @screen().words().list().join(" ") }
-
-// The screen, and what's selected on it.
-fn Player.look(edit self) -> (Text, Text) {
-  frame = @session.render((edit provider) => with ui.View = edit provider { show(edit @app) })
-  (frame.text(), ui.highlighted_text(frame))
-}
-
 test "a satchel gives way to the notice at 80 by 23, and comes back as it was" {
-  var player = Player.at_project(6)
-  player.follow(List.filled_by(13, at => at))
+  var player = Player.at_project(satchel)
+  player.follow(as_far_as(satchel, "Sew round the mouth"))
   player.press(" ")
   (before, carried) = (player.look(), copy player.app.selected())
   player.resize(80, 23)
@@ -631,7 +544,7 @@ test "a satchel gives way to the notice at 80 by 23, and comes back as it was" {
   expect player.look() == before and player.app.game().done() == 13
   expect player.app.is_carrying and player.app.selected() == carried
   expect player.app.game().pile_in_hand().layers.size == 8
-  check_layers_pane(player.screen(), player.app.game())
+  player.check_layers_pane()
 
   player.press(down)
   expect player.app.game().order[14] == carried
@@ -652,7 +565,7 @@ test "a game that starts at 79 by 24 shows the notice, and then the projects" {
 
 test "the notice wraps, and gives the real size" {
   (columns, rows) = each((79, 24), (80, 23), (79, 60), (200, 1), (300, 23), (30, 10), (10, 12))
-  var player = Player.at_project(0)
+  var player = Player.at_project(sachet)
   player.resize(columns, rows)
   expect player.all_words() == notice(columns, rows)
 }
@@ -662,8 +575,8 @@ test "the notice wraps, and gives the real size" {
 const keys_to_each_screen: List<Text> = [escape, down, "{down} ", "p", "?", "h", "d"]
 
 test "every screen gives way to the notice, hears nothing under it, and carries on afterward" {
-  var player = Player.at_project(4)
-  player.follow([0, 1, 2])
+  var player = Player.at_project(shoe_bag)
+  player.follow(as_far_as(shoe_bag, "Sew the outer's sides"))
   player.press(keys_to_each_screen[each(0..keys_to_each_screen.size)])
   var undisturbed = copy player
   (columns, rows) = each((79, 24), (80, 23))
@@ -687,50 +600,36 @@ test "every screen gives way to the notice, hears nothing under it, and carries 
 }
 
 test "q quits from the notice, whatever it hides" {
-  var player = Player.at_project(0)
+  var player = Player.at_project(sachet)
   player.press(keys_to_each_screen[each(0..keys_to_each_screen.size)])
   player.resize(79, 23)
   player.press("q")
   expect player.session.has_quit()
 }
 
-fn Player.counts(edit self) -> Text {
-  screen = @screen()
-  (_, some(rest)) = screen.cut_text(" hints ") else panic("the counts are shown")
-  "hints {rest.cut_text("│").0}"
-}
-
-const trapped_sachet: List<Text> = [
-  "Fold, right sides in",
-  "Sew the sides",
-  "Sew the top, leaving a gap",
-  "Close the gap",
-  "Turn the sachet",
-]
-
 test "a refused step is free, and so is h while a hint is showing or after a win" {
-  var player = Player.at_project(0)
-  player.follow_titles(trapped_sachet)
+  var player = Player.at_project(sachet)
+  player.follow(put_last(sachet, "Turn the sachet"))
   expect player.message().starts_with("Stuck.") and player.counts() == "hints 0 · unpicked 0"
   player.press("hh{left}")
   expect player.counts() == "hints 1 · unpicked 1"
-  player.follow_titles(["Turn the sachet", "Close the gap"])
+  player.follow(["Turn the sachet", "Close the gap"])
   player.press("h")
   expect player.message() == "{words.praise} ★☆☆ You took a hint. You unpicked a seam."
   expect player.counts() == "hints 1 · unpicked 1"
 }
 
 test "h selects the showing hint's instruction again, and puts down what's carried" {
-  var player = Player.at_project(0)
+  var player = Player.at_project(sachet)
   player.press("h")
   hinted = player.look()
   player.press("{if player.app.cursor == 0 { down } else { up }} h")
   expect player.look() == hinted
 }
 
-test "h counts again just when the last hint has gone from the screen" {
-  var player = Player.at_project(0)
-  player.follow([0])
+test "looking around keeps a hint, and doing a step, going back or leaving uses it up" {
+  var player = Player.at_project(sachet)
+  player.follow(["Fold, right sides in"])
   player.press("h")
   (keys, is_gone) = each(
     (up, false),
@@ -741,16 +640,15 @@ test "h counts again just when the last hint has gone from the screen" {
     ("r", true),
     (escape, true),
   )
-  player.press(keys)
-  if not player.app.is_at_table { player.press("\r") }
+  player.press_and_return(keys)
   expect player.message().starts_with("The master") == not is_gone
   player.press("h")
   expect player.app.game().hints == if is_gone { 2 } else { 1 }
 }
 
 test "each instruction that sews counts once when it's unpicked, by whatever key" {
-  var player = Player.at_project(1)
-  player.follow([0, 1, 2, 3, 4, 5, 6])
+  var player = Player.at_project(apron)
+  player.follow(as_far_as(apron, "Turn the apron"))
   for (keys, unpicked) in [
     (left, 0),
     ("{up.repeat(4)}\r", 3),
@@ -767,26 +665,20 @@ test "each instruction that sews counts once when it's unpicked, by whatever key
 }
 
 test "the counts hide none of a satchel's instructions at 80 by 24" {
-  var player = Player.at_project(6)
+  var player = Player.at_project(satchel)
   expect player.counts() == "hints 0 · unpicked 0"
-  for instruction in projects[6].working_order {
-    expect player.screen().contains(instruction.title)
-  }
-}
-
-fn Player.follow_working_order(edit self) {
-  @follow(List.filled_by(@app.game().order.size, at => at))
+  for instruction in satchel.working_order { expect player.screen().contains(instruction.title) }
 }
 
 test "a working order earns three stars, until its last seam is unpicked and sewn again" {
-  which = each(0..projects.size)
-  var player = Player.at_project(which)
+  project = projects[each(0..projects.size)]
+  var player = Player.at_project(project)
   player.follow_working_order()
   expect player.message() == "{words.praise} ★★★"
 
   // The shoe bag and the satchel end with a fold, which is free.
   player.press("{left}{right}")
-  stars = if which is 4 | 6 { "★★★" } else { "★★☆ You unpicked a seam." }
+  stars = if [shoe_bag, satchel].has(project) { "★★★" } else { "★★☆ You unpicked a seam." }
   expect player.message() == "{words.praise} {stars}"
 }
 
@@ -817,8 +709,8 @@ const lining_outermost: List<Text> = [
 ]
 
 test "a shoe bag loses a star if its lining isn't inside, and all three reasons fit the screen" {
-  var player = Player.at_project(4)
-  player.follow_titles(two_bags + each(lining_drawn_out, lining_outermost))
+  var player = Player.at_project(shoe_bag)
+  player.follow(two_bags + each(lining_drawn_out, lining_outermost))
   expect player.message() == "{words.praise} ★★☆ The lining isn't inside."
   player.press("rha")
   expect player.message()
@@ -826,28 +718,11 @@ test "a shoe bag loses a star if its lining isn't inside, and all three reasons 
 }
 
 test "a tote is ready with its lining outermost" {
-  var player = Player.at_project(5)
-  player.follow_titles([
-    "Sew a pocket on the outer",
-    "Stitch on the front handle",
-    "Stitch on the back handle",
-    "Fold the outer",
-    "Sew the outer's sides",
-    "Fold the lining",
-    "Sew the lining's sides",
-    "Turn the lining",
-    "Put lining inside outer",
-    "Sew mouth, leaving a gap",
-    "Turn the outer",
-    "Put outer inside lining",
-    "Close the gap",
-  ])
+  var player = Player.at_project(tote)
+  player.follow(tote_lining_outermost)
   expect player.app.game().pile_in_hand().layers[0].piece.part is :lining
   expect player.message() == "{words.praise} ★★★"
 }
-
-// The selected project's row in the list, with single spaces.
-fn Player.listed(edit self) -> Text { @look().1.words().list().join(" ") }
 
 test "the list shows each project's best stars and their total, and a worse win changes neither" {
   var player = Player.new()
@@ -863,17 +738,17 @@ test "the list shows each project's best stars and their total, and a worse win 
 }
 
 test "a win with no stars still gets its tick" {
-  var player = Player.at_project(4)
-  player.follow([0])
-  player.press("rh{up.repeat(11)}")
-  player.follow_titles(two_bags + lining_drawn_out)
+  var player = Player.at_project(shoe_bag)
+  player.follow(["Sew a pocket on the lining"])
+  player.press("rh")
+  player.follow(two_bags + lining_drawn_out)
   player.press(escape)
   expect player.listed() == "✓ Lined shoe bag 11 steps ☆☆☆"
 }
 
 test "the list shows the steps done in a project that isn't won as it stands" {
-  var player = Player.at_project(0)
-  player.follow([0, 1, 3, 2, 4])
+  var player = Player.at_project(sachet)
+  player.follow(sachet_turned_early)
   player.press(escape)
   expect player.listed() == "Lavender sachet 5 steps 5/5 done"
 
@@ -888,10 +763,10 @@ test "the list shows the steps done in a project that isn't won as it stands" {
 const question = "Deal this project afresh? Press y if so."
 
 test "d and y start a new attempt, which keeps the tick and the best stars" {
-  var player = Player.at_project(4)
-  player.follow_titles(two_bags + lining_drawn_out)
-  player.press("dyh{up.repeat(11)}")
-  player.follow_titles(two_bags + lining_outermost)
+  var player = Player.at_project(shoe_bag)
+  player.follow(two_bags + lining_drawn_out)
+  player.press("dyh")
+  player.follow(two_bags + lining_outermost)
   expect player.message() == "{words.praise} ★☆☆ You took a hint. The lining isn't inside."
   player.press(escape)
   expect player.listed() == "✓ Lined shoe bag 11 steps ★★☆"
@@ -902,7 +777,9 @@ test "d and y start a new attempt, which keeps the tick and the best stars" {
   player.press("y")
   expect not player.screen().contains(question) and player.counts() == "hints 0 · unpicked 0"
   expect player.app.game().done() == 0 and not player.app.is_carrying and player.app.sheet is none
-  for at, game in player.app.games { expect (game.order == before[at].order) == (at != 4) }
+  for at, game in player.app.games {
+    expect (game.order == before[at].order) == (game.project != shoe_bag)
+  }
 
   player.follow_working_order()
   expect player.message() == "{words.praise} ★★★"
@@ -911,8 +788,8 @@ test "d and y start a new attempt, which keeps the tick and the best stars" {
 }
 
 test "any other key only cancels the question" {
-  var player = Player.at_project(0)
-  player.follow([0, 1])
+  var player = Player.at_project(sachet)
+  player.follow(["Fold, right sides in", "Sew the sides"])
   player.press("h ")
   (before, look) = (copy player.app, player.look())
   player.press("d")
@@ -921,8 +798,8 @@ test "any other key only cancels the question" {
 }
 
 test "the mouse moves nothing under the question, and q quits from it" {
-  var player = Player.at_project(0)
-  player.follow([0, 1])
+  var player = Player.at_project(sachet)
+  player.follow(["Fold, right sides in", "Sew the sides"])
   player.press(" d")
   before = copy player.app
   player.press(wheel_up(5, 3) + click(5, 3))  // Both are on step 1.
@@ -932,7 +809,7 @@ test "the mouse moves nothing under the question, and q quits from it" {
 }
 
 test "the help explains d and the stars, and shows its last line" {
-  var player = Player.at_project(0)
+  var player = Player.at_project(sachet)
   player.press("?")
   for text in ["How to play", "afresh", "a star each", "lining inside.", "Press Enter"] {
     expect player.screen().contains(text)
@@ -942,7 +819,7 @@ test "the help explains d and the stars, and shows its last line" {
 }
 
 test "the help explains u, and has room for every rule, key and mark at 80 by 24" {
-  var player = Player.at_project(0)
+  var player = Player.at_project(sachet)
   player.press("?")
   said = player.all_words()
   for text in [
@@ -968,15 +845,9 @@ test "the help explains u, and has room for every rule, key and mark at 80 by 24
   }
 }
 
-// Quits, and starts again from the book's bytes.
-fn Player.restarted(self) -> Player {
-  book = Book.from_bytes(@app.book().to_bytes())
-  Player { app: App.resume(book, 2), session: ui.Session.new((80, 24)) }
-}
-
 test "after any play, the book brings every project back as it was, and no best goes down" {
   set_time_limit(120s)
-  var rng = random.new(6), player = Player.at_project(each(0, 1, 2, 4))
+  var rng = random.new(6), player = Player.at_project(each(sachet, apron, laundry_bag, shoe_bag))
   keys: List<Text> = [up, down, down, " ", "\r", "\r", left, right, "a", "r", "dy", "n", escape]
     + ["{up}u", "{up}{up}{up}u"]
   for _ in 0..150 {
@@ -990,8 +861,8 @@ test "after any play, the book brings every project back as it was, and no best 
 }
 
 test "the book keeps whether a pattern was shown, but no hint, carried instruction or sheet" {
-  var player = Player.at_project(0)
-  player.follow([0, 1])
+  var player = Player.at_project(sachet)
+  player.follow(["Fold, right sides in", "Sew the sides"])
   player.press("h ?")
   player = player.restarted()
   expect player.listed() == "Lavender sachet 5 steps 2/5 done"
@@ -1002,27 +873,8 @@ test "the book keeps whether a pattern was shown, but no hint, carried instructi
   expect player.app.sheet == :pattern
 }
 
-// Steps count from 1, as they do on the screen.
-fn Player.select_step(edit self, step: Int) {
-  @press("{up.repeat(@app.cursor)}{down.repeat(step - 1)}")
-}
-
-// The rows of the Instructions pane, with single spaces.
-fn Player.steps(edit self) -> List<Text> {
-  @screen()
-    .lines()[2..][..@app.game().order.size]
-    .map(row => { row.split_text("│").list()[1].words().list().join(" ") })
-}
-
-fn Player.selected_step(edit self) -> Text { @steps()[@app.cursor] }
-
-// Whether the Layers pane has a row for this piece.
-fn Player.has_layer(edit self, piece: Str) -> Bool {
-  screen = @screen()
-  ["▲", "▼"].any(arrow => screen.contains("{piece.pad_end(12)}{arrow}"))
-}
-
-const sachet_closed_first: List<Text> = [
+// The gap is closed first, so there's no way to turn it.
+const trapped_sachet: List<Text> = [
   "Fold, right sides in",
   "Close the gap",
   "Sew the sides",
@@ -1030,10 +882,10 @@ const sachet_closed_first: List<Text> = [
 ]
 
 test "u opens a gap that was closed too early, and leaves the later seams in" {
-  var player = Player.at_project(0)
-  player.follow_titles(sachet_closed_first + ["Turn the sachet"])
+  var player = Player.at_project(sachet)
+  player.follow(trapped_sachet + ["Turn the sachet"])
   expect player.message().starts_with("Stuck.")
-  player.select_step(2)
+  player.select("Close the gap")
   player.press("u")
   expect player.message() == `Unpicked "Close the gap".`
   expect player.steps() == [
@@ -1046,31 +898,31 @@ test "u opens a gap that was closed too early, and leaves the later seams in" {
   expect player.selected_step() == "4▸ Close the gap"
   expect player.screen().contains("joins 2/3") and player.counts() == "hints 0 · unpicked 1"
   expect player.openings() == ["gap"]
-  player.follow_titles(["Turn the sachet", "Close the gap"])
+  player.follow(["Turn the sachet", "Close the gap"])
   expect player.message() == "{words.praise} ★★☆ You unpicked a seam."
 }
 
 test "a hint stays after u on a fold or a step that isn't done, and goes after u on a seam" {
-  var player = Player.at_project(0)
-  player.follow_titles(sachet_closed_first)
+  var player = Player.at_project(sachet)
+  player.follow(trapped_sachet)
   player.press("h")
   hint = player.message()
-  for step in [1, 5] {
-    player.select_step(step)
+  for step in ["Fold, right sides in", "Turn the sachet"] {
+    player.select(step)
     player.press("u")
     expect player.message() == hint and player.app.game().done() == 4
     expect player.counts() == "hints 1 · unpicked 0"
   }
 
-  player.select_step(2)
+  player.select("Close the gap")
   player.press("uh")
   expect player.counts() == "hints 2 · unpicked 1" and player.message() == nod("Turn the sachet")
 }
 
 test "u does nothing at all to a fold, a turning or a step that isn't done, even one that's carried" {
-  var player = Player.at_project(0)
-  player.follow([0, 1, 2, 3])
-  player.select_step(each(1, 4, 5))
+  var player = Player.at_project(sachet)
+  player.follow(as_far_as(sachet, "Turn the sachet"))
+  player.select(each("Fold, right sides in", "Turn the sachet", "Close the gap"))
   player.press(each("", " "))
   before = copy player.app
   player.press("u")
@@ -1078,9 +930,9 @@ test "u does nothing at all to a fold, a turning or a step that isn't done, even
 }
 
 test "u takes a pocket off and puts its instruction down, and a second u changes nothing" {
-  var player = Player.at_project(1)
-  player.follow_titles(["Sew on the pocket", "Stitch on the neck strap", "Stitch on the ties"])
-  player.select_step(1)
+  var player = Player.at_project(apron)
+  player.follow(["Sew on the pocket", "Stitch on the neck strap", "Stitch on the ties"])
+  player.select("Sew on the pocket")
   expect player.has_layer("pocket")
   player.press(" u")
   expect not player.has_layer("pocket") and player.has_layer("strap") and player.has_layer("ties")
@@ -1093,8 +945,8 @@ test "u takes a pocket off and puts its instruction down, and a second u changes
 }
 
 test "u takes off a pocket that went through the lining, after the apron is sewn up" {
-  var player = Player.at_project(1)
-  player.follow_titles([
+  var player = Player.at_project(apron)
+  player.follow([
     "Stitch on the neck strap",
     "Stitch on the ties",
     "Lay lining on the apron",
@@ -1103,7 +955,7 @@ test "u takes off a pocket that went through the lining, after the apron is sewn
     "Sew base, leaving a gap",
   ])
   expect player.screen().contains("1 stray · joins 4/5")
-  player.select_step(4)
+  player.select("Sew on the pocket")
   player.press("u")
   expect player.app.game().done() == 5 and not player.has_layer("pocket")
   expect not player.screen().contains("stray") and player.screen().contains("joins 3/5")
@@ -1111,9 +963,9 @@ test "u takes off a pocket that went through the lining, after the apron is sewn
 }
 
 test "u counts one for an instruction that made two seams, and the book keeps what's left" {
-  var player = Player.at_project(1)
-  player.follow([0, 1, 2, 3, 4, 5])
-  player.select_step(5)
+  var player = Player.at_project(apron)
+  player.follow(as_far_as(apron, "Sew base, leaving a gap"))
+  player.select("Sew the top and sides")
   player.press("u")
   expect player.steps()[4..6] == ["5✓ Sew base, leaving a gap", "6▸ Sew the top and sides"]
   expect player.screen().contains("joins 2/5") and player.counts() == "hints 0 · unpicked 1"
@@ -1127,9 +979,9 @@ test "u counts one for an instruction that made two seams, and the book keeps wh
 }
 
 test "u counts after a win, and the best stars stay" {
-  var player = Player.at_project(0)
+  var player = Player.at_project(sachet)
   player.follow_working_order()
-  player.select_step(5)
+  player.select("Close the gap")
   player.press("u")
   expect player.app.game().done() == 4 and player.openings() == ["gap"]
   expect player.screen().contains("raw edges showing")
@@ -1140,9 +992,9 @@ test "u counts after a win, and the best stars stay" {
 }
 
 test "what u unpicked is named for as long as a hint would show" {
-  var player = Player.at_project(0)
-  player.follow_titles(sachet_closed_first)
-  player.select_step(2)
+  var player = Player.at_project(sachet)
+  player.follow(trapped_sachet)
+  player.select("Close the gap")
   player.press("u")
   (keys, is_gone) = each(
     (up, false),
@@ -1154,18 +1006,17 @@ test "what u unpicked is named for as long as a hint would show" {
     ("r", true),
     (escape, true),
   )
-  player.press(keys)
-  if not player.app.is_at_table { player.press("\r") }
+  player.press_and_return(keys)
   expect player.message().starts_with("Unpicked") == not is_gone
 }
 
 const refusal = "Later steps depend on this, so it won't come out alone. Enter unpicks them too."
 
 test "u won't take out the seam that let a waistcoat turn, and leaves the hint showing" {
-  var player = Player.at_project(3)
-  player.follow_titles(["Lay the fronts on the back", "Sew the sides", "Turn the back"])
+  var player = Player.at_project(waistcoat)
+  player.follow(["Lay the fronts on the back", "Sew the sides", "Turn the back"])
   player.press("h")
-  player.select_step(2)
+  player.select("Sew the sides")
   (before, hint) = (copy player.app.game(), player.message())
   player.press("u")
   expect player.screen().contains(refusal) and player.message() == hint
@@ -1175,10 +1026,14 @@ test "u won't take out the seam that let a waistcoat turn, and leaves the hint s
 }
 
 test "u won't take out the seam that a lining rolled in by, and leaves the verdict showing" {
-  (which, step) = each((4, 8), (5, 10), (6, 13))
-  var player = Player.at_project(which)
+  (project, mouth) = each(
+    (shoe_bag, "Sew round the mouth"),
+    (tote, "Sew mouth, leaving a gap"),
+    (satchel, "Sew round the mouth"),
+  )
+  var player = Player.at_project(project)
   player.follow_working_order()
-  player.select_step(step)
+  player.select(mouth)
   before = copy player.app.game()
   player.press("u")
   expect player.app.selected().title.contains("mouth") and player.screen().contains(refusal)
@@ -1186,9 +1041,9 @@ test "u won't take out the seam that a lining rolled in by, and leaves the verdi
 }
 
 test "the refusal goes once the player moves on" {
-  var player = Player.at_project(3)
-  player.follow_titles(["Lay the fronts on the back", "Sew the sides", "Turn the back"])
-  player.select_step(2)
+  var player = Player.at_project(waistcoat)
+  player.follow(["Lay the fronts on the back", "Sew the sides", "Turn the back"])
+  player.select("Sew the sides")
   player.press("u")
   (keys, is_gone) = each(
     ("u", false),
@@ -1202,15 +1057,14 @@ test "the refusal goes once the player moves on" {
     ("dy", true),
     (escape, true),
   )
-  player.press(keys)
-  if not player.app.is_at_table { player.press("\r") }
+  player.press_and_return(keys)
   expect player.screen().contains(refusal) == not is_gone
   expect player.screen().contains(words.describe(player.app.selected().action)) == is_gone
 }
 
 test "a pocket doesn't send the free arm into a bag that lies beside the tote, and u takes it off" {
-  var player = Player.at_project(5)
-  player.follow_titles([
+  var player = Player.at_project(tote)
+  player.follow([
     "Sew a pocket on the outer",
     "Fold the outer",
     "Fold the lining",
@@ -1221,7 +1075,7 @@ test "a pocket doesn't send the free arm into a bag that lies beside the tote, a
   ])
   expect player.message() == "The needle went through the outer front alone."
   expect player.screen().contains("1 stray · joins 3/6")
-  player.select_step(1)
+  player.select("Sew a pocket on the outer")
   player.press("u")
   expect not player.has_layer("pocket") and player.app.game().done() == 6
   expect player.screen().contains("1 stray · joins 2/6")
@@ -1231,8 +1085,8 @@ test "a pocket doesn't send the free arm into a bag that lies beside the tote, a
 test "nor does a flap or a strap send it into a bag that lies beside the satchel" {
   (first, piece): (Text, Str) =
     each(("Lay the flap on the back", "flap"), ("Stitch strap on the back", "strap"))
-  var player = Player.at_project(6)
-  player.follow_titles([
+  var player = Player.at_project(satchel)
+  player.follow([
     first,
     "Fold the outer",
     "Fold the lining",
@@ -1251,8 +1105,8 @@ test "nor does a flap or a strap send it into a bag that lies beside the satchel
 const unpick_the_gap = `The master ponders. "I'd unpick step 2, and try 'Sew the sides' there."`
 
 test "a hint selects the step that it says to unpick, so that u takes out that one" {
-  var player = Player.at_project(0)
-  player.follow_titles(sachet_closed_first)
+  var player = Player.at_project(sachet)
+  player.follow(trapped_sachet)
   player.press("h")
   expect player.message() == unpick_the_gap and player.selected_step() == "2✓ Close the gap"
   player.press("u")
@@ -1266,8 +1120,8 @@ test "a hint selects the step that it says to unpick, so that u takes out that o
 }
 
 test "h and Enter, five times over, free a trapped sachet and win" {
-  var player = Player.at_project(0)
-  player.follow_titles(sachet_closed_first)
+  var player = Player.at_project(sachet)
+  player.follow(trapped_sachet)
   player.press("h\r")
   expect player.app.game().done() == 1 and player.steps()[0] == "1✓ Fold, right sides in"
   player.press("h\r".repeat(4))
@@ -1291,11 +1145,10 @@ test "from any start, each hint selects the step that it names, and h and Enter 
   picks: List<u8>,
 ) {
   set_time_limit(120s)
-  var player = Player.at_project(Int(which) % projects.size)
+  var player = Player.at_project(projects[Int(which) % projects.size])
   count = player.app.game().order.size
   for pick in picks.first_items(20) {
-    left_to_do = count - player.app.game().done()
-    if left_to_do > 0 { player.press("{down.repeat(Int(pick) % left_to_do)}\r") }
+    if player.left_to_do() > 0 { player.follow_by_offset(Int(pick) % player.left_to_do()) }
   }
 
   // One round unpicks, and each of the others does a step.
@@ -1309,8 +1162,8 @@ test "from any start, each hint selects the step that it names, and h and Enter 
 }
 
 test "h brings back the hint that Stuck took the place of, and counts nothing" {
-  var player = Player.at_project(0)
-  player.follow_titles(sachet_closed_first)
+  var player = Player.at_project(sachet)
+  player.follow(trapped_sachet)
   player.press("h")
   for refused in [right, "a", "{down.repeat(3)}\r"] {
     player.press(refused)
@@ -1328,14 +1181,13 @@ test "whatever keys come between, h counts just if the order or work changed, or
   set_time_limit(120s)
 
   // The laundry bag has instructions that are alike, which can swap and leave the order as it was.
-  var rng = random.new(8), player = Player.at_project(each(0, 1, 2, 4))
+  var rng = random.new(8), player = Player.at_project(each(sachet, apron, laundry_bag, shoe_bag))
   keys: List<Text> = ["h", "h", "h", up, down, down, " ", "\r", right, right, "a", "u"]
     + [left, "r", "p\r", "dx", escape]
   var paid_for: (Text, Text)? = none
   for _ in 0..1000 {
     (key, before) = (keys[rng.below(keys.size)], copy player.app.game())
-    player.press(key)
-    if not player.app.is_at_table { player.press("\r") }
+    player.press_and_return(key)
 
     game = copy player.app.game()
     is_hint = key == "h" and not game.is_won()
