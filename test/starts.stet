@@ -34,3 +34,11 @@ pub const tote_lining_outermost: List<Text> = [
   "Put outer inside lining",
   "Close the gap",
 ]
+
+// The gap is closed first, so there's no way to turn it.
+pub const trapped_sachet: List<Text> = [
+  "Fold, right sides in",
+  "Close the gap",
+  "Sew the sides",
+  "Sew the top, leaving a gap",
+]
