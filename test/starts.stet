@@ -42,3 +42,11 @@ pub const trapped_sachet: List<Text> = [
   "Sew the sides",
   "Sew the top, leaving a gap",
 ]
+
+// Puts the outer, right side out, inside the lining.
+pub const nesting: List<Text> = [
+  "Fold the outer",
+  "Turn the outer",
+  "Fold the lining",
+  "Put outer inside lining",
+]
