@@ -1,14 +1,9 @@
 import random
-import ./catalog { apron, laundry_bag, projects, sachet, satchel, shoe_bag, tote }
+import ./catalog { laundry_bag, projects, sachet, satchel, shoe_bag }
 import ./play/player { Player }
-import /test/keys { click, ctrl_z, down, escape, left, right, up, wheel_up }
-import /test/starts { nesting, sachet_turned_early, tote_lining_outermost }
+import /test/keys { down, escape, left, right, up }
+import /test/starts { nesting }
 import /test/steps { as_far_as, index_of }
-
-test "the workshop lists every project" {
-  var player = Player.new()
-  for project in projects { expect player.screen().contains(project.title) }
-}
 
 test "every project can be won from the keyboard, with nothing cut off on the way" {
   project = projects[each(0..projects.size)]
@@ -22,23 +17,6 @@ test "every project can be won from the keyboard, with nothing cut off on the wa
   expect player.screen().contains("Well sewn!") and player.screen().contains("raw edges hidden")
   player.press(escape)
   expect player.screen().contains("✓ {project.title}")
-}
-
-test "the workshop ticks only a project that's been won, and keeps the tick once it's unpicked" {
-  var player = Player.at_project(sachet)
-  player.follow(sachet_turned_early)
-  expect player.message().starts_with("It won't pass.")
-  player.press(escape)
-  expect not player.screen().contains("✓")
-
-  player.press("\rr")
-  player.follow_working_order()
-  expect player.message()
-    == "Well sewn! Every join is made, and no raw edge shows. ★★☆ You unpicked a seam."
-  player.press("r")
-  expect not player.screen().contains("Well sewn!")
-  player.press(escape)
-  expect player.screen().count("✓") == 1 and player.screen().contains("✓ Lavender sachet")
 }
 
 test "Space picks an instruction up, and the arrows carry it" {
@@ -289,166 +267,10 @@ test "q quits from the notice, whatever it hides" {
   expect player.session.has_quit()
 }
 
-test "each instruction that sews counts once when it's unpicked, by whatever key" {
-  var player = Player.at_project(apron)
-  player.follow(as_far_as(apron, "Turn the apron"))
-  for (keys, unpicked) in [
-    (left, 0),
-    ("{up.repeat(4)}\r", 3),
-    ("{up} {up}", 5),
-    (" {right}{right}r", 7),
-  ] {
-    player.press(keys)
-    expect player.counts() == "hints 0 · unpicked {unpicked}"
-  }
-
-  // Another project has counts of its own.
-  for keys in [escape, "{down}\r\r"] { player.press(keys) }
-  expect player.counts() == "hints 0 · unpicked 0"
-}
-
 test "the counts hide none of a satchel's instructions at 80 by 24" {
   var player = Player.at_project(satchel)
   expect player.counts() == "hints 0 · unpicked 0"
   for instruction in satchel.working_order { expect player.screen().contains(instruction.title) }
-}
-
-test "a working order earns three stars, until its last seam is unpicked and sewn again" {
-  project = projects[each(0..projects.size)]
-  var player = Player.at_project(project)
-  player.follow_working_order()
-  expect player.message() == "{words.praise} ★★★"
-
-  // The shoe bag and the satchel end with a fold, which is free.
-  player.press("{left}{right}")
-  stars = if [shoe_bag, satchel].has(project) { "★★★" } else { "★★☆ You unpicked a seam." }
-  expect player.message() == "{words.praise} {stars}"
-}
-
-const two_bags: List<Text> = [
-  "Sew a pocket on the lining",
-  "Fold the outer",
-  "Sew the outer's sides",
-  "Fold the lining",
-  "Sew lining, leaving a gap",
-]
-
-const lining_drawn_out: List<Text> = [
-  "Put lining inside outer",
-  "Turn the outer",
-  "Put outer inside lining",
-  "Sew round the mouth",
-  "Turn the lining",
-  "Close the gap",
-]
-
-const lining_outermost: List<Text> = [
-  "Turn the lining",
-  "Put lining inside outer",
-  "Sew round the mouth",
-  "Turn the outer",
-  "Close the gap",
-  "Put outer inside lining",
-]
-
-test "a shoe bag loses a star if its lining isn't inside, and all three reasons fit the screen" {
-  var player = Player.at_project(shoe_bag)
-  player.follow(two_bags + each(lining_drawn_out, lining_outermost))
-  expect player.message() == "{words.praise} ★★☆ The lining isn't inside."
-  player.press("rha")
-  expect player.message()
-    == "{words.praise} ☆☆☆ You took a hint. You unpicked a seam. The lining isn't inside."
-}
-
-test "a tote is ready with its lining outermost" {
-  var player = Player.at_project(tote)
-  player.follow(tote_lining_outermost)
-  expect player.app.game().pile_in_hand().layers[0].piece.part is :lining
-  expect player.message() == "{words.praise} ★★★"
-}
-
-test "the list shows each project's best stars and their total, and a worse win changes neither" {
-  var player = Player.new()
-  expect player.screen().contains("Stars: 0 of 21") and not player.screen().contains("☆")
-  player.press("\r\r")
-  player.follow_working_order()
-  for keys in ["{left}{right}", escape] { player.press(keys) }
-  expect player.listed() == "✓ Lavender sachet 5 steps ★★★"
-
-  for keys in ["\rn\r", "h\r".repeat(8), escape] { player.press(keys) }
-  expect player.listed() == "✓ Lined apron 8 steps ★★☆"
-  expect player.screen().contains("Stars: 5 of 21") and not player.screen().contains("…")
-}
-
-test "a win with no stars still gets its tick" {
-  var player = Player.at_project(shoe_bag)
-  player.follow(["Sew a pocket on the lining"])
-  player.press("rh")
-  player.follow(two_bags + lining_drawn_out)
-  player.press(escape)
-  expect player.listed() == "✓ Lined shoe bag 11 steps ☆☆☆"
-}
-
-test "the list shows the steps done in a project that isn't won as it stands" {
-  var player = Player.at_project(sachet)
-  player.follow(sachet_turned_early)
-  player.press(escape)
-  expect player.listed() == "Lavender sachet 5 steps 5/5 done"
-
-  player.press("\rr")
-  player.follow_working_order()
-  for keys in [left, escape] { player.press(keys) }
-  expect player.listed() == "✓ Lavender sachet 5 steps ★★☆ 4/5 done"
-  for keys in ["\rr", escape] { player.press(keys) }
-  expect player.listed() == "✓ Lavender sachet 5 steps ★★☆"
-}
-
-const question = "Deal this project afresh? Press y if so."
-
-test "d and y start a new attempt, which keeps the tick and the best stars" {
-  var player = Player.at_project(shoe_bag)
-  player.follow(two_bags + lining_drawn_out)
-  player.press("dyh")
-  player.follow(two_bags + lining_outermost)
-  expect player.message() == "{words.praise} ★☆☆ You took a hint. The lining isn't inside."
-  player.press(escape)
-  expect player.listed() == "✓ Lined shoe bag 11 steps ★★☆"
-
-  player.press("\rr d")
-  expect player.screen().contains(question)
-  before = copy player.app.games
-  player.press("y")
-  expect not player.screen().contains(question) and player.counts() == "hints 0 · unpicked 0"
-  expect player.app.game().done() == 0 and not player.app.is_carrying and player.app.sheet is none
-  for at, game in player.app.games {
-    expect (game.order == before[at].order) == (game.project != shoe_bag)
-  }
-
-  player.follow_working_order()
-  expect player.message() == "{words.praise} ★★★"
-  player.press(escape)
-  expect player.listed() == "✓ Lined shoe bag 11 steps ★★★"
-}
-
-test "any other key only cancels the question" {
-  var player = Player.at_project(sachet)
-  player.follow(["Fold, right sides in", "Sew the sides"])
-  player.press("h ")
-  (before, look) = (copy player.app, player.look())
-  player.press("d")
-  player.press(each(left, right, up, "\r", " ", escape, "\t", "a", "r", "h", "d", "?", "Y", ctrl_z))
-  expect player.app == before and player.look() == look and not player.session.has_quit()
-}
-
-test "the mouse moves nothing under the question, and q quits from it" {
-  var player = Player.at_project(sachet)
-  player.follow(["Fold, right sides in", "Sew the sides"])
-  player.press(" d")
-  before = copy player.app
-  player.press(wheel_up(5, 3) + click(5, 3))  // Both are on step 1.
-  expect player.app == before
-  player.press("q")
-  expect player.session.has_quit() and player.app.games == before.games
 }
 
 test "the help explains d and the stars, and shows its last line" {
@@ -486,32 +308,4 @@ test "the help explains u, and has room for every rule, key and mark at 80 by 24
   ] {
     expect said.contains(text)
   }
-}
-
-test "after any play, the book brings every project back as it was, and no best goes down" {
-  set_time_limit(120s)
-  var rng = random.new(6), player = Player.at_project(each(sachet, apron, laundry_bag, shoe_bag))
-  keys: List<Text> = [up, down, down, " ", "\r", "\r", left, right, "a", "r", "dy", "n", escape]
-    + ["{up}u", "{up}{up}{up}u"]
-  for _ in 0..150 {
-    before = copy player.app.best
-    player.press(if rng.below(8) == 0 { "h\r".repeat(6) } else { keys[rng.below(keys.size)] })
-    for at, best in player.app.best { expect (best else -1) >= (before[at] else -1) }
-
-    (app, again) = (player.app, player.restarted().app)
-    expect again.games == app.games and again.best == app.best and again.current == app.current
-  }
-}
-
-test "the book keeps whether a pattern was shown, but no hint, carried instruction or sheet" {
-  var player = Player.at_project(sachet)
-  player.follow(["Fold, right sides in", "Sew the sides"])
-  player.press("h ?")
-  player = player.restarted()
-  expect player.listed() == "Lavender sachet 5 steps 2/5 done"
-  player.press("\r")
-  expect player.app.sheet is none and not player.app.is_carrying and player.app.cursor == 2
-  expect player.message() == "The needle went through the front and back."
-  for keys in [escape, "{down}\r"] { player.press(keys) }
-  expect player.app.sheet == :pattern
 }

@@ -50,3 +50,30 @@ pub const nesting: List<Text> = [
   "Fold the lining",
   "Put outer inside lining",
 ]
+
+// A shoe bag's outer and lining, both inside out. Either of the next two wins from there.
+pub const two_bags: List<Text> = [
+  "Sew a pocket on the lining",
+  "Fold the outer",
+  "Sew the outer's sides",
+  "Fold the lining",
+  "Sew lining, leaving a gap",
+]
+
+pub const lining_drawn_out: List<Text> = [
+  "Put lining inside outer",
+  "Turn the outer",
+  "Put outer inside lining",
+  "Sew round the mouth",
+  "Turn the lining",
+  "Close the gap",
+]
+
+pub const lining_outermost: List<Text> = [
+  "Turn the lining",
+  "Put lining inside outer",
+  "Sew round the mouth",
+  "Turn the outer",
+  "Close the gap",
+  "Put outer inside lining",
+]
