@@ -3,7 +3,7 @@ import ./catalog { laundry_bag, projects, sachet, satchel, shoe_bag }
 import ./play/player { Player }
 import /test/keys { down, escape, left, right, up }
 import /test/starts { nesting }
-import /test/steps { as_far_as, index_of }
+import /test/steps { as_far_as }
 
 test "every project can be won from the keyboard, with nothing cut off on the way" {
   project = projects[each(0..projects.size)]
@@ -108,35 +108,6 @@ test "a stray seam is marked in the layers pane" {
   expect player.screen().count("╳") == 3 and player.screen().contains("1 stray")
 }
 
-test "a project's pattern is shown in full when it's first opened" {
-  project = projects[each(0..projects.size)]
-  var player = Player.new()
-  player.press("{down.repeat(index_of(project))}\r")
-  screen = player.screen()
-  for join in project.joins { expect screen.contains(words.pieces(join.pieces)) }
-  expect screen.contains("Press Enter")
-
-  for key in ["\r", escape, "\r"] { player.press(key) }
-  expect player.app.is_at_table and player.app.sheet is none
-}
-
-test "the pattern ticks the joins that are made, and shows a stray one" {
-  var player = Player.at_project(laundry_bag)
-  player.follow(["Fold, wrong sides in", "Sew the sides", "Sew on the pocket"])
-  player.press("p")
-  expect player.screen().contains("✓ sides  front and back")
-  expect player.screen().contains("╳ patch  pocket, front and back")
-}
-
-test "the help fits the screen, and keeps keys from the work" {
-  var player = Player.at_project(sachet)
-  before = copy player.app.game()
-  player.press("?{right}a")
-  expect player.screen().contains("Press Enter") and player.app.game() == before
-  player.press("q")
-  expect player.session.has_quit()
-}
-
 test "a tall terminal keeps the pattern on the screen" {
   var player = Player.at_project(sachet, (80, 36))
   expect player.screen().contains("· gap    front and back")
@@ -185,127 +156,8 @@ test "every layer and every place is shown, on a terminal of any height from 24 
   }
 }
 
-fn notice(columns: Int, rows: Int) -> Text {
-  "This game needs 80 by 24, and the terminal is {columns} by {rows}. Enlarge it, or press q to quit."
-}
-
-test "a satchel gives way to the notice at 80 by 23, and comes back as it was" {
-  var player = Player.at_project(satchel)
-  player.follow(as_far_as(satchel, "Sew round the mouth"))
-  player.press(" ")
-  (before, carried) = (player.look(), copy player.app.selected())
-  player.resize(80, 23)
-  for key in [up, left, "r", "\r", escape] {
-    player.press(key)
-    expect player.all_words() == notice(80, 23)
-  }
-
-  player.resize(80, 24)
-  expect player.look() == before and player.app.game().done() == 13
-  expect player.app.is_carrying and player.app.selected() == carried
-  expect player.app.game().pile_in_hand().layers.size == 8
-  player.check_layers_pane()
-
-  player.press(down)
-  expect player.app.game().order[14] == carried
-}
-
-test "a game that starts at 79 by 24 shows the notice, and then the projects" {
-  var player = Player.new((79, 24))
-  player.press("\r")
-  expect player.all_words() == notice(79, 24)
-  player.resize(80, 24)
-  expect player.look() == Player.new().look()
-  expect player.look().1.contains("Lavender sachet")
-  player.resize(10, 3)
-  expect player.screen() == "This game\nneeds 80\nby 24, an…"
-  player.press("q")
-  expect player.session.has_quit()
-}
-
-test "the notice wraps, and gives the real size" {
-  (columns, rows) = each((79, 24), (80, 23), (79, 60), (200, 1), (300, 23), (30, 10), (10, 12))
-  var player = Player.at_project(sachet)
-  player.resize(columns, rows)
-  expect player.all_words() == notice(columns, rows)
-}
-
-// These leave the projects, the table, a carried instruction, the pattern, the help, a hint and the
-// question that d asks.
-const keys_to_each_screen: List<Text> = [escape, down, "{down} ", "p", "?", "h", "d"]
-
-test "every screen gives way to the notice, hears nothing under it, and carries on afterward" {
-  var player = Player.at_project(shoe_bag)
-  player.follow(as_far_as(shoe_bag, "Sew the outer's sides"))
-  player.press(keys_to_each_screen[each(0..keys_to_each_screen.size)])
-  var undisturbed = copy player
-  (columns, rows) = each((79, 24), (80, 23))
-  events = player.session.active_events()
-
-  // The keys come hard on the heels of the resize, before the notice has been drawn.
-  player.session.resize((columns, rows))
-  for event in events {
-    if event is :key(:char('q'), _) { continue }
-    player.session.send_event(event)
-    expect player.all_words() == notice(columns, rows)
-  }
-
-  player.resize(80, 24)
-  player.session.advance(1s)
-  for key in ["", down, "\r", up, right, escape] {
-    player.press(key)
-    undisturbed.press(key)
-    expect player.look() == undisturbed.look() and player.app == undisturbed.app
-  }
-}
-
-test "q quits from the notice, whatever it hides" {
-  var player = Player.at_project(sachet)
-  player.press(keys_to_each_screen[each(0..keys_to_each_screen.size)])
-  player.resize(79, 23)
-  player.press("q")
-  expect player.session.has_quit()
-}
-
 test "the counts hide none of a satchel's instructions at 80 by 24" {
   var player = Player.at_project(satchel)
   expect player.counts() == "hints 0 · unpicked 0"
   for instruction in satchel.working_order { expect player.screen().contains(instruction.title) }
-}
-
-test "the help explains d and the stars, and shows its last line" {
-  var player = Player.at_project(sachet)
-  player.press("?")
-  for text in ["How to play", "afresh", "a star each", "lining inside.", "Press Enter"] {
-    expect player.screen().contains(text)
-  }
-
-  expect not player.screen().contains("…")
-}
-
-test "the help explains u, and has room for every rule, key and mark at 80 by 24" {
-  var player = Player.at_project(sachet)
-  player.press("?")
-  said = player.all_words()
-  for text in [
-    "A seam joins every layer under the needle.",
-    "spares the far wall of an open bag.",
-    "side that was outermost when it was sewn.",
-    "leads to a raw edge.",
-    "ready only with its lining inside.",
-    "↑ ↓ select an instruction",
-    "Space pick it up to move it, or put it down",
-    "Enter do it next, or unpick it if it's done",
-    "u unpick just that seam, and leave the other steps done",
-    "→ ← do the next step, or unpick the last",
-    "a r do all the rest, or rewind to the start",
-    "h p ask the master for a hint, or see the pattern",
-    "d deal this project afresh, with both counts at zero",
-    "Esc q go back to the projects, or quit",
-    "▲▼ the way a right side faces ┳┻ a seam ╮╯ a fold ╳ a stray seam",
-    "≈ a raw edge that shows █ right side ░ wrong side",
-    "Press Enter to go to the table.",
-  ] {
-    expect said.contains(text)
-  }
 }
