@@ -1,8 +1,7 @@
-import random
-import ./catalog { laundry_bag, projects, sachet, satchel, shoe_bag }
-import ./play/player { Player }
+// Ordering the instructions, and stepping through them.
+import /src/catalog { laundry_bag, projects, sachet }
+import ./player { Player }
 import /test/keys { down, escape, left, right, up }
-import /test/starts { nesting }
 import /test/steps { as_far_as }
 
 test "every project can be won from the keyboard, with nothing cut off on the way" {
@@ -85,79 +84,4 @@ test "no keys or clicks break a screen of any size" (
     game = player.app.game()
     expect game.project.work_after(game.order[..game.done()]) == game.work()
   }
-}
-
-test "the layers pane shows which layers each seam caught" {
-  var player = Player.at_project(shoe_bag)
-  player.follow(as_far_as(shoe_bag, "Sew round the mouth"))
-  for line in [
-    "              top  sides  base  gap  patch",
-    "┌lining front▼≈┳━━━≈━┳━━━━━━╮━━━≈━━━━━━━━━━━",
-    "│outer front ▲≈┻━━━≈┳│━━━━━╮│━━━━━━━━━━━━━━━",
-    "│outer back  ▼≈┳━━━≈┻│━━━━━╯│━━━━━━━━━━━━━━━",
-    "│pocket      ▲ │     │      │        ━┳━━━━━",
-    "└lining back ▲≈┻━━━≈━┻━━━━━━╯━━━≈━━━━━┻━━━━━",
-  ] {
-    expect player.screen().contains(line)
-  }
-}
-
-test "a stray seam is marked in the layers pane" {
-  var player = Player.at_project(laundry_bag)
-  player.follow(["Fold, wrong sides in", "Sew on the pocket"])
-  expect player.screen().count("╳") == 3 and player.screen().contains("1 stray")
-}
-
-test "a tall terminal keeps the pattern on the screen" {
-  var player = Player.at_project(sachet, (80, 36))
-  expect player.screen().contains("· gap    front and back")
-}
-
-test "the pattern doesn't push a satchel's last layer off a tall terminal" {
-  var player = Player.at_project(satchel, (80, 36))
-  player.follow(as_far_as(satchel, "Lay the flap on the back"))
-  player.follow(nesting + ["Sew the outer's sides"])
-  expect player.screen().contains("· gap    lining front and lining back")
-  expect player.screen().contains("└lining back ▲")
-}
-
-test "nothing is cut off at 80 by 24, however badly the work goes" {
-  set_time_limit(120s)
-  var rng = random.new(3)
-  for project in projects {
-    var player = Player.at_project(project)
-    player.app.is_unsaved = true  // This leaves the heading the least room.
-    for _ in 0..200 {
-      if player.left_to_do() == 0 or rng.below(40) == 0 {
-        player.press("r")
-      } else {
-        player.follow_by_offset(rng.below(player.left_to_do()))
-      }
-
-      expect not player.screen().contains("…")
-    }
-  }
-}
-
-test "every layer and every place is shown, on a terminal of any height from 24 rows" {
-  set_time_limit(120s)
-  project = projects[each(0..projects.size)]
-  var rng = random.new(4), player = Player.at_project(project)
-  for _ in 0..5 {
-    player.press("r")
-    for _ in 0..40 {
-      if player.left_to_do() > 0 { player.follow_by_offset(rng.below(player.left_to_do())) }
-    }
-
-    for rows in 24..=42 {
-      player.session.resize((80, rows))
-      player.check_layers_pane()
-    }
-  }
-}
-
-test "the counts hide none of a satchel's instructions at 80 by 24" {
-  var player = Player.at_project(satchel)
-  expect player.counts() == "hints 0 · unpicked 0"
-  for instruction in satchel.working_order { expect player.screen().contains(instruction.title) }
 }
