@@ -1,8 +1,8 @@
 // These run the real main on a simulated machine, one game after another or side by side.
 import extra/tui
 import server/scenarios {
-  HostProcess, becomes_true, main_host, read_file_bytes, remove_file, set_disk_fault, start_command,
-  wait, write_file,
+  CommandResult, HostProcess, becomes_true, main_host, read_file_bytes, remove_file, run_command,
+  set_disk_fault, start_command, wait, write_file,
 }
 import sim
 import system { FakeDisk }
@@ -129,6 +129,18 @@ test "a book that has no folder or can't be read is refused" with scenarios {
     quit(start())
     main_host().edit_disk(disk => disk.denied = [home_book])
     expect refusal("").contains("can't be read")
+  })
+}
+
+test "--help lists --book, an unknown option is refused, and neither makes a file" with scenarios {
+  at_home(() => {
+    help = run_command("--help")
+    expect help.exit_code == 0
+      and help.stdout.starts_with("usage: sewn")
+      and help.stdout.contains("--book PATH")
+    expect run_command("--nope")
+      == CommandResult { exit_code: 2, stderr: "sewn: unknown option --nope (see --help)\n" }
+    expect read_file_bytes(home_book) is none and read_file_bytes("{home_book}.lock") is none
   })
 }
 

@@ -1,4 +1,4 @@
-// One bag in another or beside it: drawing a lining out, what won't go in, and the free arm.
+// Lined bags: drawing a lining out, the steps that get stuck, and the free arm.
 import /src/catalog { satchel, shoe_bag, tote }
 import /src/words
 import ./player { Player }
@@ -30,6 +30,39 @@ test "a lining is drawn out along with a flap that's been stitched to it" {
   )
   lining = player.app.game().work().pile_of(:lining_back)
   expect lining.has(:flap) and not lining.has(:outer_back)
+}
+
+test "only a folded bag takes another, and not one that's in its pile already" {
+  var player = Player.at_project(shoe_bag)
+  player.follow(["Put outer inside lining"])
+  expect player.message() == "Stuck. The lining isn't a folded bag with an open mouth."
+  expect player.app.game().done() == 0
+
+  player.follow(nesting + ["Put lining inside outer"])
+  expect player.message() == "Stuck. The lining front and the outer front are already in one pile."
+  expect player.app.game().done() == 4
+}
+
+test "an outer can't be turned once its lining is sewn on and drawn out" {
+  var player = Player.at_project(shoe_bag)
+  player.follow([
+    "Fold the outer",
+    "Fold the lining",
+    "Put outer inside lining",
+    "Sew round the mouth",
+    "Turn the lining",
+    "Turn the outer",
+  ])
+  expect player.message()
+    == "Stuck. The outer front can't be turned while it's joined to another pile."
+  expect player.app.game().done() == 5
+}
+
+test "a flap can't be laid on a side that's folded in" {
+  var player = Player.at_project(satchel)
+  player.follow(["Fold the outer", "Lay the flap on the back"])
+  expect player.message() == "Stuck. The right side of the outer back is under the outer front."
+  expect player.app.game().done() == 1
 }
 
 test "no pocket can be slipped into a tote that's sewn shut" {

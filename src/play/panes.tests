@@ -1,6 +1,6 @@
 // What the table shows, and that it all fits.
 import random
-import /src/catalog { laundry_bag, projects, sachet, satchel, shoe_bag }
+import /src/catalog { laundry_bag, projects, sachet, satchel, shoe_bag, tote }
 import ./player { Player }
 import /test/starts { nesting }
 import /test/steps { as_far_as }
@@ -30,6 +30,37 @@ test "the counts hide none of a satchel's instructions at 80 by 24" {
   var player = Player.at_project(satchel)
   expect player.counts() == "hints 0 · unpicked 0"
   for instruction in satchel.working_order { expect player.screen().contains(instruction.title) }
+}
+
+test "the line under the panes describes the selected instruction" {
+  var player = Player.at_project(tote)
+  for (step, description) in [
+    (
+      "Sew a pocket on the outer",
+      "Seam: the pocket onto the outer front, at the patch, edges turned in.",
+    ),
+    ("Close the gap", "Seam: the outer front, at the gap, edges turned in, on the free arm."),
+    ("Fold the outer", "Fold: the outer front onto the outer back, right sides together."),
+    ("Turn the lining", "Turning: brings out the hidden side of the lining front."),
+    ("Put lining inside outer", "Fold: the lining goes in by the mouth of the outer."),
+  ] {
+    player.select(step)
+    expect player.description() == description
+  }
+}
+
+test "the pictures get their captions from 25 rows" {
+  (rows, has_captions) = each((24, false), (25, true))
+  var player = Player.at_project(sachet, (80, rows))
+  for caption in ["from above", "from below"] {
+    expect player.screen().contains(caption) == has_captions
+  }
+}
+
+test "the Pattern pane is shown from 36 rows" {
+  (rows, is_shown) = each((35, false), (36, true))
+  var player = Player.at_project(sachet, (80, rows))
+  expect player.screen().contains("Pattern") == is_shown
 }
 
 test "a tall terminal keeps the pattern on the screen" {

@@ -136,11 +136,25 @@ pub fn Player.openings(edit self) -> List<Text> {
     .filter(line => not line.is_empty())
 }
 
-// The two rows under the panes that say how the last step went, as one line.
+// The row under the panes, which is about the selected instruction.
+pub fn Player.description(edit self) -> Text {
+  screen = @screen()
+  rows = screen.lines()
+  rows[rows.size - 4].trim()
+}
+
+// The two rows under that, which say how the last step went, as one line.
 pub fn Player.message(edit self) -> Text {
   screen = @screen()
   rows = screen.lines()
   rows[rows.size - 3..][..2].map(row => row.trim()).join(" ").trim()
+}
+
+// The bottom row, which offers some keys.
+pub fn Player.key_line(edit self) -> Text {
+  screen = @screen()
+  rows = screen.lines()
+  rows[rows.size - 1].trim()
 }
 
 fn single_spaced(text: Str) -> Text { text.words().list().join(" ") }

@@ -1,8 +1,11 @@
 // Ordering the instructions, and stepping through them.
-import /src/catalog { laundry_bag, projects, sachet }
+import /src/catalog { apron, laundry_bag, projects, sachet, satchel }
 import ./player { Player }
-import /test/keys { down, escape, left, right, up }
-import /test/steps { as_far_as }
+import /test/keys { click, down, escape, left, right, up }
+import /test/steps { as_far_as, put_last }
+
+// The heading and the pane's border are above step 1.
+fn click_on_step(step: Int) -> Text { click(5, 2 + step) }
 
 test "every project can be won from the keyboard, with nothing cut off on the way" {
   project = projects[each(0..projects.size)]
@@ -31,6 +34,24 @@ test "carrying an instruction into what's done unpicks that far" {
   player.follow(as_far_as(sachet, "Sew the top, leaving a gap"))
   player.press(" {up}{up}")
   expect player.app.game().done() == 1
+}
+
+test "a click selects a step, or carries the one that's picked up to there" {
+  var player = Player.at_project(sachet)
+  player.follow(as_far_as(sachet, "Sew the top, leaving a gap"))
+  player.press(click_on_step(2))
+  expect player.look().1.contains("2✓ Sew the sides") and player.app.game().done() == 3
+
+  player.press(" {click_on_step(1)}")
+  expect player.selected_step() == "1↕ Sew the sides" and player.app.is_carrying
+  expect player.app.game().done() == 0 and player.counts() == "hints 0 · unpicked 2"
+}
+
+test "the verdict names a stray seam, though it was the last" {
+  var player = Player.at_project(apron)
+  player.follow(put_last(apron, "Sew on the pocket"))
+  expect player.message()
+    == "It won't pass. The patch seam joined the pocket, apron and lining. Press ← to unpick."
 }
 
 test "a snag is explained, and unpicking restores the screen" {
@@ -64,6 +85,23 @@ test "r rewinds to the start, and a runs on until something goes wrong" {
   expect player.app.game().done() == 0
   player.press("a")
   expect player.app.game().done() == 2 and player.screen().contains("Oh no!")
+}
+
+test "the bottom line offers n after a win, unless an instruction is carried" {
+  var player = Player.at_project(sachet)
+  player.follow_working_order()
+  expect player.key_line() == "n next project  ← unpick  Esc all projects  q quit"
+  player.press(" ")
+  expect player.key_line() == "↑↓ move it  Space put it down"
+}
+
+test "there's no next project after the satchel" {
+  var player = Player.at_project(satchel)
+  player.follow_working_order()
+  expect player.app.game().is_won() and not player.key_line().contains("next project")
+  (before, look) = (copy player.app, player.look())
+  player.press("n")
+  expect player.app == before and player.look() == look
 }
 
 test "no keys or clicks break a screen of any size" (
