@@ -1,5 +1,6 @@
 // The work on the table, and what hands and a needle can do to it.
 import ./air { Air }
+import ./fold { Fold, has_two_walls, lies_within, thickness }
 import ./pieces { Edge, Face, Piece, Place, Side }
 import ./pile { Layer, Pile, lies_at_one_depth }
 import ./seam { Finish, Seam }
@@ -246,12 +247,12 @@ fn Work.on_bed(self, piece: Piece, bed: Bed) -> Pile {
 
   // So the arm never stitches the front of the bag that it's in to its back, or that of the piece's
   // own bag, while the mouth is open.
-  claim if bed is :arm and @innermost_fold(piece) is some((front, back)) {
+  claim if bed is :arm and @innermost_fold(piece) is some(entered) {
     whole = @pile_of(piece)
-    if @bag_of(piece) is not none and not @is_joined(whole) and are_two_walls(whole, front, back) {
-      not (result.has(front) and result.has(back))
-        and if @fold_of(piece) is some(named) and are_two_walls(whole, named.0, named.1) {
-          not (result.has(named.0) and result.has(named.1))
+    if @bag_of(piece) is not none and not @is_joined(whole) and has_two_walls(whole, entered) {
+      not (result.has(entered.front) and result.has(entered.back))
+        and if @fold_of(piece) is some(named) and has_two_walls(whole, named) {
+          not (result.has(named.front) and result.has(named.back))
         }
     }
   }
@@ -259,9 +260,9 @@ fn Work.on_bed(self, piece: Piece, bed: Bed) -> Pile {
   pile = @pile_of(piece)
   if bed is :flat or @seams.any(seam => seam.leaves(pile)) { return pile }
   bag = @bag_of(piece) else return pile
-  spec named = @fold_of(piece) else (piece, piece)
-  proof lies_at_one_depth(bag.pile, named.0)
-  proof lies_at_one_depth(bag.pile, named.1)
+  spec named = @fold_of(piece) else Fold { front: piece, back: piece }
+  proof lies_at_one_depth(bag.pile, named.front)
+  proof lies_at_one_depth(bag.pile, named.back)
   front = bag.pile.above(bag.mouth)
   if front.has(piece) { front } else { bag.pile.below(bag.mouth) }
 }
@@ -450,12 +451,13 @@ fn Work.parting(self, pile: Pile) -> Size? {
       and @holds_only_at_top(pile.layers[..cut], pile.layers[cut..])
   }
 
-  (first, last) = span(pile, try @folds_in(pile).first_where(((front, _)) => front.part is :lining))
+  lining = try @folds_in(pile).first_where(fold => fold.front.part is :lining)
+  span = lining.span_in(pile)
 
   // The cuts nearest the lining come first, so that it takes no more with it than it has to.
   var cuts = List<Size>()
-  for cut in reverse 1..=pile.cut_beside(pile.layers[first].upper()) { cuts.push(cut) }
-  for cut in pile.cut_beside(pile.layers[last].lower())..pile.layers.size { cuts.push(cut) }
+  for cut in reverse 1..=pile.cut_beside(pile.layers[span.upper].upper()) { cuts.push(cut) }
+  for cut in pile.cut_beside(pile.layers[span.lower].lower())..pile.layers.size { cuts.push(cut) }
   cuts.first_where(cut => {
     pile.above(cut).has_full_piece()
       and pile.below(cut).has_full_piece()
@@ -463,37 +465,36 @@ fn Work.parting(self, pile: Pile) -> Size? {
   })
 }
 
-// The front and back of each cloth that's folded in this pile.
-fn Work.folds_in(self, pile: Pile) -> List<(Piece, Piece)> {
-  claim every front: Piece {
-    every back: Piece {
-      result.has((front, back)) == any seam in @seams {
-        seam.finish is :crease
-          and seam.layers.size >= 2
-          and seam.layers[0].piece == front
-          and seam.layers[1].piece == back
-          and every layer in seam.layers { pile.has(layer.piece) }
-      }
+// Each cloth that's folded in this pile.
+fn Work.folds_in(self, pile: Pile) -> List<Fold> {
+  claim every fold: Fold {
+    result.has(fold) == any seam in @seams {
+      seam.finish is :crease
+        and seam.layers.size >= 2
+        and seam.layers[0].piece == fold.front
+        and seam.layers[1].piece == fold.back
+        and every layer in seam.layers { pile.has(layer.piece) }
     }
   }
 
   @seams
     .filter(seam => seam.finish is :crease and seam.touches(pile) and not seam.leaves(pile))
-    .map(seam => (seam.layers[0].piece, seam.layers[1].piece))
+    .map(seam => Fold { front: seam.layers[0].piece, back: seam.layers[1].piece })
 }
 
-// The front and back of the cloth that the piece is a half of, if that's folded.
-fn Work.fold_of(self, piece: Piece) -> (Piece, Piece)? {
+// The cloth that the piece is a half of, if that's folded.
+fn Work.fold_of(self, piece: Piece) -> Fold? {
   claim match result {
-    some(fold) => @folds_in(@pile_of(piece)).has(fold) and (fold.0 == piece or fold.1 == piece)
-    none => every fold in @folds_in(@pile_of(piece)) { fold.0 != piece and fold.1 != piece }
+    some(fold) =>
+      @folds_in(@pile_of(piece)).has(fold) and (fold.front == piece or fold.back == piece)
+    none => every fold in @folds_in(@pile_of(piece)) { fold.front != piece and fold.back != piece }
   }
 
-  @folds_in(@pile_of(piece)).first_where(((front, back)) => front == piece or back == piece)
+  @folds_in(@pile_of(piece)).first_where(fold => fold.front == piece or fold.back == piece)
 }
 
 // The piece's own fold, or the innermost of those inside it. It's never one that lies beside it.
-fn Work.innermost_fold(self, piece: Piece) -> (Piece, Piece)? {
+fn Work.innermost_fold(self, piece: Piece) -> Fold? {
   claim if @fold_of(piece) is some(named) {
     pile = @pile_of(piece)
     result is some(fold)
@@ -507,43 +508,18 @@ fn Work.innermost_fold(self, piece: Piece) -> (Piece, Piece)? {
   }
 
   pile = @pile_of(piece)
-  (first, last) = span(pile, try @fold_of(piece))
+  own = (try @fold_of(piece)).span_in(pile)
   @folds_in(pile)
-    .filter(fold => first <= span(pile, fold).0 and span(pile, fold).1 <= last)
-    .min_by(fold => span(pile, fold).1 - span(pile, fold).0)
+    .filter(fold => own.encloses(fold.span_in(pile)))
+    .min_by(fold => fold.span_in(pile).height())
 }
 
 // Whether the piece's bag shares its pile with one that's neither inside it nor round it.
 pub fn Work.has_bag_beside(self, piece: Piece) -> Bool {
   pile = @pile_of(piece)
-  (first, last) = span(pile, @fold_of(piece) else return false)
-  @folds_in(pile).any(fold => span(pile, fold).1 < first or last < span(pile, fold).0)
-}
-
-// The depths of the fold's upper and lower halves.
-fn span(pile: Pile, fold: (Piece, Piece)) -> (Size, Size) {
-  (front, back) = (pile.depth_of(fold.0), pile.depth_of(fold.1))
-  (min(front, back), max(front, back))
-}
-
-spec fn depths(pile: Pile, fold: (Piece, Piece)) -> (Int, Int) {
-  front = pile.layers.find_where(layer => layer.piece == fold.0) else 0
-  back = pile.layers.find_where(layer => layer.piece == fold.1) else 0
-  (min(front, back), max(front, back))
-}
-
-spec fn thickness(pile: Pile, fold: (Piece, Piece)) -> Int {
-  depths(pile, fold).1 - depths(pile, fold).0
-}
-
-// Whether neither half of `inner` lies outside those of `outer`. So a fold lies within itself.
-spec fn lies_within(pile: Pile, inner: (Piece, Piece), outer: (Piece, Piece)) -> Bool {
-  depths(pile, outer).0 <= depths(pile, inner).0 and depths(pile, inner).1 <= depths(pile, outer).1
-}
-
-// This holds for the halves of each project's cloths, since no piece is ever doubled.
-spec fn are_two_walls(pile: Pile, front: Piece, back: Piece) -> Bool {
-  front != back and not back.is_trim() and pile.copies(front) == 1 and pile.copies(back) == 1
+  own = (@fold_of(piece) else return false).span_in(pile)
+  @folds_in(pile)
+    .any(fold => fold.span_in(pile).lower < own.upper or own.lower < fold.span_in(pile).upper)
 }
 
 // The mouth is that of the piece's own fold, or of the innermost one inside that.
@@ -554,10 +530,15 @@ fn Work.bag_of(self, piece: Piece) -> Bag? {
 
   // The pile is held front uppermost, and the mouth is just under that front. It's a bag unless a
   // seam at the top holds a wall above the mouth to one below.
-  claim if @innermost_fold(piece) is some((front, back)) {
+  claim if @innermost_fold(piece) is some(entered) {
     lying = @pile_of(piece)
-    held = if lying.depth_of(front) < lying.depth_of(back) { lying } else { lying.flipped() }
-    cut = held.cut_beside(held.layers[held.depth_of(front)].lower())
+    held = if lying.depth_of(entered.front) < lying.depth_of(entered.back) {
+      lying
+    } else {
+      lying.flipped()
+    }
+
+    cut = held.cut_beside(held.layers[held.depth_of(entered.front)].lower())
     if @is_sewn_across(held, cut, :top) {
       result is none
     } else {
@@ -567,36 +548,42 @@ fn Work.bag_of(self, piece: Piece) -> Bag? {
     result is none
   }
 
-  claim if result is some(bag) and @innermost_fold(piece) is some((front, back)) {
-    if are_two_walls(@pile_of(piece), front, back) {
+  claim if result is some(bag) and @innermost_fold(piece) is some(entered) {
+    if has_two_walls(@pile_of(piece), entered) {
       every depth, layer in bag.pile.layers {
-        (layer.piece != front or depth < bag.mouth) and (layer.piece != back or depth >= bag.mouth)
+        (layer.piece != entered.front or depth < bag.mouth)
+          and (layer.piece != entered.back or depth >= bag.mouth)
       }
     }
   }
 
   // The mouth parts the walls of the piece's own bag too.
-  claim if result is some(bag) and @innermost_fold(piece) is some((front, back)) {
+  claim if result is some(bag) and @innermost_fold(piece) is some(entered) {
     lying = @pile_of(piece)
     if @fold_of(piece) is some(named)
-        and are_two_walls(lying, front, back)
-        and are_two_walls(lying, named.0, named.1) {
-      (bag.pile.depth_of(named.0) < bag.mouth) != (bag.pile.depth_of(named.1) < bag.mouth)
+        and has_two_walls(lying, entered)
+        and has_two_walls(lying, named) {
+      (bag.pile.depth_of(named.front) < bag.mouth) != (bag.pile.depth_of(named.back) < bag.mouth)
     }
   }
 
   found = @pile_of(piece)
-  (front, back) = try @innermost_fold(piece)
-  pile = if found.depth_of(front) < found.depth_of(back) { found } else { found.flipped() }
-  mouth = pile.cut_beside(pile.layers[pile.depth_of(front)].lower())
-  proof lies_at_one_depth(@pile_of(piece), back)
-  proof lies_at_one_depth(pile, front)
-  prove if are_two_walls(@pile_of(piece), front, back) {
-    pile.depth_of(front) < pile.depth_of(back)
+  entered = try @innermost_fold(piece)
+  pile = if found.depth_of(entered.front) < found.depth_of(entered.back) {
+    found
+  } else {
+    found.flipped()
   }
 
-  prove if are_two_walls(@pile_of(piece), front, back) {
-    pile.depth_of(front) < mouth <= pile.depth_of(back)
+  mouth = pile.cut_beside(pile.layers[pile.depth_of(entered.front)].lower())
+  proof lies_at_one_depth(@pile_of(piece), entered.back)
+  proof lies_at_one_depth(pile, entered.front)
+  prove if has_two_walls(@pile_of(piece), entered) {
+    pile.depth_of(entered.front) < pile.depth_of(entered.back)
+  }
+
+  prove if has_two_walls(@pile_of(piece), entered) {
+    pile.depth_of(entered.front) < mouth <= pile.depth_of(entered.back)
   }
 
   if @is_shut(pile, mouth, :top) { none } else { Bag { pile, mouth } }
