@@ -1,5 +1,6 @@
-// The work on the table, and what hands and a needle can do to it.
-part work/bags, work/openings, work/turning
+// The work on the table. This file has what it's made of, and which layers its seams hold together.
+// What hands and a needle can do to it is in the parts.
+part work/bags, work/folding, work/openings, work/sewing, work/turning, work/unpicking
 
 import ./air { Air }
 import ./fold { Fold, has_two_walls, lies_within, thickness }
@@ -88,104 +89,12 @@ spec fn Work.is_sewn_across(self, pile: Pile, cut: Int, place: Place) -> Bool {
   }
 }
 
-// Slips a trim onto the right side of `host`, ready to be sewn.
-pub fn Work.add_trim(edit self, trim: Piece, host: Piece) {
-  claim every piece: Piece {
-    @copies(piece) == (old self).copies(piece) + Int(succeeds and piece == trim)
-  }
-
-  claim @seams == old @seams
-  claim succeeds == (old self).air().reaches(Face { piece: host, side: :right })
-
-  if not @air().reaches(Face { piece: host, side: :right }) { fail Snag.out_of_reach(host) }
-  at = @position_of(host)
-  @piles[at] = @piles[at].with_trim(trim, host)
-}
-
-// Sews through `piece`, and whatever else is under the needle.
-pub fn Work.sew(edit self, piece: Piece, place: Place, finish: Finish, bed: Bed = :flat) -> Seam {
-  // One seam is added, no earlier one is disturbed, and no cloth moves.
-  claim @seams == old @seams + [result] and @piles == old @piles
-  claim result.place == place and result.finish == finish
-  claim result.layers == (old self).under_needle(piece, place, bed)
-  claim if piece.covers(place) { result.has(piece) }
-  claim every layer: Layer {
-    result.layers.has(layer)
-      == ((old self).on_bed(piece, bed).layers.has(layer) and layer.piece.covers(place))
-  }
-
-  seam = Seam.through(@on_bed(piece, bed), place, finish)
-  @seams.push(seam)
-  seam
-}
-
-// The work with the seams in `first..end` taken out. The trim comes off its pile, and out of any
-// other seam that caught it.
-pub fn Work.unpicked(self, first: Size, end: Size, trim: Piece?) -> Work {
-  require first <= end <= @seams.size
-
-  claim result.piles.size == @piles.size and every at, pile in result.piles {
-    pile.layers == @piles[at].layers.filter(layer => layer.piece != trim)
-  }
-
-  claim result.seams.size == @seams.size - (end - first) and every at, seam in result.seams {
-    was = @seams[if at < first { at } else { at + (end - first) }]
-    seam.place == was.place
-      and seam.finish == was.finish
-      and seam.layers == was.layers.filter(layer => layer.piece != trim)
-  }
-
-  kept = @seams[..first] + @seams[end..]
-  Work {
-    piles: @piles.map(pile => Pile { layers: all_but(pile.layers, trim) }),
-    seams: kept.map(seam => Seam { ..seam, layers: all_but(seam.layers, trim) }),
-  }
-}
-
-fn all_but(layers: [Layer], trim: Piece?) -> List<Layer> {
-  layers.filter(layer => layer.piece != trim)
-}
-
-pub spec fn Work.under_needle(self, piece: Piece, place: Place, bed: Bed) -> [Layer] {
-  @on_bed(piece, bed).layers.filter(layer => layer.piece.covers(place))
-}
-
-// The work as it lies now, but with only its first `count` seams.
-pub spec fn Work.with_first_seams(self, count: Int) -> Work {
-  Work { piles: @piles, seams: @seams[..count.clamp(0, @seams.size)] }
-}
-
 // Whether a seam holds this pile to a piece that lies elsewhere.
 spec fn Work.is_joined(self, pile: Pile) -> Bool {
   any seam in @seams {
     (any layer in seam.layers { pile.has(layer.piece) })
       and (any layer in seam.layers { not pile.has(layer.piece) })
   }
-}
-
-// Brings the pile that has `upper` down onto the one that has `lower`, so that the same `side` of
-// those two pieces meets. That's a fold if they're one cloth.
-pub fn Work.lay(edit self, upper: Piece, lower: Piece, side: Side) {
-  claim @has_same_pieces(old self) and @seams == old @seams
-
-  if @pile_of(upper).has(lower) { fail Snag.already_together(upper, lower) }
-  moved = @with_face_on_top(Face { piece: upper, side }).flipped()
-  under = @with_face_on_top(Face { piece: lower, side })
-  @merge(upper, lower, moved.laid_on(under))
-}
-
-// Smaller pieces may lie on the face, and are then caught inside the fold.
-fn Work.with_face_on_top(self, face: Face) -> Pile {
-  claim if succeeds {
-    every piece: Piece { result.copies(piece) == @pile_of(face.piece).copies(piece) }
-  }
-
-  pile = @pile_of(face.piece).facing_up(face)
-  for layer in pile.above(pile.depth_of(face.piece)).layers {
-    if layer.piece.hides(face.piece) { fail Snag.covered(face, by: layer.piece) }
-  }
-
-  pile
 }
 
 // Where stitches through the middle of a piece keep the pile from opening at this cut.
@@ -200,50 +109,4 @@ spec fn Work.is_pinned(self, pile: Pile, cut: Int) -> Bool {
     is_mid_cloth = any layer in seam.layers { not layer.piece.has_edge(seam.place) }
     is_mid_cloth and seam.joins(pile.layers[..cut], pile.layers[cut..])
   }
-}
-
-// Puts the bag that has `inner` into the one that has `outer`, front to front.
-pub fn Work.tuck(edit self, inner: Piece, outer: Piece) {
-  claim @has_same_pieces(old self) and @seams == old @seams
-  claim succeeds == (old self).can_tuck(inner, outer)
-
-  if @pile_of(inner).has(outer) { fail Snag.already_together(inner, outer) }
-  bag = @bag_of(outer) else fail Snag.no_mouth(outer)
-  inside = @bag_of(inner) else fail Snag.no_mouth(inner)
-  if @pinned_at(bag.pile, bag.mouth) is some(place) { fail Snag.no_room(outer, place) }
-
-  // If their mouths are joined, the inner one rolls through its own on the way in, like a sock.
-  filling = if @seams.any(seam => seam.links(bag.pile, inside.pile)) {
-    if @pinned_at(inside.pile, inside.mouth) is some(place) { fail Snag.pinned(place) }
-    inside.pile.turned_at(inside.mouth).flipped()
-  } else {
-    inside.pile
-  }
-
-  @merge(inner, outer, bag.pile.filled_at(bag.mouth, filling))
-}
-
-// They're two bags with open mouths. No stitches hold the outer one's walls together, or the inner
-// one's if it has to roll.
-pub spec fn Work.can_tuck(self, inner: Piece, outer: Piece) -> Bool {
-  bag = @bag_of(outer) else return false
-  inside = @bag_of(inner) else return false
-  has_to_roll = any seam in @seams { seam.joins(bag.pile.layers, inside.pile.layers) }
-  not @pile_of(inner).has(outer)
-    and not @is_pinned(bag.pile, bag.mouth)
-    and not (has_to_roll and @is_pinned(inside.pile, inside.mouth))
-}
-
-// Puts `pile` in place of the two that hold these pieces.
-fn Work.merge(edit self, one: Piece, other: Piece, take pile: Pile) {
-  proved require not @pile_of(one).has(other)
-  proved require every piece: Piece {
-    pile.copies(piece) == @pile_of(one).copies(piece) + @pile_of(other).copies(piece)
-  }
-
-  claim @has_same_pieces(old self) and @seams == old @seams
-
-  (a, b) = (@position_of(one), @position_of(other))
-  @piles[min(a, b)] = pile
-  _ = @piles.remove(max(a, b))
 }
