@@ -262,7 +262,7 @@ pub fn App.step(edit self) {
 
   @settle()
   if snag is some(reason) {
-    @notice = Remark { text: "Stuck. {words.explain(reason)}", tone: :bad }
+    @notice = words.stuck(reason)
     @given_hint = hint
   }
 }
@@ -283,12 +283,13 @@ pub fn App.do_selected(edit self) {
   @step()
 }
 
-pub fn App.unpick(edit self) {
+// Takes back the last step that was done, whatever it was.
+pub fn App.step_back(edit self) {
   if @game().done() > 0 { @rewind(@game().done() - 1) }
 }
 
 // Unpicks just the selected instruction, which is then next, and so still selected.
-pub fn App.unpick_selected(edit self) {
+pub fn App.unpick_one_seam(edit self) {
   claim @best == old @best and @games.without(@current) == (old @games).without(@current)
   claim if not (old self).game().is_sewn(old @cursor) {
     identical(self, old self)
@@ -307,7 +308,7 @@ pub fn App.unpick_selected(edit self) {
   if @is_unpick_refused { return }
   @given_hint = none
   @settle()
-  @notice = Remark { text: "Unpicked \"{@selected().title}\"." }
+  @notice = words.unpicked(@selected())
 }
 
 pub fn App.rewind(edit self, count: Size) {
@@ -339,15 +340,8 @@ pub fn App.hint(edit self) {
   // One that's been given isn't searched for again, or holding h down would keep the book waiting.
   if @given_hint is none { @ask_master() }
   hint = @given_hint else return
-  title = @game().order[hint.next].title
-  (row, text) = if hint.kept == @game().done() {
-    (hint.next, "The master nods. \"{title}\" could come next.")
-  } else {
-    (hint.kept, "The master ponders. \"I'd unpick step {hint.kept + 1}, and try '{title}' there.\"")
-  }
-
-  @notice = Remark { text }
-  @cursor = row
+  @notice = words.advice(@game(), hint)
+  @cursor = if hint.kept == @game().done() { hint.next } else { hint.kept }
   @is_carrying = false
   @is_unpick_refused = false
 }

@@ -240,9 +240,9 @@ fn table_keys(edit app: App) {
 
   if ui.is_pressed(:char(' ')) { app.toggle_carrying() }
   if ui.is_pressed(:right) { app.step() }
-  if ui.is_pressed(:left) { app.unpick() }
+  if ui.is_pressed(:left) { app.step_back() }
   if ui.is_pressed(:enter) { app.do_selected() }
-  if ui.is_pressed(:char('u')) { app.unpick_selected() }
+  if ui.is_pressed(:char('u')) { app.unpick_one_seam() }
   if ui.is_pressed(:char('a')) { app.run() }
   if ui.is_pressed(:char('r')) { app.rewind(0) }
   if ui.is_pressed(:char('h')) { app.hint() }

@@ -1,6 +1,6 @@
 // What the game says about instructions, seams and mistakes.
-import ./game { Game }
-import ./instruction { Action, Effect, Stitching }
+import ./game { Game, Hint }
+import ./instruction { Action, Effect, Instruction, Stitching }
 import ./marks { Flaws, Stars, max_stars }
 import ./pieces { Edge, Part, Piece, Place }
 import ./project { Join, Project }
@@ -111,6 +111,24 @@ fn verdict(game: Game) -> Remark {
 fn stray(seam: Seam) -> Text {
   "The {seam.place.name} seam joined the {pieces(seam.pieces())}."
 }
+
+// The master's words. Steps count from 1, as they do on the screen.
+pub fn advice(game: Game, hint: Hint) -> Remark {
+  title = game.order[hint.next].title
+  if hint.kept == game.done() {
+    return Remark { text: "The master nods. \"{title}\" could come next." }
+  }
+
+  Remark {
+    text: "The master ponders. \"I'd unpick step {hint.kept + 1}, and try '{title}' there.\"",
+  }
+}
+
+pub fn unpicked(instruction: Instruction) -> Remark {
+  Remark { text: "Unpicked \"{instruction.title}\"." }
+}
+
+pub fn stuck(snag: Snag) -> Remark { Remark { text: "Stuck. {explain(snag)}", tone: :bad } }
 
 pub fn explain(snag: Snag) -> Text {
   match snag {
