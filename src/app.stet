@@ -6,6 +6,7 @@ import ./game { Game, Hint }
 import ./instruction { Instruction }
 import ./marks { Stars }
 import ./project { Project }
+import ./told { Told }
 import ./words { Remark }
 
 // A sheet of paper that's held up over the table.
@@ -21,9 +22,7 @@ pub type App {
   // The selected instruction. While it's carried, it moves with the cursor.
   pub readonly cursor: Size = 0,
   pub readonly is_carrying: Bool = false,
-  // Whether u has just been refused for the selected instruction. It isn't a notice, since that
-  // would take the place of a hint or a verdict that still holds.
-  pub readonly is_unpick_refused: Bool = false,
+  pub readonly told: Told = Told.nothing(),
   pub sheet: Sheet? = none,
   pub is_asking_to_deal: Bool = false,
   // Whether the terminal is too small, or was until a moment ago.
@@ -32,10 +31,6 @@ pub type App {
   pub is_unsaved: Bool = false,
   // The projects whose pattern has been shown.
   begun: Set<Size> = Set(),
-  // A snag, what u unpicked, or a hint's words. This lasts until the order or the work changes.
-  notice: Remark? = none,
-  // The hint that's been counted. It lasts as long, even if a snag takes the place of its words.
-  given_hint: Hint? = none,
   // For the next shuffle.
   seed: u64,
 }
@@ -56,11 +51,11 @@ pub type App {
     }
   }
   // A notice never passes for a win, and never hides the verdict on one.
-  claim if @notice is some(notice) {
+  claim if @told.notice is some(notice) {
     notice.tone is not :good and not @games[@current].has_passed()
   }
   // A hint that can be brought back still leads to a win.
-  claim if @given_hint is some(hint) {
+  claim if @told.hint is some(hint) {
     @games[@current].can_win_by(hint) and not @games[@current].has_passed()
   }
 
@@ -178,13 +173,13 @@ pub fn App.remark(self) -> Remark {
   claim (result.tone is :good) == @game().has_passed()
   claim if @game().has_passed() { result.text == words.praise_with(@game().flaws()) }
 
-  @notice else words.progress(@game())
+  @told.notice else words.progress(@game())
 }
 
 pub fn App.choose(edit self, project: Size) {
   require project < @games.size
 
-  @forget_notice_and_hint()
+  @told.hear(:moved_on)
   @current = project
 }
 
@@ -192,11 +187,13 @@ pub fn App.sit_down(edit self) {
   @is_at_table = true
   if not @begun.has(@current) { @sheet = :pattern }
   @begun.add(@current)
-  @forget_notice_and_hint()
   @settle()
 }
 
-pub fn App.get_up(edit self) { @is_at_table = false }
+pub fn App.get_up(edit self) {
+  @is_at_table = false
+  @told.hear(:moved_on)
+}
 
 pub fn App.has_next_project(self) -> Bool { @game().is_won() and @current + 1 < @games.size }
 
@@ -208,22 +205,16 @@ pub fn App.next_project(edit self) {
 pub fn App.deal_afresh(edit self) {
   claim @best == old @best and @games.without(@current) == (old @games).without(@current)
 
-  @forget_notice_and_hint()
+  @told.hear(:moved_on)
   var rng = random.new(@seed)
   @games[@current] = @games[@current].dealt_afresh(edit rng)
   @seed = rng.next()
   @settle()
 }
 
-fn App.forget_notice_and_hint(edit self) {
-  @notice = none
-  @given_hint = none
-}
-
 // Puts down what's carried, and selects the instruction that's next.
 fn App.settle(edit self) {
   @is_carrying = false
-  @is_unpick_refused = false
   @cursor = min(@game().done(), @game().order.size - 1)
 }
 
@@ -235,7 +226,7 @@ pub fn App.select(edit self, row: Size) {
   if row == @cursor { return }
   if @is_carrying { @move_selected(row) }
   @cursor = row
-  @is_unpick_refused = false
+  @told.hear(:selected_another)
 }
 
 // A move to where it is, or past one that's just like it, may leave the game as it was.
@@ -243,28 +234,26 @@ fn App.move_selected(edit self, row: Size) {
   var moved = copy @game()
   moved.move(@cursor, row)
   if moved == @game() { return }
-  @forget_notice_and_hint()
+  @told.hear(:moved_on)
   @games[@current] = moved
 }
 
 pub fn App.step(edit self) {
   // A step that's refused doesn't use up a hint, and one that's done does.
-  claim @given_hint
-    == if @game().stages.size == (old self).game().stages.size { old @given_hint } else { none }
+  claim @told.hint
+    == if @game().stages.size == (old self).game().stages.size { old @told.hint } else { none }
 
   if @game().is_finished() { return }
-  hint = @given_hint
-  @forget_notice_and_hint()
-  snag = @games[@current].step()
-  if @games[@current].is_won() {
-    @best[@current] = max(@best[@current] else 0, @games[@current].flaws().stars())
+  if @games[@current].step() is some(snag) {
+    @told.hear(:step_refused(words.stuck(snag)))
+  } else {
+    @told.hear(:moved_on)
+    if @games[@current].is_won() {
+      @best[@current] = max(@best[@current] else 0, @games[@current].flaws().stars())
+    }
   }
 
   @settle()
-  if snag is some(reason) {
-    @notice = words.stuck(reason)
-    @given_hint = hint
-  }
 }
 
 // Steps on until the end, or until something goes wrong.
@@ -293,26 +282,30 @@ pub fn App.unpick_one_seam(edit self) {
   claim @best == old @best and @games.without(@current) == (old @games).without(@current)
   claim if not (old self).game().is_sewn(old @cursor) {
     identical(self, old self)
-  } else if @is_unpick_refused {
-    identical(self, App { ..old self, is_unpick_refused: true })
+  } else if @told.is_unpick_refused {
+    identical(self, App { ..old self, told: @told })
+      and @told.notice == old @told.notice
+      and @told.hint == old @told.hint
   } else {
     @game().is_unpicked((old self).game(), old @cursor)
       and @selected() == (old self).selected()
       and @cursor == @game().done()
       and not @is_carrying
-      and @given_hint is none
+      and @told.hint is none
   }
 
   if not @game().is_sewn(@cursor) { return }
-  @is_unpick_refused = not @games[@current].unpick_only(@cursor)
-  if @is_unpick_refused { return }
-  @given_hint = none
-  @settle()
-  @notice = words.unpicked(@selected())
+  unpicked = words.unpicked(@selected())
+  if @games[@current].unpick_only(@cursor) {
+    @told.hear(:unpicked_one_seam(unpicked))
+    @settle()
+  } else {
+    @told.hear(:unpick_refused)
+  }
 }
 
 pub fn App.rewind(edit self, count: Size) {
-  @forget_notice_and_hint()
+  @told.hear(:moved_on)
   @games[@current].rewind(count)
   @settle()
 }
@@ -325,29 +318,28 @@ pub fn App.hint(edit self) {
 
   // It counts one just when it gives a hint, and has none to bring back.
   claim every at, game in @games {
-    is_new = at == @current and not game.has_passed() and old @given_hint is none
+    is_new = at == @current and not game.has_passed() and old @told.hint is none
     game.hints == (old @games)[at].hints + Int(is_new)
       and game.unpicked == (old @games)[at].unpicked
   }
 
-  claim if old @given_hint is not none { @given_hint == old @given_hint }
+  claim if old @told.hint is not none { @told.hint == old @told.hint }
 
   // It selects the first step that the hint doesn't keep, or else the instruction that it picks.
   claim @game().has_passed()
-    or @given_hint is some(hint)
+    or @told.hint is some(hint)
       and @cursor == if hint.kept < @game().stages.size { hint.kept } else { hint.next }
 
   // One that's been given isn't searched for again, or holding h down would keep the book waiting.
-  if @given_hint is none { @ask_master() }
-  hint = @given_hint else return
-  @notice = words.advice(@game(), hint)
+  hint = (@told.hint else @ask_master()) else return
+  @told.hear(:hinted(hint, words.advice(@game(), hint)))
   @cursor = if hint.kept == @game().done() { hint.next } else { hint.kept }
   @is_carrying = false
-  @is_unpick_refused = false
 }
 
-fn App.ask_master(edit self) {
-  if @game().is_won() { return }
+// Counts a hint and finds it, unless the game is won.
+fn App.ask_master(edit self) -> Hint? {
+  if @game().is_won() { return none }
   @games[@current].count_hint()
-  @given_hint = @game().hint()
+  @game().hint()
 }

@@ -120,7 +120,7 @@ fn work_table(edit app: App) {
 }
 
 fn about_selected(app: App) {
-  if app.is_unpick_refused {
+  if app.told.is_unpick_refused {
     ui.label(" {words.cannot_unpick_alone}", style: bad)
   } else {
     ui.label(" {words.describe(app.selected().action)}", style: dim)
