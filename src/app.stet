@@ -5,6 +5,7 @@ import ./catalog { projects }
 import ./game { Game, Hint }
 import ./instruction { Instruction }
 import ./marks { Stars }
+import ./older_book
 import ./project { Project }
 import ./told { Told }
 import ./words { Remark }
@@ -118,18 +119,7 @@ fn resume_game(project: Project, page: Page) -> Game? {
 
   order = try project.order_at(page.order)
   Game.resume(project, order, page.done, page.hints, page.unpicked)
-    else resume_older_game(project, order, page)
-}
-
-// Earlier versions could send the free arm into a bag beside the named one. A step after that in
-// one of their books may be stuck now, and the work then stops there.
-fn resume_older_game(project: Project, order: [Instruction], page: Page) -> Game? {
-  proved require is_permutation(order, project.working_order)
-
-  if page.done > order.size { return none }
-  var game = try Game.resume(project, order, 0, page.hints, page.unpicked)
-  while game.done() < page.done and game.step() is none {}
-  if game.has_used_arm_beside_bag() { game } else { none }
+    else older_book.resume_until_stuck(project, order, page)
 }
 
 spec fn is_page_of(page: Page, game: Game) -> Bool {

@@ -10,8 +10,8 @@ import ./work { Snag, Work }
 
 // An instruction that has been followed.
 pub type Stage {
-  instruction: Instruction,
-  before: Work,
+  pub readonly instruction: Instruction,
+  pub readonly before: Work,
   pub readonly after: Work,
   pub readonly effect: Effect,
 }
@@ -124,15 +124,6 @@ pub fn Game.resume(
   }
 
   game
-}
-
-// Whether a step that's done used the free arm while two bags lay side by side.
-pub fn Game.has_used_arm_beside_bag(self) -> Bool {
-  @stages.any(stage => {
-    stage.instruction.action is :sew(stitching)
-      and stitching.bed is :arm
-      and stage.before.has_bag_beside(stitching.through[0])
-  })
 }
 
 spec fn Game.is_at(

@@ -135,7 +135,7 @@ fn Work.innermost_fold(self, piece: Piece) -> Fold? {
 }
 
 // The cloth that the piece is a half of, if that's folded.
-fn Work.fold_of(self, piece: Piece) -> Fold? {
+pub fn Work.fold_of(self, piece: Piece) -> Fold? {
   claim match result {
     some(fold) =>
       @folds_in(@pile_of(piece)).has(fold) and (fold.front == piece or fold.back == piece)
@@ -146,7 +146,7 @@ fn Work.fold_of(self, piece: Piece) -> Fold? {
 }
 
 // Each cloth that's folded in this pile.
-fn Work.folds_in(self, pile: Pile) -> List<Fold> {
+pub fn Work.folds_in(self, pile: Pile) -> List<Fold> {
   claim every fold: Fold {
     result.has(fold) == any seam in @seams {
       seam.finish is :crease
@@ -160,12 +160,4 @@ fn Work.folds_in(self, pile: Pile) -> List<Fold> {
   @seams
     .filter(seam => seam.finish is :crease and seam.touches(pile) and not seam.leaves(pile))
     .map(seam => Fold { front: seam.layers[0].piece, back: seam.layers[1].piece })
-}
-
-// Whether the piece's bag shares its pile with one that's neither inside it nor round it.
-pub fn Work.has_bag_beside(self, piece: Piece) -> Bool {
-  pile = @pile_of(piece)
-  own = (@fold_of(piece) else return false).span_in(pile)
-  @folds_in(pile)
-    .any(fold => fold.span_in(pile).lower < own.upper or own.lower < fold.span_in(pile).upper)
 }
