@@ -1,5 +1,5 @@
 import codec
-import ./catalog { apron, sachet, satchel, tote }
+import /src/catalog { apron, sachet, satchel, tote }
 import /test/steps { as_far_as, index_of, named, put_last, working_titles }
 
 // These steps, as a book writes them.
