@@ -18,15 +18,34 @@ Changed is Shown {
   fn text(self) -> LogLine { "it was changed while the game was running" }
 }
 
-pub type BookFile {
-  path: Path,
-  // This is none while the folder can't be written.
-  lock: io.Lock? = none,
+// What counts as this game's own book.
+type OwnBook {
   // What this game last read or wrote, or none if there was no book.
-  known: List<u8>? = none,
+  known: List<u8>?,
   // What a write has begun to put in its place, until it's seen whether that got there.
   on_its_way: List<u8>? = none,
-  has_failed: Bool = false,
+}
+
+// Catches up with what the file was found to hold, and fails if this game didn't leave that there.
+// A write that failed or was cut short may have got there all the same, and the first look after it
+// settles that for good.
+fn OwnBook.reconcile(edit self, found: [u8]?) {
+  written = @on_its_way.take()
+  if found is none or found == @known { return }
+  if found != written { fail Changed {} }
+  @known = written
+}
+
+pub type BookFile {
+  path: Path,
+  // This is none if the last try for it failed. The folder or the lock's own file may not be
+  // writable, the disk may be failing, or another game may have taken a lock that this one didn't
+  // get or whose file was removed. Each write then tries again.
+  lock: io.Lock?,
+  own: OwnBook,
+  // Whether the last write was begun and never finished. What it wrote may read back, and still be
+  // lost in a power cut.
+  has_unfinished_write: Bool = false,
 }
 
 // Takes the book for this game, until the result is dropped or the game is killed.
@@ -42,58 +61,62 @@ pub fn BookFile.open(path: Path) -> BookFile {
     none  // The game can be played without saving, and each save tries for the lock again.
   }
 
-  BookFile { path, lock, known: contents(real_path) }
+  BookFile { path, lock, own: OwnBook { known: contents(real_path) } }
 }
 
 // Returns none if the book isn't there yet.
-pub fn BookFile.book(self) -> Book? { Book.from_bytes(try @known) }
+pub fn BookFile.book(self) -> Book? { Book.from_bytes(try @own.known) }
 
 // Leaves the file alone, and fails, if it holds anything but what this game left there.
 pub fn BookFile.save(edit self, book: Book) {
   wanted = book.to_bytes()
-  if @read_own() == wanted and not @has_failed { return }
+  found = @read()
+  @own.reconcile(found)
+  if found == wanted and not @has_unfinished_write { return }
 
-  // A write that fails may read back, and still be lost in a power cut.
-  @has_failed = true
+  @has_unfinished_write = true
   real_path = file_details.resolve_link(@path)
-  if not @is_locked(real_path) {
-    @lock = none
-    @lock = take_lock(real_path)
-  }
-
+  @ensure_locked(real_path)
   if is_sure_to_be_denied(real_path) { fail io.error(real_path, :denied) }
+  @write(real_path, wanted)
+  @has_unfinished_write = false
+}
 
+// What the file holds now. If it has become something that can't be a book, that's a change.
+fn BookFile.read(self) -> List<u8>? {
+  contents(@path) catch io.Error { reason: :too_large | :is_folder | :not_file, .. } {
+    fail Changed {}
+  }
+}
+
+fn BookFile.write(edit self, real_path: Path, wanted: [u8]) {
   // This looks at the file again once the new one is synced, which can take a while.
   io.update(real_path, max_bytes, f: found => {
-    @check_own(found)
-    @on_its_way = wanted
+    @own.reconcile(found)
+    @own.on_its_way = wanted
     wanted
   }) catch e {
-    _ = @read_own()
+    // Find out now whether the write got there. If that waited for the next save, the same bytes
+    // could have come from something else by then, and would pass for this game's own.
+    @own.reconcile(@read())
     fail e
   }
 
-  (@known, @on_its_way) = (wanted, none)
-  @has_failed = false
+  @own = OwnBook { known: wanted }
 }
 
-// What the file holds, which has to be this game's own if it's there.
-fn BookFile.read_own(edit self) -> List<u8>? {
-  found = contents(@path) catch io.Error { reason: :too_large | :is_folder | :not_file, .. } {
-    fail Changed {}
-  }
-
-  @check_own(found)
-  found
+fn BookFile.ensure_locked(edit self, real_path: Path) {
+  if @is_locked(real_path) { return }
+  @lock = none  // Let go of the old one first, whether or not a new one can be had.
+  @lock = take_lock(real_path)
 }
 
-fn BookFile.check_own(edit self, found: [u8]?) {
-  written = @on_its_way.take()
-  if found is none or found == @known { return }
-
-  // A write that failed or was cut short may have got there all the same.
-  if found != written { fail Changed {} }
-  @known = written
+// A lock keeps nobody out once its file has been removed.
+fn BookFile.is_locked(self, real_path: Path) -> Bool {
+  @lock is some(lock)
+    and io.stat(lock_path(real_path)) is some(named)
+    and Disk.stat_file(lock.file) is :ok(held)
+    and named.is_same_file(held)
 }
 
 // The runtime prints a line of its own, which would show on quitting, if a save finds that the
@@ -109,14 +132,6 @@ fn is_sure_to_be_denied(path: Path) -> Bool {
   } catch _ {
     false
   }
-}
-
-// A lock keeps nobody out once its file has been removed.
-fn BookFile.is_locked(self, real_path: Path) -> Bool {
-  @lock is some(lock)
-    and io.stat(lock_path(real_path)) is some(named)
-    and Disk.stat_file(lock.file) is :ok(held)
-    and named.is_same_file(held)
 }
 
 // The book itself can't be locked, since each save puts a new file in its place.
