@@ -7,6 +7,21 @@ import /test/steps { as_far_as, put_last }
 // The heading and the pane's border are above step 1.
 fn click_on_step(step: Int) -> Text { click(5, 2 + step) }
 
+test "the first sachet goes as README.md says" {
+  var player = Player.new()
+  player.press("\r\r")
+  for (step, said) in [
+    ("Fold, right sides in", "That makes a pile of 2 layers."),
+    ("Sew the sides", "The needle went through the front and back."),
+    ("Sew the top, leaving a gap", "The needle went through the front and back."),
+    ("Turn the sachet", "Turned through the opening at the gap."),
+    ("Close the gap", "Well sewn! Every join is made, and no raw edge shows. ★★★"),
+  ] {
+    player.follow([copy step])
+    expect player.message() == said
+  }
+}
+
 test "every project can be won from the keyboard, with nothing cut off on the way" {
   project = projects[each(0..projects.size)]
   var player = Player.at_project(project)
