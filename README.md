@@ -115,7 +115,8 @@ that can be reached as the game finds them, and they say nothing of a crash or a
   piece has cloth, and sews no other seam. No instruction changes an earlier seam, and only sewing
   adds one.
 - A trim goes on just when its piece's right side can be reached.
-- The table always has just the pieces that were cut out, and the trims that have been put on.
+- No step loses or doubles a piece. The table always has just the pieces that were cut out, and the
+  trims that have been put on.
 
 **Turning and nesting**
 - A turning goes through just when the piece has a hidden side that can be reached, its pile has a
@@ -125,7 +126,8 @@ that can be reached as the game finds them, and they say nothing of a crash or a
 - A turning cuts the pile like a pack of cards, so that the hidden side and its trims come outside,
   and moves no other pile. The pile then comes apart only where no seam but one along the top holds
   it, and a flap never falls off by itself.
-- A turning names only openings that were listed, and says that none is left only if none was.
+- A turning names only openings that were listed just before it. It's refused as having no opening
+  left only if that list is empty.
 - One bag goes into another just when they lie apart, both mouths are open and the outer one isn't
   pinned. If the two are sewn together, the inner one has to roll in, so it can't be pinned either.
 
@@ -136,8 +138,9 @@ that can be reached as the game finds them, and they say nothing of a crash or a
   exactly. A step is refused only if its instruction can't be followed.
 - u takes out just the selected instruction's seams and trim. The other steps stay done, in order, and
   that one is next, selected and not carried. It counts one, and any hint goes.
-- u changes no order, work, count or hint if it's refused, or its step isn't a done seam. The game
-  keeps a seam in only if the other done steps would get stuck or make different work without it.
+- On a step that isn't done or doesn't sew, u changes nothing, and a refused u changes no order, work,
+  count or hint. A seam is kept in only if the other done steps would get stuck or make different work
+  without it.
 
 **Winning, hints and stars**
 - A game is won just when every instruction is followed, every required join is made, no seam is
@@ -150,7 +153,8 @@ that can be reached as the game finds them, and they say nothing of a crash or a
   refused step keeps that hint, and one that's done uses it up.
 - Taking steps back counts just those that sewed, and no count goes down in an attempt.
 - A win earns a star each for no hints, no unpicked seams and being ready. In play, a project gets its
-  tick just when it's won. It keeps that, and its best only ever goes up, to the stars of a better win.
+  tick just when it's won, and keeps it. Its best is at least the stars of each win, and changes only
+  by going up to those of a win.
 - A fresh deal has another order, nothing done and both counts at zero. It changes no best and no
   other project.
 
